@@ -1,0 +1,61 @@
+// The table of sample records.
+import csv
+import unicode
+import ./value { Value }
+
+// A value for each column, or none where the cell is blank.
+pub type Record = List<Value?>
+
+pub type Sheet { pub readonly columns: List<Text>, pub readonly records: List<Record> }
+
+pub type Problem = not_utf8 | no_headings | repeated_heading(Text) | malformed(csv.ParseError)
+
+pub fn Problem.message(self) -> Text {
+  match self {
+    :not_utf8 => "it isn't UTF-8 text. In a spreadsheet, save it as \"CSV UTF-8\""
+    :no_headings => "it has no row of headings"
+    :repeated_heading(name) => "two columns are called \"{name}\""
+    :malformed(error) => "{error}"
+  }
+}
+
+// Reads CSV whose first row names the columns.
+pub fn Sheet.read(bytes: [u8]) -> Sheet {
+  text = bytes.utf8() else fail Problem.not_utf8
+  read_rows(text) catch csv.ParseError(error) { fail Problem.malformed(error) }
+}
+
+fn read_rows(text: Str) -> Sheet {
+  var reader = csv.reader(text, csv.guess_separator(text))
+  if not reader.next() { fail Problem.no_headings }
+  columns = column_names(reader.row)
+
+  var records = List<Record>()
+  while reader.next() {
+    // A row of another length has often been split in the wrong place, so it isn't padded.
+    if reader.row.size != columns.size {
+      fail csv.ParseError { line: reader.line, kind: :wrong_cell_count }
+    }
+
+    records.push(reader.row.map(cell => Value.read(cell)))
+  }
+
+  Sheet { columns, records }
+}
+
+fn column_names(headings: [Text]) -> List<Text> {
+  var names = List<Text>(), keys = Set<Text>()
+  for index, heading in headings {
+    words = unicode.words(heading).join(" ")
+    name = if words.is_empty() { "column {index + 1}" } else { words }
+    if not keys.add(unicode.name_key(name)) { fail Problem.repeated_heading(name) }
+    names.push(name)
+  }
+
+  names
+}
+
+// Returns a cell as one line of text, which is empty for a blank.
+pub fn Sheet.text_at(self, row: Size, column: Size) -> Text {
+  if @records[row][column] is some(cell) { unicode.words(cell.text).join(" ") } else { "" }
+}
