@@ -1,0 +1,37 @@
+fn answer(cell: Str, comparison: Comparison, value: Str) -> Truth {
+  Test { column: 0, question: Question.comparing(comparison, value) }.answer([Value.read(cell)])
+}
+
+test "each comparison, below, at and above its value" {
+  (comparison, expected): (Comparison, [Truth; 3]) = each(
+    (:equals, [:no, :yes, :no]),
+    (:differs, [:yes, :no, :yes]),
+    (:less_than, [:yes, :no, :no]),
+    (:at_most, [:yes, :yes, :no]),
+    (:more_than, [:no, :no, :yes]),
+    (:at_least, [:no, :yes, :yes]),
+  )
+  expect ["9", "65.0", "100"].map(cell => answer(cell, comparison, "65")) == expected
+  dates = ["2025-12-31", "2026-01-01", "2026-01-02"]
+  expect dates.map(cell => answer(cell, comparison, "2026-01-01")) == expected
+}
+
+test "text is matched whatever its capitals" {
+  expect answer("Leeds", :equals, "LEEDS") == :yes and answer("Leeds", :equals, "Lee") == :no
+  expect answer("Leeds", :contains, "EED") == :yes and answer("York", :contains, "eed") == :no
+  expect answer("LS1 4AP", :starts_with, "ls") == :yes and answer("ALS", :starts_with, "ls") == :no
+}
+
+test "a blank is unknown to every comparison" {
+  expect answer(" ", each(Comparison.all), "5") == :unknown
+}
+
+test "a cell that isn't a number has no order, but does differ from one" {
+  expect answer("n/a", each(:less_than, :at_most, :more_than, :at_least), "5") == :unknown
+  expect answer("n/a", :differs, "5") == :yes
+}
+
+test "a value that can't be compared is refused" {
+  expect Question.comparing(each(Comparison.all), " ") fails :blank
+  expect Question.comparing(:at_least, each("£90", "01/02/2026")) fails :has_no_order
+}

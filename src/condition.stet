@@ -1,0 +1,84 @@
+// Tests in nested groups, and what they say about a record.
+import ./column_test { Test, Truth }
+import ./sheet { Record }
+
+pub type Kind = all_of | any_of | none_of
+
+pub type Condition = test(Test) | group(Kind, List<Condition>)
+
+// What a condition means. A group is decided as soon as no unknown member could change its result.
+pub spec fn meaning(condition: Condition, record: Record) -> Truth {
+  match condition {
+    :test(test) => test.answer(record)
+    :group(kind, members) => {
+      passed = members.count(member => meaning(member, record) == :yes)
+      failed = members.count(member => meaning(member, record) == :no)
+      match kind {
+        :all_of => if failed > 0 { :no } else if passed == members.size { :yes } else { :unknown }
+        :any_of => if passed > 0 { :yes } else if failed == members.size { :no } else { :unknown }
+        :none_of => if passed > 0 { :no } else if failed == members.size { :yes } else { :unknown }
+      }
+    }
+  }
+}
+
+// A member whose result is `decisive` settles its group as `settled`. If every member is known and
+// none is decisive, the group's result is `otherwise`.
+table rule(kind: Kind) -> (Truth, Truth, Truth) {
+  :all_of  => (:no, :no, :yes)
+  :any_of  => (:yes, :yes, :no)
+  :none_of => (:yes, :no, :yes)
+}
+
+pub fn Condition.result_for(self, record: Record) -> Truth {
+  claim result == meaning(self, record)
+
+  match self {
+    :test(test) => test.answer(record)
+    :group(kind, members) => {
+      (decisive, settled, otherwise) = rule(kind)
+      var has_unknown = false
+      for at, member in members {
+        invariant every done in members[..at] { meaning(done, record) != decisive }
+        invariant has_unknown == any done in members[..at] { meaning(done, record) == :unknown }
+
+        found = member.result_for(record)
+        if found == decisive { return settled }
+        if found == :unknown { has_unknown = true }
+      }
+
+      if has_unknown { :unknown } else { otherwise }
+    }
+  }
+}
+
+// Says that `filled` is the record with some of its blanks filled in.
+pub spec fn fills_blanks(record: Record, filled: Record) -> Bool {
+  filled.size == record.size
+    and every i in 0..record.size { record[i] is none or filled[i] == record[i] }
+}
+
+pub spec fn blank_test_count(condition: Condition) -> Int {
+  claim result >= 0
+
+  match condition {
+    :test(test) => if test.question is :compare(_, _) { 0 } else { 1 }
+    :group(_, members) => members.sum(member => blank_test_count(member))
+  }
+}
+
+// Nobody is selected or left out on a guess: a record that's decided gets the same result whatever
+// its blanks turn out to be. That can't hold of a condition that asks whether a cell is blank.
+pub proof fn blanks_are_never_guessed(condition: Condition, record: Record, filled: Record) {
+  require fills_blanks(record, filled), blank_test_count(condition) == 0
+  claim meaning(condition, record) == :unknown
+    or meaning(condition, filled) == meaning(condition, record)
+
+  if condition is :group(_, members) {
+    prove every member in members {
+      meaning(member, record) == :unknown or meaning(member, filled) == meaning(member, record)
+    } by {
+      blanks_are_never_guessed(member, record, filled)
+    }
+  }
+}
