@@ -82,3 +82,11 @@ pub proof fn blanks_are_never_guessed(condition: Condition, record: Record, fill
     }
   }
 }
+
+// All of a condition's tests, in the order that they're written.
+pub spec fn tests_in(condition: Condition) -> [Test] {
+  match condition {
+    :test(test) => [test]
+    :group(_, members) => members.flat_map(member => tests_in(member))
+  }
+}

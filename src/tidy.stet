@@ -1,0 +1,74 @@
+// Takes away the groups that make no difference.
+import ./condition { Condition, Kind, meaning, tests_in }
+import ./sheet { Record }
+
+// Says that the inner group's members could just as well be in the outer one.
+table merges(outer: Kind, inner: Kind) -> Bool {
+  :all_of             | :all_of => true
+  :any_of or :none_of | :any_of => true
+  _                   | _       => false
+}
+
+pub spec fn is_equivalent(a: Condition, b: Condition) -> Bool {
+  every record: Record { meaning(a, record) == meaning(b, record) }
+}
+
+// The outermost group stays, even around one test, since new tests need somewhere to go.
+pub fn tidy(root: Condition) -> Condition {
+  claim is_equivalent(result, root)
+  claim tests_in(result) == tests_in(root)
+  claim result is :group(_, _)
+
+  tidied = without_needless_groups(root)
+  if tidied is :group(_, _) { return tidied }
+  :group(if root is :group(:any_of, _) { :any_of } else { :all_of }, [tidied])
+}
+
+fn without_needless_groups(condition: Condition) -> Condition {
+  claim is_equivalent(result, condition)
+  claim tests_in(result) == tests_in(condition)
+
+  :group(kind, members) = condition else return condition
+  var kept = List<Condition>()
+  for at, member in members {
+    invariant every record: Record {
+      meaning(:group(kind, kept), record) == meaning(:group(kind, members[..at]), record)
+    }
+
+    invariant kept.flat_map(each => tests_in(each))
+      == members[..at].flat_map(each => tests_in(each))
+
+    kept.append(as_members_of(kind, without_needless_groups(member)))
+  }
+
+  simplest(kind, kept)
+}
+
+fn as_members_of(kind: Kind, take member: Condition) -> List<Condition> {
+  claim every record: Record {
+    meaning(:group(kind, result), record) == meaning(:group(kind, [member]), record)
+  }
+
+  claim result.flat_map(each => tests_in(each)) == tests_in(member)
+
+  if member is :group(inner, members) and merges(kind, inner) { members } else { [member] }
+}
+
+fn simplest(kind: Kind, take members: List<Condition>) -> Condition {
+  claim every record: Record {
+    meaning(result, record) == meaning(:group(kind, members), record)
+  }
+
+  claim tests_in(result) == members.flat_map(each => tests_in(each))
+
+  match (kind, members) {
+    (:all_of | :any_of, [only]) => only
+    (:none_of, [:group(:none_of, [only])]) => only
+    (:none_of, [:group(:none_of, inner)]) => :group(:any_of, inner)
+
+    // An empty group always passes or always fails. Written as ALL or ANY, it can merge away.
+    (:none_of, []) => :group(:all_of, [])
+    (:none_of, [:group(:all_of, [])]) => :group(:any_of, [])
+    else => :group(kind, members)
+  }
+}

@@ -1,0 +1,31 @@
+import ./samples { Shape, a, all_of, any_of, b, c, every_record, none_of }
+
+test "needless groups go" {
+  expect tidy(all_of([a, all_of([b, any_of([c])])])) == all_of([a, b, c])
+  expect tidy(all_of([any_of([a, any_of([b, c])])])) == any_of([a, b, c])
+  expect tidy(none_of([a, any_of([b, c])])) == none_of([a, b, c])
+  expect tidy(none_of([none_of([a, b])])) == any_of([a, b])
+  expect tidy(all_of([a, none_of([none_of([all_of([b, c])])])])) == all_of([a, b, c])
+  expect tidy(all_of([a, all_of([]), none_of([])])) == all_of([a])
+  expect tidy(any_of([a, any_of([]), none_of([none_of([])])])) == any_of([a])
+}
+
+test "groups that matter stay" {
+  needed = each(
+    all_of([a, any_of([b, c])]),
+    none_of([a, none_of([b, c])]),
+    none_of([a, all_of([b, c])]),
+    none_of([a]),
+    all_of([a, any_of([])]),
+    any_of([a, all_of([])]),
+  )
+  expect tidy(needed) == needed
+}
+
+test "every record keeps its result, and one tidying is enough" (shape: Shape) {
+  tidied = tidy(shape.condition())
+  expect tidy(tidied) == tidied
+  for record in every_record().records {
+    expect tidied.result_for(record) == shape.condition().result_for(record)
+  }
+}
