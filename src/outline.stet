@@ -1,0 +1,103 @@
+// Finding, adding and removing the parts of a condition by where they are.
+import ./column_test { Test }
+import ./condition { Condition, Kind, tests_in }
+import ./tidy { is_equivalent }
+
+// Which member to go into at each level. The outermost group's place is empty.
+pub type Place = List<Size>
+
+// Returns the place of every group and test, from the top of the outline to the bottom.
+pub fn places(root: Condition) -> List<Place> {
+  var found: List<Place> = [[]]
+  if root is :group(_, members) {
+    for index, member in members { found.append(under(index, places(member))) }
+  }
+
+  found
+}
+
+// Returns every place where something could be inserted, from top to bottom.
+pub fn gaps(root: Condition) -> List<Place> {
+  :group(_, members) = root else return []
+  var found: List<Place> = [[0]]
+  for index, member in members {
+    found.append(under(index, gaps(member)))
+    found.push([index + 1])
+  }
+
+  found
+}
+
+fn under(index: Size, take inner: List<Place>) -> List<Place> {
+  for edit place in inner { place.insert(0, index) }
+  inner
+}
+
+pub fn part_at(root: Condition, place: [Size]) -> read Condition {
+  if place.is_empty() { return root }
+  :group(_, members) = root else panic("a test has no members")
+  part_at(members[place[0]], place[1..])
+}
+
+// How many times a test appears in a condition.
+pub spec fn copies(test: Test, condition: Condition) -> Int {
+  match condition {
+    :test(own) => if own == test { 1 } else { 0 }
+    :group(_, members) => members.sum(member => copies(test, member))
+  }
+}
+
+// Returns the condition with `part` at `gap`.
+pub fn inserted(take root: Condition, gap: [Size], take part: Condition) -> Condition {
+  claim every test: Test {
+    copies(test, result) == copies(test, root) + copies(test, part)
+  }
+
+  :group(kind, members) = root else panic("a test has no members")
+  var changed = copy members
+  if gap.size == 1 {
+    changed.insert(gap[0], part)
+  } else {
+    changed[gap[0]] = inserted(members[gap[0]], gap[1..], part)
+  }
+
+  :group(kind, changed)
+}
+
+// Returns what's left without the part at `place`, and that part.
+pub fn taken_out(root: Condition, place: [Size]) -> (Condition, Condition) {
+  claim every test: Test {
+    copies(test, result.0) + copies(test, result.1) == copies(test, root)
+  }
+
+  :group(kind, members) = root else panic("a test has no members")
+  var changed = copy members
+  if place.size == 1 {
+    part = changed.remove(place[0])
+    return (:group(kind, changed), part)
+  }
+
+  (rest, part) = taken_out(members[place[0]], place[1..])
+  changed[place[0]] = rest
+  (:group(kind, changed), part)
+}
+
+// Returns the condition with a new group around the part at `place`.
+pub fn wrapped(root: Condition, place: [Size], kind: Kind) -> Condition {
+  claim kind == :none_of or is_equivalent(result, root)
+
+  if place.is_empty() { return :group(kind, [root]) }
+  :group(outer, members) = root else panic("a test has no members")
+  var changed = copy members
+  changed[place[0]] = wrapped(members[place[0]], place[1..], kind)
+  :group(outer, changed)
+}
+
+// Returns the condition with the group at `place` changed to another kind.
+pub fn with_kind(root: Condition, place: [Size], kind: Kind) -> Condition {
+  :group(outer, members) = root else panic("only a group has a kind")
+  if place.is_empty() { return :group(kind, members) }
+  var changed = copy members
+  changed[place[0]] = with_kind(members[place[0]], place[1..], kind)
+  :group(outer, changed)
+}
