@@ -1,0 +1,53 @@
+// The condition, the change that's being tried on it, and a preview that always matches the two.
+import ./condition { Condition }
+import ./preview { Preview, is_exact, selects }
+import ./sheet { Sheet }
+
+// The interface copies its state for every key, so what's large is frozen.
+pub type Workbench {
+  pub readonly sheet: Frozen<Sheet>,
+  pub readonly condition: Condition,
+  // What the condition would become. It's the same as the condition while nothing is being tried.
+  pub readonly proposal: Condition,
+  pub readonly preview: Frozen<Preview>,
+}
+  // The preview is never out of date.
+  claim is_exact(@preview.value, @condition, @proposal, @sheet.records)
+
+pub fn Workbench.new(take sheet: Sheet, condition: Condition) -> Workbench {
+  preview = Frozen.of(Preview.of(condition, condition, sheet.records))
+  Workbench { sheet: Frozen.of(sheet), condition, proposal: condition, preview }
+}
+
+pub fn Workbench.propose(edit self, take proposal: Condition) {
+  claim @condition == old @condition and @proposal == proposal
+
+  @preview = Frozen.of(Preview.of(@condition, proposal, @sheet.records))
+  @proposal = proposal
+}
+
+pub fn Workbench.withdraw(edit self) {
+  claim @condition == old @condition and @proposal == @condition
+
+  @propose(@condition)
+}
+
+pub fn Workbench.accept(edit self) {
+  claim @condition == old @proposal and @proposal == @condition
+
+  // Nobody enters or leaves the selection without having been shown, and all who were shown do.
+  claim every row, record in @sheet.records {
+    (old @preview).gained.has(row)
+        == (selects(@condition, record) and not selects(old @condition, record))
+      and (old @preview).lost.has(row)
+        == (selects(old @condition, record) and not selects(@condition, record))
+  }
+
+  @settle_on(@proposal)
+}
+
+fn Workbench.settle_on(edit self, take condition: Condition) {
+  @preview = Frozen.of(Preview.of(condition, condition, @sheet.records))
+  @proposal = condition
+  @condition = condition
+}
