@@ -1,14 +1,75 @@
 // The state of the interface, and what the user can do to it.
+import ./condition { Condition }
+import ./outline { Place }
 import ./records_view { Position }
 import ./sheet { Sheet }
+import ./workbench { Workbench }
+
+// A test or a group that's being moved, and the condition without it.
+pub data Hand { part: Condition, rest: Condition }
+
+pub type Mode = browsing | holding(Hand)
 
 pub data App {
-  // The state is copied for every key, so what's large is frozen.
-  sheet: Frozen<Sheet>,
+  bench: Workbench,
   table_name: Text,
+  mode: Mode = :browsing,
+  // The highlighted line of the outline. That's where the held part is, if there is one.
+  cursor: Place = [],
+  // Where the cursor goes back to if a change is called off.
+  home: Place = [],
+  // What the last key did, or why it didn't.
+  notice: Text = "",
   records_at: Position = Position {},
 }
 
-pub fn App.new(take sheet: Sheet, table_name: Str) -> App {
-  App { sheet: Frozen.of(sheet), table_name }
+pub fn App.new(take sheet: Sheet, table_name: Str, condition: Condition) -> App {
+  App { bench: Workbench.new(sheet, condition), table_name }
 }
+
+pub fn App.pick_up(edit self) {
+  if @cursor.is_empty() { return @say("The outermost group can't be moved.") }
+  (rest, part) = outline.taken_out(@bench.condition, @cursor)
+  @hold(Hand { part, rest }, @cursor)
+}
+
+fn App.hold(edit self, take hand: Hand, take gap: Place) {
+  @home = @cursor
+  @bench.propose(outline.inserted(hand.rest, gap, hand.part))
+  @cursor = gap
+  @mode = :holding(hand)
+}
+
+pub type Step = up | down | top | bottom
+
+// Moves what's held to another gap.
+pub fn App.carry(edit self, step: Step) {
+  :holding(hand) = @mode else return
+  gaps = outline.gaps(hand.rest)
+  at = gaps.find(@cursor) else panic("what's held is always at a gap")
+  to = match step {
+    :up => max(at - 1, 0)
+    :down => min(at + 1, gaps.size - 1)
+    :top => 0
+    :bottom => gaps.size - 1
+  }
+
+  @cursor = gaps[to]
+  @bench.propose(outline.inserted(hand.rest, @cursor, hand.part))
+}
+
+// Makes the change that's being previewed.
+pub fn App.confirm(edit self) {
+  @say("Done: {@bench.preview.gained.size} gained, {@bench.preview.lost.size} lost.")
+  @bench.accept()
+  @mode = :browsing
+}
+
+pub fn App.call_off(edit self) {
+  @bench.withdraw()
+  @cursor = @home
+  @mode = :browsing
+  @say("Nothing was changed.")
+}
+
+fn App.say(edit self, notice: Str) { @notice = notice }

@@ -42,7 +42,7 @@ fn load_sheet(file: cli.File) -> Sheet {
 }
 
 fn run(options: Options) -> ui.Ending {
-  var app = App.new(load_sheet(options.table), options.table.text())
+  var app = App.new(load_sheet(options.table), options.table.text(), :group(:all_of, []))
   run_on_screen(edit app) catch e { fail Failure { message: "can't use the terminal: {e}" } }
 }
 

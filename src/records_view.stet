@@ -1,8 +1,10 @@
-// The panel that shows the table of records.
+// The panels that show records: the whole table, and those who are gained, lost or undecided.
 import unicode
 import extra/term_ui as ui
-import extra/tui { Style }
+import extra/tui { Run, Style }
+import ./column_test { Truth }
 import ./sheet { Sheet }
+import ./workbench { Workbench }
 
 const max_column_width = 24
 
@@ -10,11 +12,26 @@ const max_column_width = 24
 // one.
 const measured_records = 100
 
-// Where the user has scrolled to.
-pub data Position { row: Size = 0, first_column: Size = 0 }
+// Where the user has scrolled to in each panel.
+pub data Position {
+  row: Size = 0,
+  first_column: Size = 0,
+  gained: Size = 0,
+  lost: Size = 0,
+  undecided: Size = 0,
+}
 
-pub fn table(sheet: Sheet, edit position: Position) {
-  ui.panel("Records", width: :fill, () => {
+pub fn mark(result: Truth) -> Run {
+  match result {
+    :yes => Run { text: "✓ ", style: Style { color: :green, bold: true } }
+    :no => Run { text: "· ", style: Style { dim: true } }
+    :unknown => Run { text: "? ", style: Style { color: :yellow, bold: true } }
+  }
+}
+
+pub fn table(bench: Workbench, edit position: Position) {
+  sheet = bench.sheet.value
+  ui.panel("Records", width: :weighted(2), () => {
     if ui.is_pressed(:left) and position.first_column > 0 { position.first_column -= 1 }
     if ui.is_pressed(:right) and position.first_column + 1 < sheet.columns.size {
       position.first_column += 1
@@ -22,15 +39,72 @@ pub fn table(sheet: Sheet, edit position: Position) {
 
     first = position.first_column
     widths = List.filled_by(sheet.columns.size - first, at => column_width(sheet, first + at))
-    digits = "{sheet.records.size}".size
     headings = cells(widths, at => sheet.columns[first + at])
-    ui.label("{"#".pad_start(digits)} {headings}", style: Style { bold: true })
+    ui.label("  {numbered(sheet, "#")} {headings}", style: Style { bold: true })
     position.row = ui.list("records", sheet.records.size, position.row, row => {
-      number = "{row + 1}".pad_start(digits)
-      ui.label("{number} {cells(widths, at => sheet.text_at(row, first + at))}")
+      text = "{numbered(sheet, "{row + 1}")} {cells(widths, at => sheet.text_at(row, first + at))}"
+      ui.styled_text(
+        [mark(bench.proposal.result_for(sheet.records[row])), Run { text }],
+        wraps: false,
+      )
     })
   })
 }
+
+pub fn gained(bench: Workbench, edit position: Position) {
+  listing("Gained", :green, bench.preview.gained, edit position.gained, row => {
+    [
+      Run { text: "+ ", style: Style { color: :green } },
+      Run { text: summary(bench.sheet.value, row) },
+    ]
+  })
+}
+
+// Someone who is lost only because of a blank is marked, and is among the undecided too.
+pub fn lost(bench: Workbench, edit position: Position) {
+  listing("Lost", :red, bench.preview.lost, edit position.lost, row => {
+    is_undecided = bench.proposal.result_for(bench.sheet.records[row]) == :unknown
+    sign = if is_undecided {
+      mark(:unknown)
+    } else {
+      Run { text: "- ", style: Style { color: :red } }
+    }
+
+    [sign, Run { text: summary(bench.sheet.value, row) }]
+  })
+}
+
+pub fn undecided(bench: Workbench, edit position: Position) {
+  listing("Undecided", :yellow, bench.preview.undecided, edit position.undecided, row => {
+    [Run { text: summary(bench.sheet.value, row) }]
+  })
+}
+
+fn listing(
+  title: Str,
+  color: tui.Color,
+  rows: [Size],
+  edit chosen: Size,
+  line: fn(Size) -> List<Run>,
+) {
+  ui.panel(
+    "{title}: {rows.size.with_commas()}",
+    width: :fill,
+    height: :fill,
+    border_style: Style { color },
+    () => {
+      if rows.is_empty() { return ui.label("nobody", style: Style { dim: true }) }
+      chosen = ui.list(title, rows.size, chosen, at => ui.styled_text(line(rows[at]), wraps: false))
+    },
+  )
+}
+
+fn summary(sheet: Sheet, row: Size) -> Text {
+  texts = List.filled_by(sheet.columns.size, column => sheet.text_at(row, column))
+  "{numbered(sheet, "{row + 1}")} {texts.filter(text => not text.is_empty()).join(", ")}"
+}
+
+fn numbered(sheet: Sheet, number: Str) -> Text { number.pad_start("{sheet.records.size}".size) }
 
 fn column_width(sheet: Sheet, column: Size) -> Int {
   var width = unicode.display_width(sheet.columns[column])

@@ -1,14 +1,105 @@
 // What the screen shows, and what each key does.
 import extra/term_ui as ui
 import extra/tui { Style }
-import ./app { App }
+import ./app { App, Step }
+import ./outline_view
 import ./records_view
+import ./sentence
+import ./workbench { Workbench }
 
 // This runs again after every key, so it changes the state only inside a handler.
 pub fn show(edit app: App) {
-  count = app.sheet.records.size.with_noun("record", "records")
-  ui.label("{app.table_name}: {count}", style: Style { bold: true })
-  records_view.table(app.sheet.value, edit app.records_at)
-  if ui.is_pressed(:char('q'), help: "quit") { ui.quit() }
+  // A notice lasts until the next key.
+  ui.intercept_keys(_ => {
+    app.notice.clear()
+    false
+  })
+
+  header(app)
+  ui.row(height: :fill, () => {
+    outline_view.show(edit app)
+    in_words(app.bench)
+  })
+
+  ui.row(height: :fill, () => {
+    if app.mode is :browsing {
+      records_view.table(app.bench, edit app.records_at)
+    } else {
+      records_view.gained(app.bench, edit app.records_at)
+      records_view.lost(app.bench, edit app.records_at)
+    }
+
+    records_view.undecided(app.bench, edit app.records_at)
+  })
+
+  ui.label(status(app), style: Style { bold: true })
   ui.key_help()
+
+  match app.mode {
+    :browsing => browsing_keys(edit app)
+    :holding(_) => holding_keys(edit app)
+  }
+}
+
+fn header(app: App) {
+  preview = app.bench.preview.value
+  now = preview.selected.size
+  before = now - preview.gained.size + preview.lost.size
+  change = if app.mode is :browsing { "" } else { "{before.with_commas()} → " }
+  total = app.bench.sheet.records.size.with_noun("record", "records")
+  ui.label("{change}{now.with_commas()} selected of {total} in {app.table_name}", style: Style {
+    bold: true,
+  })
+}
+
+fn in_words(bench: Workbench) {
+  ui.panel("In words", width: :weighted(2), () => ui.scroll("sentence", () => {
+    ui.text(sentence.describe(bench.proposal, bench.sheet.columns))
+  }))
+}
+
+fn status(app: App) -> Text {
+  if not app.notice.is_empty() { return app.notice }
+  match app.mode {
+    :browsing => ""
+    :holding(_) => "Move it with ↑ and ↓. Nothing changes until you drop it."
+  }
+}
+
+fn browsing_keys(edit app: App) {
+  if ui.is_pressed(:char(' '), help: "pick up") or ui.is_pressed(:enter) {
+    app.pick_up()
+    ui.focus(outline_view.name)
+  }
+
+  if ui.is_pressed(:char('q'), help: "quit") { ui.quit() }
+}
+
+table step_for(key: tui.Key) -> Step? {
+  :up                => :up
+  :down              => :down
+  :home or :page_up  => :top
+  :end or :page_down => :bottom
+  else               => none
+}
+
+fn holding_keys(edit app: App) {
+  // The outline would move its highlight, and leave the held part behind.
+  if ui.has_focus(outline_view.name) {
+    ui.intercept_keys(event => {
+      :key(key, :plain) = event else return false
+      app.carry(step_for(key) else return false)
+      true
+    })
+  }
+
+  if ui.is_pressed(:char(' '), help: "drop") or ui.is_pressed(:enter) {
+    app.confirm()
+    ui.focus(outline_view.name)
+  }
+
+  if ui.is_pressed(:escape, help: "put back") {
+    app.call_off()
+    ui.focus(outline_view.name)
+  }
 }

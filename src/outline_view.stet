@@ -1,0 +1,74 @@
+// The panel that shows the condition as an outline, with a line for each group and test.
+import extra/term_ui as ui
+import extra/tui { Run, Style }
+import ./app { App }
+import ./condition { Condition, Kind }
+import ./outline
+import ./sentence
+
+pub const name = "outline"
+
+const muted = Style { dim: true }
+const held = Style { color: :yellow, bold: true }
+
+table heading(kind: Kind) -> (Str, tui.Color) {
+  :all_of  => ("ALL", :cyan)
+  :any_of  => ("ANY", :green)
+  :none_of => ("NONE", :magenta)
+}
+
+pub fn show(edit app: App) {
+  ui.panel("Condition", width: :weighted(3), () => {
+    root = app.bench.proposal
+    places = outline.places(root)
+    current = places.find(app.cursor) else panic("the cursor is always on a line")
+    chosen = ui.list(name, places.size, current, line => {
+      ui.styled_text(line_runs(app, root, places[line]), wraps: false)
+    })
+
+    if app.mode is :browsing { app.cursor = places[chosen] }
+  })
+}
+
+fn line_runs(app: App, root: Condition, place: [Size]) -> List<Run> {
+  is_held = app.mode is :holding(_) and place.first_items(app.cursor.size) == app.cursor
+  var runs = [Run { text: if is_held { "» " } else { "  " }, style: held }] + branches(root, place)
+  match outline.part_at(root, place) {
+    :test(test) => {
+      text = sentence.describe_test(test, app.bench.sheet.columns)
+      runs.push(Run { text, style: if is_held { held } else { Style {} } })
+    }
+    :group(kind, members) => {
+      (word, color) = heading(kind)
+      runs.push(Run { text: word, style: Style { color, bold: true } })
+      runs.push(Run { text: " of these" })
+      if members.is_empty() {
+        runs.push(Run {
+          text: " (empty: {if kind == :any_of { "nobody" } else { "everyone" }} passes)",
+          style: muted,
+        })
+      }
+    }
+  }
+
+  runs
+}
+
+// Returns the lines that join a part to the groups around it, each in its group's color.
+fn branches(root: Condition, place: [Size]) -> List<Run> {
+  var runs = List<Run>()
+  for depth, index in place {
+    :group(kind, members) =
+      outline.part_at(root, place[..depth]) else panic("a test has no members")
+    text = match (depth == place.size - 1, index == members.size - 1) {
+      (true, true) => "└─ "
+      (true, false) => "├─ "
+      (false, true) => "   "
+      (false, false) => "│  "
+    }
+
+    runs.push(Run { text, style: Style { color: heading(kind).1 } })
+  }
+
+  runs
+}
