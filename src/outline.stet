@@ -28,6 +28,14 @@ pub fn gaps(root: Condition) -> List<Place> {
   found
 }
 
+// Returns the gap at the end of the group at `place`, or just below the test that's there.
+pub fn gap_near(root: Condition, place: [Size]) -> Place {
+  match part_at(root, place) {
+    :group(_, members) => place + [members.size]
+    :test(_) => place[..place.size - 1] + [place[place.size - 1] + 1]
+  }
+}
+
 fn under(index: Size, take inner: List<Place>) -> List<Place> {
   for edit place in inner { place.insert(0, index) }
   inner

@@ -55,7 +55,7 @@ fn column_names(headings: [Text]) -> List<Text> {
   names
 }
 
-// Returns a cell as one line of text, which is empty for a blank.
+// Returns a cell's text, which is empty for a blank.
 pub fn Sheet.text_at(self, row: Size, column: Size) -> Text {
-  if @records[row][column] is some(cell) { unicode.words(cell.text).join(" ") } else { "" }
+  if @records[row][column] is some(cell) { cell.text } else { "" }
 }

@@ -2,6 +2,7 @@
 import extra/term_ui as ui
 import extra/tui { Style }
 import ./app { App, Step }
+import ./form_view
 import ./outline_view
 import ./records_view
 import ./sentence
@@ -22,11 +23,11 @@ pub fn show(edit app: App) {
   })
 
   ui.row(height: :fill, () => {
-    if app.mode is :browsing {
-      records_view.table(app.bench, edit app.records_at)
-    } else {
+    if app.is_previewing() {
       records_view.gained(app.bench, edit app.records_at)
       records_view.lost(app.bench, edit app.records_at)
+    } else {
+      records_view.table(app.bench, edit app.records_at)
     }
 
     records_view.undecided(app.bench, edit app.records_at)
@@ -37,6 +38,7 @@ pub fn show(edit app: App) {
 
   match app.mode {
     :browsing => browsing_keys(edit app)
+    :filling_in(_) => test_form(edit app)
     :holding(_) => holding_keys(edit app)
   }
 }
@@ -45,7 +47,7 @@ fn header(app: App) {
   preview = app.bench.preview.value
   now = preview.selected.size
   before = now - preview.gained.size + preview.lost.size
-  change = if app.mode is :browsing { "" } else { "{before.with_commas()} → " }
+  change = if app.is_previewing() { "{before.with_commas()} → " } else { "" }
   total = app.bench.sheet.records.size.with_noun("record", "records")
   ui.label("{change}{now.with_commas()} selected of {total} in {app.table_name}", style: Style {
     bold: true,
@@ -61,17 +63,31 @@ fn in_words(bench: Workbench) {
 fn status(app: App) -> Text {
   if not app.notice.is_empty() { return app.notice }
   match app.mode {
-    :browsing => ""
+    :browsing if app.bench.condition is :group(_, []) => "Press n to make your first test."
+    :browsing | :filling_in(_) => ""
     :holding(_) => "Move it with ↑ and ↓. Nothing changes until you drop it."
   }
 }
 
+fn test_form(edit app: App) {
+  :filling_in(form) = edit app.mode else return
+  request = form_view.show(edit form, app.bench.sheet.columns) else return
+  match request {
+    :advance => app.advance_form()
+    :go_back => app.go_back_in_form()
+  }
+
+  if app.mode is :holding(_) { ui.focus(outline_view.name) }
+}
+
 fn browsing_keys(edit app: App) {
+  if ui.is_pressed(:char('n'), help: "new test") { app.start_new_test() }
   if ui.is_pressed(:char(' '), help: "pick up") or ui.is_pressed(:enter) {
     app.pick_up()
     ui.focus(outline_view.name)
   }
 
+  if ui.is_pressed(:char('e'), help: "edit") { app.start_editing() }
   if ui.is_pressed(:char('q'), help: "quit") { ui.quit() }
 }
 

@@ -102,3 +102,53 @@ test "a group moves with its members, and the outermost one stays" {
   _ = desk.press("{down} {down} ")
   expect desk.app.bench.condition == all_of([retired, any_of([in_leeds, in_york])])
 }
+
+const new_retired = "n{down.repeat(2)}\r{down.repeat(7)}\r65\r"
+
+test "a new test is held before it takes effect" {
+  var desk = Desk.new(all_of([]))
+  expect desk.press("").contains("Press n")
+  screen = desk.press(new_retired)
+  expect screen.contains("» └─ age is at least 65") and desk.app.bench.condition == all_of([])
+  expect names_in(screen, "Lost") == ["Ann", "Cara", "Dev"]
+  _ = desk.press("\r")
+  expect desk.app.bench.condition == all_of([retired])
+}
+
+test "a new test starts below the cursor, even if the table had the focus" {
+  var desk = Desk.new(all_of([any_of([in_leeds, in_york])]))
+  _ = desk.press("{down.repeat(2)}\t\t{new_retired}")
+  expect desk.app.bench.proposal == all_of([any_of([in_leeds, retired, in_york])])
+  _ = desk.press(up)
+  expect desk.app.bench.proposal == all_of([any_of([retired, in_leeds, in_york])])
+}
+
+test "Up offers the column's commonest value" {
+  var desk = Desk.new(all_of([]))
+  expect desk.press("n{down}\r\r").contains("Leeds, York")
+  _ = desk.press("{up}\r\r")
+  expect desk.app.bench.condition == all_of([in_leeds])
+}
+
+test "a test for blanks needs no value, and settles the undecided" {
+  var desk = Desk.new(any_of([retired]))
+  screen = desk.press("n{down.repeat(2)}\r{down.repeat(8)}\r")
+  expect names_in(screen, "Gained") == ["Cara"] and screen.contains("Undecided: 0")
+}
+
+test "a bad value is explained, and Esc goes back a step at a time" {
+  var desk = Desk.new(mailing)
+  expect desk.press(new_retired.replace("65", "old")).contains("needs a plain number")
+  expect desk.press(escape).contains("is at most")
+  expect desk.press(escape).contains("Which column?")
+  expect not desk.press(escape).contains("New test") and desk.app.bench.proposal == mailing
+}
+
+test "an edited test is previewed against the old one" {
+  var desk = Desk.new(mailing)
+  expect desk.press("e").contains("Only a test")
+  expect names_in(desk.press("{down.repeat(4)}e\x7f9\r"), "Lost") == ["Bob"]
+  _ = desk.press("\r")
+  expect desk.app.bench.condition
+    == all_of([any_of([in_leeds, in_york]), comparing(2, :at_least, "69")])
+}
