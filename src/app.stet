@@ -1,15 +1,16 @@
 // The state of the interface, and what the user can do to it.
-import ./condition { Condition }
+import ./condition { Condition, Kind }
 import ./form { Form }
 import ./outline { Place }
 import ./records_view { Position }
 import ./sheet { Sheet }
+import ./tidy
 import ./workbench { Workbench }
 
 // A test or a group that's being moved, and the condition without it.
 pub data Hand { part: Condition, rest: Condition }
 
-pub type Mode = browsing | filling_in(Form) | holding(Hand)
+pub type Mode = browsing | filling_in(Form) | holding(Hand) | changing_kind | removing
 
 pub data App {
   bench: Workbench,
@@ -72,8 +73,13 @@ fn App.hold(edit self, take hand: Hand, take gap: Place) {
 pub fn App.is_previewing(self) -> Bool {
   match @mode {
     :browsing | :filling_in(_) => false
-    :holding(_) => true
+    :holding(_) | :changing_kind | :removing => true
   }
+}
+
+// Returns the condition that the cursor is in. What's about to be removed is still shown.
+pub fn App.outlined(self) -> read Condition {
+  if @mode is :removing { @bench.condition } else { @bench.proposal }
 }
 
 pub type Step = up | down | top | bottom
@@ -94,10 +100,58 @@ pub fn App.carry(edit self, step: Step) {
   @bench.propose(outline.inserted(hand.rest, @cursor, hand.part))
 }
 
+table next_kind(kind: Kind) -> Kind {
+  :all_of  => :any_of
+  :any_of  => :none_of
+  :none_of => :all_of
+}
+
+// Previews the next kind for the group at the cursor, or for the one that the cursor's test is in.
+pub fn App.try_next_kind(edit self) {
+  if @mode is :browsing { @home = @cursor }
+  if outline.part_at(@bench.proposal, @cursor) is :test(_) { _ = @cursor.pop() }
+  kind = next_kind(outline.kind_at(@bench.proposal, @cursor))
+  @bench.propose(outline.with_kind(@bench.condition, @cursor, kind))
+  @mode = :changing_kind
+}
+
+pub fn App.try_removing(edit self) {
+  if @cursor.is_empty() { return @say("The outermost group can't be removed.") }
+  @home = @cursor
+  @bench.propose(outline.taken_out(@bench.condition, @cursor).0)
+  @mode = :removing
+}
+
+// The new group differs in kind from the one around it, since otherwise it could never matter.
+pub fn App.add_group(edit self) {
+  around = outline.kind_at(@bench.condition, @cursor.first_items(max(@cursor.size - 1, 0)))
+  @rearrange(
+    outline.wrapped(@bench.condition, @cursor, if around == :all_of { :any_of } else { :all_of })
+  )
+  @say("Added a group. Move tests into it, or press k to change its kind.")
+}
+
+pub fn App.tidy(edit self) {
+  tidied = tidy.tidy(@bench.condition)
+  if tidied == @bench.condition { return @say("There's nothing to tidy.") }
+  @rearrange(tidied)
+  @cursor = []
+  @say("Tidied. Every record has the same result as before.")
+}
+
+// Makes a change that needs no preview.
+fn App.rearrange(edit self, take condition: Condition) {
+  proved require tidy.is_equivalent(condition, @bench.condition)
+
+  @bench.propose(condition)
+  @bench.accept()
+}
+
 // Makes the change that's being previewed.
 pub fn App.confirm(edit self) {
   @say("Done: {@bench.preview.gained.size} gained, {@bench.preview.lost.size} lost.")
   @bench.accept()
+  @cursor = outline.nearest_place(@bench.condition, @cursor)
   @mode = :browsing
 }
 

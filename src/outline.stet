@@ -47,6 +47,16 @@ pub fn part_at(root: Condition, place: [Size]) -> read Condition {
   part_at(members[place[0]], place[1..])
 }
 
+pub fn kind_at(root: Condition, place: [Size]) -> Kind {
+  :group(kind, _) = part_at(root, place) else panic("only a group has a kind")
+  kind
+}
+
+// Returns `place` if something is there, and otherwise the line above where it would be.
+pub fn nearest_place(root: Condition, place: Place) -> Place {
+  places(root).last_where(other => other <= place) else panic("the empty place comes first")
+}
+
 // How many times a test appears in a condition.
 pub spec fn copies(test: Test, condition: Condition) -> Int {
   match condition {

@@ -10,6 +10,7 @@ pub const name = "outline"
 
 const muted = Style { dim: true }
 const held = Style { color: :yellow, bold: true }
+const doomed = Style { color: :red, strike: true }
 
 table heading(kind: Kind) -> (Str, tui.Color) {
   :all_of  => ("ALL", :cyan)
@@ -19,7 +20,7 @@ table heading(kind: Kind) -> (Str, tui.Color) {
 
 pub fn show(edit app: App) {
   ui.panel("Condition", width: :weighted(3), () => {
-    root = app.bench.proposal
+    root = app.outlined()
     places = outline.places(root)
     current = places.find(app.cursor) else panic("the cursor is always on a line")
     chosen = ui.list(name, places.size, current, line => {
@@ -31,17 +32,17 @@ pub fn show(edit app: App) {
 }
 
 fn line_runs(app: App, root: Condition, place: [Size]) -> List<Run> {
-  is_held = app.mode is :holding(_) and place.first_items(app.cursor.size) == app.cursor
-  var runs = [Run { text: if is_held { "» " } else { "  " }, style: held }] + branches(root, place)
+  (sign, style) = emphasis(app, place)
+  var runs = [Run { text: sign, style: Style { ..style, strike: false } }] + branches(root, place)
   match outline.part_at(root, place) {
     :test(test) => {
       text = sentence.describe_test(test, app.bench.sheet.columns)
-      runs.push(Run { text, style: if is_held { held } else { Style {} } })
+      runs.push(Run { text, style })
     }
     :group(kind, members) => {
       (word, color) = heading(kind)
       runs.push(Run { text: word, style: Style { color, bold: true } })
-      runs.push(Run { text: " of these" })
+      runs.push(Run { text: " of these", style })
       if members.is_empty() {
         runs.push(Run {
           text: " (empty: {if kind == :any_of { "nobody" } else { "everyone" }} passes)",
@@ -52,6 +53,17 @@ fn line_runs(app: App, root: Condition, place: [Size]) -> List<Run> {
   }
 
   runs
+}
+
+// Returns the sign and the style that pick out the lines that are about to change.
+fn emphasis(app: App, place: [Size]) -> (Text, Style) {
+  is_within_cursor = place.first_items(app.cursor.size) == app.cursor
+  match app.mode {
+    :holding(_) if is_within_cursor => ("» ", held)
+    :changing_kind if place == app.cursor => ("» ", held)
+    :removing if is_within_cursor => ("x ", doomed)
+    else => ("  ", Style {})
+  }
 }
 
 // Returns the lines that join a part to the groups around it, each in its group's color.

@@ -39,7 +39,15 @@ pub fn show(edit app: App) {
   match app.mode {
     :browsing => browsing_keys(edit app)
     :filling_in(_) => test_form(edit app)
-    :holding(_) => holding_keys(edit app)
+    :holding(_) => {
+      carrying_keys(edit app)
+      deciding_keys(edit app, "drop")
+    }
+    :changing_kind => {
+      if ui.is_pressed(:char('k'), help: "next kind") { app.try_next_kind() }
+      deciding_keys(edit app, "keep this kind")
+    }
+    :removing => deciding_keys(edit app, "remove")
   }
 }
 
@@ -66,6 +74,8 @@ fn status(app: App) -> Text {
     :browsing if app.bench.condition is :group(_, []) => "Press n to make your first test."
     :browsing | :filling_in(_) => ""
     :holding(_) => "Move it with ↑ and ↓. Nothing changes until you drop it."
+    :changing_kind => "This is what that kind of group would do."
+    :removing => "This is what removing it would do."
   }
 }
 
@@ -88,6 +98,10 @@ fn browsing_keys(edit app: App) {
   }
 
   if ui.is_pressed(:char('e'), help: "edit") { app.start_editing() }
+  if ui.is_pressed(:char('g'), help: "group") { app.add_group() }
+  if ui.is_pressed(:char('k'), help: "kind") { app.try_next_kind() }
+  if ui.is_pressed(:char('x'), help: "remove") or ui.is_pressed(:delete) { app.try_removing() }
+  if ui.is_pressed(:char('t'), help: "tidy") { app.tidy() }
   if ui.is_pressed(:char('q'), help: "quit") { ui.quit() }
 }
 
@@ -99,7 +113,7 @@ table step_for(key: tui.Key) -> Step? {
   else               => none
 }
 
-fn holding_keys(edit app: App) {
+fn carrying_keys(edit app: App) {
   // The outline would move its highlight, and leave the held part behind.
   if ui.has_focus(outline_view.name) {
     ui.intercept_keys(event => {
@@ -108,13 +122,15 @@ fn holding_keys(edit app: App) {
       true
     })
   }
+}
 
-  if ui.is_pressed(:char(' '), help: "drop") or ui.is_pressed(:enter) {
+fn deciding_keys(edit app: App, action: Str) {
+  if ui.is_pressed(:char(' '), help: action) or ui.is_pressed(:enter) {
     app.confirm()
     ui.focus(outline_view.name)
   }
 
-  if ui.is_pressed(:escape, help: "put back") {
+  if ui.is_pressed(:escape, help: "cancel") {
     app.call_off()
     ui.focus(outline_view.name)
   }

@@ -1,6 +1,6 @@
 // A Session runs the view with no terminal.
 import ./condition { Condition }
-import ./samples { all_of, any_of, comparing }
+import ./samples { all_of, any_of, comparing, none_of }
 import ./sheet { Sheet }
 
 const people = """
@@ -151,4 +151,41 @@ test "an edited test is previewed against the old one" {
   _ = desk.press("\r")
   expect desk.app.bench.condition
     == all_of([any_of([in_leeds, in_york]), comparing(2, :at_least, "69")])
+}
+
+test "a group is put around a line, and tidied away again" {
+  var desk = Desk.new(mailing)
+  expect desk.press("t").contains("nothing to tidy")
+  _ = desk.press("{down.repeat(4)}g")
+  expect desk.app.bench.condition == all_of([any_of([in_leeds, in_york]), any_of([retired])])
+  expect desk.press("t").contains("Tidied") and desk.app.bench.condition == mailing
+  _ = desk.press("g")
+  expect desk.app.bench.condition == any_of([mailing])
+}
+
+test "a change of kind is previewed, from the group's line or from one of its tests" {
+  var desk = Desk.new(mailing)
+  expect names_in(desk.press("{down.repeat(each(1, 3))}k"), "Lost") == ["Bob", "Eve"]
+  expect desk.app.bench.condition == mailing
+  expect desk.press("kk").contains("Lost: 0")
+  _ = desk.press("k ")
+  expect desk.app.bench.condition == all_of([none_of([in_leeds, in_york]), retired])
+}
+
+test "a removal is previewed" {
+  var desk = Desk.new(mailing)
+  expect desk.press("x").contains("can't be removed")
+  screen = desk.press("{down.repeat(4)}x")
+  expect screen.contains("x └─ age is at least 65")
+    and names_in(screen, "Gained") == ["Ann", "Cara"]
+  _ = desk.press("\r")
+  expect desk.app.bench.condition == all_of([any_of([in_leeds, in_york])])
+    and desk.app.cursor == [0, 1]
+}
+
+test "an empty group says what it does" {
+  var desk = Desk.new(all_of([any_of([]), none_of([])]))
+  screen = desk.press("")
+  expect screen.contains("ANY of these (empty: nobody passes)")
+  expect screen.contains("NONE of these (empty: everyone passes)")
 }
