@@ -162,4 +162,14 @@ pub fn App.call_off(edit self) {
   @say("Nothing was changed.")
 }
 
+pub fn App.undo(edit self) {
+  @say(if @bench.undo() { "Undone. Press r to redo it." } else { "There's nothing to undo." })
+  @cursor = outline.nearest_place(@bench.condition, @cursor)
+}
+
+pub fn App.redo(edit self) {
+  @say(if @bench.redo() { "Redone." } else { "There's nothing to redo." })
+  @cursor = outline.nearest_place(@bench.condition, @cursor)
+}
+
 fn App.say(edit self, notice: Str) { @notice = notice }

@@ -102,6 +102,8 @@ fn browsing_keys(edit app: App) {
   if ui.is_pressed(:char('k'), help: "kind") { app.try_next_kind() }
   if ui.is_pressed(:char('x'), help: "remove") or ui.is_pressed(:delete) { app.try_removing() }
   if ui.is_pressed(:char('t'), help: "tidy") { app.tidy() }
+  if ui.is_pressed(:char('u'), help: "undo") { app.undo() }
+  if ui.is_pressed(:char('r')) { app.redo() }
   if ui.is_pressed(:char('q'), help: "quit") { ui.quit() }
 }
 

@@ -1,5 +1,6 @@
 // A Session runs the view with no terminal.
 import ./condition { Condition }
+import ./outline
 import ./samples { all_of, any_of, comparing, none_of }
 import ./sheet { Sheet }
 
@@ -188,4 +189,59 @@ test "an empty group says what it does" {
   screen = desk.press("")
   expect screen.contains("ANY of these (empty: nobody passes)")
   expect screen.contains("NONE of these (empty: everyone passes)")
+}
+
+test "undo takes back a change, even the one that made the cursor's line" {
+  var desk = Desk.new(all_of([]))
+  expect desk.press("u").contains("nothing to undo")
+  expect desk.press("{new_retired}\ru").contains("5 selected") and desk.app.cursor == []
+  expect desk.press("r").contains("2 selected")
+}
+
+type Key = up | down | home | tab | enter | escape | letter(Letter) | new_test
+type Letter = e | g | k | r | t | u | x
+
+fn Key.typed(self) -> Text {
+  match self {
+    :up => up
+    :down => down
+    :home => "\x1b[H"
+    :tab => "\t"
+    :enter => "\r"
+    :escape => escape
+    :letter(letter) => letter.name
+    :new_test => new_retired
+  }
+}
+
+fn selected_names(condition: Condition) -> List<Text> {
+  sheet = Sheet.read(people)
+  rows = [0, 1, 2, 3, 4].filter(row => condition.result_for(sheet.records[row]) == :yes)
+  rows.map(row => sheet.text_at(row, 0))
+}
+
+test "whatever is pressed, the screen shows just what Enter then does" (keys: List<Key>) {
+  var desk = Desk.new(mailing)
+  for key in keys.first_items(30) { _ = desk.press(key.typed()) }
+  if desk.app.mode is :browsing { _ = desk.press(" ") }
+  if not desk.app.is_previewing() { return }
+
+  screen = desk.press("")
+  before = selected_names(desk.app.bench.condition)
+  _ = desk.press("\r")
+  after = selected_names(desk.app.bench.condition)
+  expect names_in(screen, "Gained").join(" ")
+    == after.filter(name => not before.has(name)).join(" ")
+  expect names_in(screen, "Lost").join(" ") == before.filter(name => not after.has(name)).join(" ")
+}
+
+test "a held part can go anywhere and back without changing anything else" (moves: List<Bool>) {
+  var desk = Desk.new(mailing)
+  _ = desk.press("{down.repeat(2)} ")
+  for is_up in moves.first_items(20) {
+    _ = desk.press(if is_up { up } else { down })
+    expect desk.app.bench.condition == mailing
+    expect outline.taken_out(desk.app.bench.proposal, desk.app.cursor)
+      == outline.taken_out(mailing, [0, 0])
+  }
 }

@@ -10,6 +10,8 @@ pub type Workbench {
   // What the condition would become. It's the same as the condition while nothing is being tried.
   pub readonly proposal: Condition,
   pub readonly preview: Frozen<Preview>,
+  past: List<Frozen<Condition>> = [],
+  undone: List<Frozen<Condition>> = [],
 }
   // The preview is never out of date.
   claim is_exact(@preview.value, @condition, @proposal, @sheet.records)
@@ -43,7 +45,26 @@ pub fn Workbench.accept(edit self) {
         == (selects(old @condition, record) and not selects(@condition, record))
   }
 
+  if @proposal == @condition { return }
+  @past.push(Frozen.of(@condition))
+  @undone.clear()
   @settle_on(@proposal)
+}
+
+// Returns false if there's nothing to undo.
+pub fn Workbench.undo(edit self) -> Bool {
+  earlier = @past.pop() else return false
+  @undone.push(Frozen.of(@condition))
+  @settle_on(earlier.value)
+  true
+}
+
+// Returns false if there's nothing to redo.
+pub fn Workbench.redo(edit self) -> Bool {
+  later = @undone.pop() else return false
+  @past.push(Frozen.of(@condition))
+  @settle_on(later.value)
+  true
 }
 
 fn Workbench.settle_on(edit self, take condition: Condition) {

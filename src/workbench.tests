@@ -20,3 +20,15 @@ test "a proposal that's withdrawn leaves no trace" {
   bench.withdraw()
   expect bench.preview.value == Preview { selected: [0], undecided: [], gained: [], lost: [] }
 }
+
+test "undo and redo go through the changes, and a new change ends redo" {
+  var bench = trying_any()
+  bench.accept()
+  bench.accept()  // This changes nothing, so it isn't a step.
+  expect bench.undo() and bench.condition == all_of([a, b]) and not bench.undo()
+  expect bench.redo() and bench.condition == any_of([a, b]) and not bench.redo()
+  expect bench.undo()
+  bench.propose(all_of([a]))
+  bench.accept()
+  expect not bench.redo()
+}
