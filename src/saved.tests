@@ -1,0 +1,44 @@
+import ./samples { Shape, a, all_of, any_of, b, comparing, none_of }
+
+const columns: List<Text> = ["a", "b", "c"]
+
+test "the file has the sentence and the condition" {
+  condition = all_of([
+    comparing(0, :at_least, "65"),
+    none_of([:test(Test { column: 1, question: :is_blank })]),
+  ])
+  expect json.parse(encode(condition, ["age", "email"])).root().json()
+    == `{"sentence":"Select the records where age is at least 65 and email is filled in.","condition":{"all_of":[{"compare":{"column":"age","comparison":"at_least","value":"65"}},{"none_of":[{"is_blank":"email"}]}]}}`
+}
+
+test "what's saved reads back the same" (shapes: List<Shape>, comparison: Comparison, value: Text) {
+  question = Question.comparing(comparison, value) catch _ { Question.is_filled_in }
+  condition = any_of(shapes.map(shape => shape.condition()) + [:test(Test { column: 1, question })])
+  expect decode(encode(condition, columns), columns) == condition
+}
+
+test "columns are found by name" {
+  expect decode(encode(all_of([a]), columns), ["c", "A"]) == all_of([b])
+  expect decode(encode(all_of([a]), columns), ["b"]) fails Invalid {
+    reason: `it tests "a", and the table has no such column`,
+  }
+}
+
+test "a file that isn't a condition is refused" {
+  good = encode(all_of([comparing(0, :at_least, "65")]), columns)
+  bad: Text = each(
+    "",
+    "a,b\n1,2\n",
+    good.replace("65", "old"),
+    good.replace("all_of", "most_of"),
+    good[..good.size - 9],
+  )
+  expect decode(bad, columns) fails Invalid { .. }
+}
+
+test "a condition is refused rather than saved if it's too deep to read back" {
+  var condition = a
+  for _ in 0..255 { condition = none_of([condition]) }
+  expect decode(encode(condition, columns), columns) == condition
+  expect encode(none_of([condition]), columns) fails TooDeep {}
+}
