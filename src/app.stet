@@ -1,5 +1,6 @@
 // The state of the interface, and what the user can do to it.
 import ./condition { Condition, Kind }
+import ./condition_file { ConditionFile }
 import ./form { Form }
 import ./outline { Place }
 import ./records_view { Position }
@@ -10,11 +11,18 @@ import ./workbench { Workbench }
 // A test or a group that's being moved, and the condition without it.
 pub data Hand { part: Condition, rest: Condition }
 
-pub type Mode = browsing | filling_in(Form) | holding(Hand) | changing_kind | removing
+pub type Mode =
+  | browsing
+  | filling_in(Form)
+  | holding(Hand)
+  | changing_kind
+  | removing
+  | asking_to_save
 
 pub data App {
   bench: Workbench,
   table_name: Text,
+  file: ConditionFile,
   mode: Mode = :browsing,
   // The highlighted line of the outline. That's where the held part is, if there is one.
   cursor: Place = [],
@@ -25,8 +33,8 @@ pub data App {
   records_at: Position = Position {},
 }
 
-pub fn App.new(take sheet: Sheet, table_name: Str, condition: Condition) -> App {
-  App { bench: Workbench.new(sheet, condition), table_name }
+pub fn App.new(take sheet: Sheet, table_name: Str, take file: ConditionFile) -> App {
+  App { bench: Workbench.new(sheet, file.condition), table_name, file }
 }
 
 pub fn App.start_new_test(edit self) { @mode = :filling_in(Form {}) }
@@ -72,7 +80,7 @@ fn App.hold(edit self, take hand: Hand, take gap: Place) {
 
 pub fn App.is_previewing(self) -> Bool {
   match @mode {
-    :browsing | :filling_in(_) => false
+    :browsing | :filling_in(_) | :asking_to_save => false
     :holding(_) | :changing_kind | :removing => true
   }
 }
@@ -170,6 +178,27 @@ pub fn App.undo(edit self) {
 pub fn App.redo(edit self) {
   @say(if @bench.redo() { "Redone." } else { "There's nothing to redo." })
   @cursor = outline.nearest_place(@bench.condition, @cursor)
+}
+
+pub fn App.has_unsaved_changes(self) -> Bool { @bench.condition != @file.condition }
+
+// Returns false if it couldn't be saved.
+pub fn App.save(edit self) -> Bool {
+  @file.save(@bench.condition, @bench.sheet.columns) catch problem {
+    @say("Not saved: {problem.message()}")
+    return false
+  }
+
+  @say("Saved the condition and its sentence in {@file.name}.")
+  true
+}
+
+// Returns true if the program can end now, and otherwise asks about the unsaved changes.
+pub fn App.request_quit(edit self) -> Bool {
+  if @is_previewing() { @call_off() }
+  if not @has_unsaved_changes() { return true }
+  @mode = :asking_to_save
+  false
 }
 
 fn App.say(edit self, notice: Str) { @notice = notice }

@@ -1,4 +1,4 @@
-// sieve TABLE
+// sieve TABLE CONDITION
 //
 // Builds a condition that selects records from a table.
 import cli
@@ -8,13 +8,17 @@ import system
 import terminal
 import extra/term_ui as ui
 import ./app { App }
+import ./condition_file { ConditionFile }
+import ./saved
+import ./sentence
 import ./sheet { Sheet }
 import ./view
 
 // Builds a condition that selects records from TABLE, a CSV file with a row of headings.
-data Options { table: cli.File }
+// It's saved in CONDITION, a JSON file, which is opened first if it exists.
+data Options { table: cli.File, condition: cli.File }
 
-Options is cli.Cli { table as "TABLE" }
+Options is cli.Cli { table as "TABLE", condition as "CONDITION" }
 
 type Failure { message: Text }
 
@@ -41,9 +45,32 @@ fn load_sheet(file: cli.File) -> Sheet {
   }
 }
 
+fn open_condition(file: cli.File, columns: [Text]) -> ConditionFile {
+  ConditionFile.open(file.path(), file.text(), columns) catch e {
+    fail Failure {
+      message: match e {
+        io.Error(error) => "can't read the condition: {error}"
+        saved.Invalid(invalid) => "can't use {file.text()}: {invalid.reason}"
+      },
+    }
+  }
+}
+
 fn run(options: Options) -> ui.Ending {
-  var app = App.new(load_sheet(options.table), options.table.text(), :group(:all_of, []))
-  run_on_screen(edit app) catch e { fail Failure { message: "can't use the terminal: {e}" } }
+  sheet = load_sheet(options.table)
+  file = open_condition(options.condition, sheet.columns)
+  var app = App.new(sheet, options.table.text(), file)
+  ending = run_on_screen(edit app) catch e {
+    fail Failure { message: "can't use the terminal: {e}" }
+  }
+
+  // A signal gives no chance to ask, so this leaves enough to build the condition again.
+  if app.has_unsaved_changes() {
+    unsaved = sentence.describe(app.bench.condition, app.bench.sheet.columns)
+    Log.line("Not saved: {system.unquoted_line(unsaved)}")
+  }
+
+  ending
 }
 
 fn main() -> u8 {

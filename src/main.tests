@@ -9,7 +9,7 @@ fn disk_with_table() -> FakeDisk {
   disk
 }
 
-with Env = FakeEnv { vars: Map(), arguments: ["people.csv"] },
+with Env = FakeEnv { vars: Map(), arguments: ["people.csv", "mailing.json"] },
   Fs, Disk, FileInfo, FileControl = disk_with_table(),
   Log = FakeLog.new(),
   Signals = FakeSignals.new(),
@@ -48,4 +48,34 @@ test "it says what's wrong with a table" {
   Fs.files["people.csv"] = copy "name,age\nAnn\n".bytes
   expect main() == 1
     and Log.lines.any(line => line.contains("people.csv") and line.contains("line 2"))
+}
+
+// Makes the test `name is "Ann"`, and drops it.
+const only_ann = "n\r\rAnn\r\r"
+
+test "a condition is saved with its sentence, and opened again" {
+  run_as_written()
+  Stdin.after(1s, "{only_ann}sq")
+  expect main() == 0
+  expect Fs.files["mailing.json"].contains(`"Select the records where name is \"Ann\"."`)
+
+  Stdout.out.clear()
+  Stdin.after(1s, "q")
+  expect main() == 0 and Stdout.out.contains("1 selected of 2")
+}
+
+test "a file that isn't a condition is left alone, even if it's the table" {
+  run_as_written()
+  Env.arguments = ["people.csv", "people.csv"]
+  before = Fs.files["people.csv"]
+  Stdin.after(1s, "sq")
+  expect main() == 1 and Fs.files["people.csv"] == before
+}
+
+test "unsaved work is printed if the program is stopped" {
+  run_as_written()
+  Stdin.after(1s, only_ann)
+  if each(true, false) { Signals.after(2s, :term) } else { Stdin.after(2s, "\x03\x03") }
+  expect main() == 130 and not Fs.files.has("mailing.json")
+  expect Log.lines.has("Not saved: Select the records where name is \"Ann\".")
 }

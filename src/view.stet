@@ -1,4 +1,5 @@
 // What the screen shows, and what each key does.
+import unicode
 import extra/term_ui as ui
 import extra/tui { Style }
 import ./app { App, Step }
@@ -8,12 +9,15 @@ import ./records_view
 import ./sentence
 import ./workbench { Workbench }
 
+const max_file_label = 32
+
 // This runs again after every key, so it changes the state only inside a handler.
 pub fn show(edit app: App) {
-  // A notice lasts until the next key.
-  ui.intercept_keys(_ => {
-    app.notice.clear()
-    false
+  ui.intercept_keys(event => {
+    app.notice.clear()  // A notice lasts until the next key.
+
+    // Ctrl-C asks about unsaved changes once. Otherwise it's left to end the program.
+    event is :key(:char('c'), :ctrl) and app.mode is not :asking_to_save and not app.request_quit()
   })
 
   header(app)
@@ -33,7 +37,7 @@ pub fn show(edit app: App) {
     records_view.undecided(app.bench, edit app.records_at)
   })
 
-  ui.label(status(app), style: Style { bold: true })
+  ui.text(status(app), style: Style { bold: true })
   ui.key_help()
 
   match app.mode {
@@ -48,6 +52,7 @@ pub fn show(edit app: App) {
       deciding_keys(edit app, "keep this kind")
     }
     :removing => deciding_keys(edit app, "remove")
+    :asking_to_save => save_question(edit app)
   }
 }
 
@@ -57,8 +62,18 @@ fn header(app: App) {
   before = now - preview.gained.size + preview.lost.size
   change = if app.is_previewing() { "{before.with_commas()} → " } else { "" }
   total = app.bench.sheet.records.size.with_noun("record", "records")
-  ui.label("{change}{now.with_commas()} selected of {total} in {app.table_name}", style: Style {
-    bold: true,
+  state = if app.has_unsaved_changes() {
+    "not saved"
+  } else if app.file.exists() {
+    "saved"
+  } else {
+    "new"
+  }
+
+  ui.row(gap: 2, () => {
+    ui.label("{change}{now.with_commas()} selected of {total}", style: Style { bold: true })
+    ui.label(app.table_name, style: Style { dim: true }, width: :fill)
+    ui.label(unicode.truncate_start("{app.file.name} ({state})", max_file_label))
   })
 }
 
@@ -72,7 +87,7 @@ fn status(app: App) -> Text {
   if not app.notice.is_empty() { return app.notice }
   match app.mode {
     :browsing if app.bench.condition is :group(_, []) => "Press n to make your first test."
-    :browsing | :filling_in(_) => ""
+    :browsing | :filling_in(_) | :asking_to_save => " "
     :holding(_) => "Move it with ↑ and ↓. Nothing changes until you drop it."
     :changing_kind => "This is what that kind of group would do."
     :removing => "This is what removing it would do."
@@ -104,7 +119,22 @@ fn browsing_keys(edit app: App) {
   if ui.is_pressed(:char('t'), help: "tidy") { app.tidy() }
   if ui.is_pressed(:char('u'), help: "undo") { app.undo() }
   if ui.is_pressed(:char('r')) { app.redo() }
-  if ui.is_pressed(:char('q'), help: "quit") { ui.quit() }
+  if ui.is_pressed(:char('s'), help: "save") { _ = app.save() }
+  if ui.is_pressed(:char('q'), help: "quit") and app.request_quit() { ui.quit() }
+}
+
+fn save_question(edit app: App) {
+  ui.dialog("save", "Save before you quit?", () => {
+    ui.text("Your latest changes aren't in {app.file.name}.")
+    if ui.is_pressed(:char('y'), help: "save and quit") {
+      if app.save() { ui.quit() } else { app.mode = :browsing }
+    }
+
+    if ui.is_pressed(:char('n'), help: "just quit") { ui.quit() }
+    if ui.is_pressed(:escape, help: "go back") { app.mode = :browsing }
+    ui.separator()
+    ui.key_help()
+  })
 }
 
 table step_for(key: tui.Key) -> Step? {

@@ -1,8 +1,13 @@
 // A Session runs the view with no terminal.
+import system { FakeDisk }
 import ./condition { Condition }
+import ./condition_file { ConditionFile }
 import ./outline
 import ./samples { all_of, any_of, comparing, none_of }
+import ./saved
 import ./sheet { Sheet }
+
+with Fs, Disk, FileInfo, FileControl = FakeDisk.new()
 
 const people = """
   name,city,age
@@ -27,11 +32,12 @@ const mailing = all_of([any_of([in_leeds, in_york]), retired])
 
 type Desk { app: App, session: ui.Session }
 
+// Starts with this condition in the file.
 fn Desk.new(condition: Condition) -> Desk {
-  Desk {
-    app: App.new(Sheet.read(people), "people.csv", condition),
-    session: ui.Session.new((80, 24)),
-  }
+  sheet = Sheet.read(people)
+  Fs.files["mailing.json"] = saved.encode(condition, sheet.columns).into_bytes()
+  file = ConditionFile.open("mailing.json", "mailing.json", sheet.columns)
+  Desk { app: App.new(sheet, "people.csv", file), session: ui.Session.new((80, 24)) }
 }
 
 // Types the keys, and returns the text on the screen.
@@ -56,7 +62,7 @@ fn names_in(screen: Str, title: Str) -> List<Str> {
 test "the screen shows the condition, the sentence and each record's result" {
   var desk = Desk.new(mailing)
   screen = desk.press("")
-  expect screen.contains("2 selected of 5 records in people.csv")
+  expect screen.contains("2 selected of 5 records  people.csv")
   expect screen.contains("│  └─ city is \"York\"") and screen.contains("Select the records where")
   expect ["· 1 Ann   Leeds  34", "✓ 2 Bob", "? 3 Cara"].all(line => screen.contains(line))
   expect names_in(screen, "Undecided") == ["Cara"]
@@ -244,4 +250,45 @@ test "a held part can go anywhere and back without changing anything else" (move
     expect outline.taken_out(desk.app.bench.proposal, desk.app.cursor)
       == outline.taken_out(mailing, [0, 0])
   }
+}
+
+fn in_file() -> Condition {
+  saved.decode(Fs.files["mailing.json"], ["name", "city", "age"])
+}
+
+test "s saves, and the header says whether that's needed" {
+  var desk = Desk.new(all_of([]))
+  expect desk.press("{new_retired}s").contains("mailing.json (saved)") and in_file() == all_of([])
+  expect desk.press("\r").contains("mailing.json (not saved)")
+  expect desk.press("s").contains("mailing.json (saved)") and in_file() == all_of([retired])
+  _ = desk.press("q")
+  expect desk.session.has_quit()
+}
+
+test "quitting asks about unsaved changes" {
+  var desk = Desk.new(all_of([]))
+  expect desk.press("{new_retired}\r{each("q", "\x03", " \x03")}").contains("Save before you quit?")
+  answer = each("y", "n", escape)
+  _ = desk.press(answer)
+  expect desk.session.has_quit() == (answer != escape)
+  expect in_file() == all_of(if answer == "y" { [retired] } else { [] })
+}
+
+test "a save that fails doesn't quit, and can be tried again" {
+  var desk = Desk.new(all_of([]))
+  Fs.free_bytes = 0
+  screen = desk.press("{new_retired}\rqy")
+  expect screen.contains("Not saved:") and screen.contains("(not saved)")
+  expect not desk.session.has_quit() and in_file() == all_of([])
+  Fs.free_bytes = 1 << 20
+  _ = desk.press("s")
+  expect in_file() == all_of([retired])
+}
+
+test "someone else's save isn't replaced without a warning" {
+  var desk = Desk.new(all_of([])), other = Desk.new(all_of([]))
+  _ = other.press("{new_retired}\rs")
+  expect desk.press("gs").contains("something else has changed") and in_file() == all_of([retired])
+  _ = desk.press("s")
+  expect in_file() == any_of([all_of([])])
 }

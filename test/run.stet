@@ -1,6 +1,5 @@
-// Types into the built program, PROGRAM, on a terminal of its own, and checks what it draws.
-//
-// Keep this to starting, a key or two and quitting. Test whole screens with a ui.Session.
+// Types into the built program, PROGRAM, on a terminal of its own, and checks what it draws
+// and saves.
 import exec
 import io
 import net
@@ -27,13 +26,18 @@ fn main() {
   }
 
   io.save("people.csv", "name,age\nAnn,34\nBob,\nCara,70\n")
-  :started(child) = exec.start("{program} people.csv", options) else panic("it didn't start")
+  :started(child) =
+    exec.start("{program} people.csv mailing.json", options) else panic("it didn't start")
   terminal = Exec.stream(child, :input) else panic("it has no terminal")
   var screen = tui.Pane.new(80, 24, 0)
   wait_for(terminal, edit screen, "3 records")
-  terminal.add("q".bytes)
+  terminal.add("n\x1b[B\r\r70\r".bytes)
+  wait_for(terminal, edit screen, "Lost: 2")
+  terminal.add(" sq".bytes)
 
   // Read to the end, since it can't end while the terminal's buffer is full.
   while tasks.limit_waits(10s, () => terminal.next()) is not none {}
   if not exec.wait_for_end(child) is :exited(0) { panic("it didn't end cleanly") }
+  saved = io.read_text("mailing.json")
+  if not saved.contains("Select the records where age is 70.") { panic("it saved {saved}") }
 }
