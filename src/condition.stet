@@ -52,6 +52,17 @@ pub fn Condition.result_for(self, record: Record) -> Truth {
   }
 }
 
+// Returns the columns that leave the record undecided. A blank in a group that's decided anyway
+// isn't one of them.
+pub fn Condition.undecided_columns(self, record: Record) -> List<Size> {
+  if @result_for(record) != :unknown { return [] }
+  match self {
+    :test(test) => [test.column]
+    :group(_, members) =>
+      Set.of(members.flat_map(member => member.undecided_columns(record))).keys()
+  }
+}
+
 // Says that `filled` is the record with some of its blanks filled in.
 pub spec fn fills_blanks(record: Record, filled: Record) -> Bool {
   filled.size == record.size

@@ -4,6 +4,7 @@ import extra/tui { Run, Style }
 import ./app { App }
 import ./condition { Condition, Kind }
 import ./outline
+import ./records_view
 import ./sentence
 
 pub const name = "outline"
@@ -18,23 +19,42 @@ table heading(kind: Kind) -> (Str, tui.Color) {
   :none_of => ("NONE", :magenta)
 }
 
+// While a record is highlighted below, each line shows its result for that record.
 pub fn show(edit app: App) {
-  ui.panel("Condition", width: :weighted(3), () => {
+  // During a removal, the outline isn't the condition that the lists below are for.
+  row = if app.mode is :removing {
+    none
+  } else {
+    records_view.focused_row(app.bench, app.records_at)
+  }
+
+  title = if row is some(at) {
+    "Condition, for {records_view.summary(app.bench.sheet.value, at).trim()}"
+  } else {
+    "Condition"
+  }
+
+  ui.panel(title, width: :weighted(3), () => {
     root = app.outlined()
     places = outline.places(root)
     current = places.find(app.cursor) else panic("the cursor is always on a line")
     chosen = ui.list(name, places.size, current, line => {
-      ui.styled_text(line_runs(app, root, places[line]), wraps: false)
+      ui.styled_text(line_runs(app, root, places[line], row), wraps: false)
     })
 
     if app.mode is :browsing { app.cursor = places[chosen] }
   })
 }
 
-fn line_runs(app: App, root: Condition, place: [Size]) -> List<Run> {
+fn line_runs(app: App, root: Condition, place: [Size], row: Size?) -> List<Run> {
   (sign, style) = emphasis(app, place)
   var runs = [Run { text: sign, style: Style { ..style, strike: false } }] + branches(root, place)
-  match outline.part_at(root, place) {
+  part = outline.part_at(root, place)
+  if row is some(at) {
+    runs.push(records_view.mark(part.result_for(app.bench.sheet.records[at])))
+  }
+
+  match part {
     :test(test) => {
       text = sentence.describe_test(test, app.bench.sheet.columns)
       runs.push(Run { text, style })

@@ -21,6 +21,18 @@ pub data Position {
   undecided: Size = 0,
 }
 
+// Returns the record that's highlighted in the panel that has the focus, if it's one of these.
+pub fn focused_row(bench: Workbench, position: Position) -> Size? {
+  if ui.has_focus("Gained") { return bench.preview.gained.get(position.gained) }
+  if ui.has_focus("Lost") { return bench.preview.lost.get(position.lost) }
+  if ui.has_focus("Undecided") { return bench.preview.undecided.get(position.undecided) }
+  if ui.has_focus("Records") and position.row < bench.sheet.records.size {
+    position.row
+  } else {
+    none
+  }
+}
+
 pub fn mark(result: Truth) -> Run {
   match result {
     :yes => Run { text: "✓ ", style: Style { color: :green, bold: true } }
@@ -41,7 +53,7 @@ pub fn table(bench: Workbench, edit position: Position) {
     widths = List.filled_by(sheet.columns.size - first, at => column_width(sheet, first + at))
     headings = cells(widths, at => sheet.columns[first + at])
     ui.label("  {numbered(sheet, "#")} {headings}", style: Style { bold: true })
-    position.row = ui.list("records", sheet.records.size, position.row, row => {
+    position.row = ui.list("Records", sheet.records.size, position.row, row => {
       text = "{numbered(sheet, "{row + 1}")} {cells(widths, at => sheet.text_at(row, first + at))}"
       ui.styled_text(
         [mark(bench.proposal.result_for(sheet.records[row])), Run { text }],
@@ -76,7 +88,19 @@ pub fn lost(bench: Workbench, edit position: Position) {
 
 pub fn undecided(bench: Workbench, edit position: Position) {
   listing("Undecided", :yellow, bench.preview.undecided, edit position.undecided, row => {
-    [Run { text: summary(bench.sheet.value, row) }]
+    sheet = bench.sheet.value
+    reasons = bench.proposal.undecided_columns(sheet.records[row]).map(column => {
+      if sheet.records[row][column] is none {
+        "no {sheet.columns[column]}"
+      } else {
+        "can't compare {sheet.columns[column]}"
+      }
+    })
+
+    [
+      Run { text: "{numbered(sheet, "{row + 1}")} {sheet.text_at(row, 0)}" },
+      Run { text: ": {reasons.join(", ")}", style: Style { color: :yellow } },
+    ]
   })
 }
 
@@ -99,7 +123,7 @@ fn listing(
   )
 }
 
-fn summary(sheet: Sheet, row: Size) -> Text {
+pub fn summary(sheet: Sheet, row: Size) -> Text {
   texts = List.filled_by(sheet.columns.size, column => sheet.text_at(row, column))
   "{numbered(sheet, "{row + 1}")} {texts.filter(text => not text.is_empty()).join(", ")}"
 }

@@ -292,3 +292,21 @@ test "someone else's save isn't replaced without a warning" {
   _ = desk.press("s")
   expect in_file() == any_of([all_of([])])
 }
+
+test "an undecided record says which columns leave it so" {
+  var desk = Desk.new(any_of([mailing, all_of([in_york, retired]), comparing(0, :at_least, "5")]))
+  desk.session.resize((160, 24))
+  screen = desk.press("")
+  expect screen.contains("3 Cara: no age, can't compare name ")
+
+  // Dev has no city, but he's too young for that to matter.
+  expect screen.contains("4 Dev: can't compare name ")
+}
+
+test "the outline shows how a highlighted record fares on each line" {
+  var desk = Desk.new(mailing)
+  screen = desk.press(each("\t\t{down.repeat(2)}", "\t\t\t"))
+  expect screen.contains("Condition, for 3 Cara, Leeds")
+  lines = ["? ALL", "✓ ANY", "✓ city is \"Leeds\"", "· city is \"York\"", "? age is at least 65"]
+  expect lines.all(line => screen.contains(line))
+}
