@@ -53,7 +53,7 @@ fn value_input(edit form: Form) -> Bool {
   is_entered = ui.text_input(
     "value",
     edit form.value,
-    placeholder: "type a value",
+    placeholder: "type a value, and press Enter",
     history: form.examples.reversed(),
   )
   if not form.problem.is_empty() { ui.text(form.problem, style: Style { color: :red }) }

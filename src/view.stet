@@ -1,8 +1,8 @@
 // What the screen shows, and what each key does.
 import unicode
 import extra/term_ui as ui
-import extra/tui { Style }
-import ./app { App, Step }
+import extra/tui { Run, Style }
+import ./app { App, Mode, Step }
 import ./form_view
 import ./outline_view
 import ./records_view
@@ -37,21 +37,21 @@ pub fn show(edit app: App) {
     records_view.undecided(app.bench, edit app.records_at)
   })
 
-  ui.text(status(app), style: Style { bold: true })
-  ui.key_help()
+  ui.text(status(app), style: Style { bold: not app.notice.is_empty() })
+  key_bar(app.mode)
 
   match app.mode {
     :browsing => browsing_keys(edit app)
     :filling_in(_) => test_form(edit app)
     :holding(_) => {
       carrying_keys(edit app)
-      deciding_keys(edit app, "drop")
+      deciding_keys(edit app)
     }
     :changing_kind => {
-      if ui.is_pressed(:char('k'), help: "next kind") { app.try_next_kind() }
-      deciding_keys(edit app, "keep this kind")
+      if ui.is_pressed(:char('k')) { app.try_next_kind() }
+      deciding_keys(edit app)
     }
-    :removing => deciding_keys(edit app, "remove")
+    :removing => deciding_keys(edit app)
     :asking_to_save => save_question(edit app)
   }
 }
@@ -87,11 +87,57 @@ fn status(app: App) -> Text {
   if not app.notice.is_empty() { return app.notice }
   match app.mode {
     :browsing if app.bench.condition is :group(_, []) => "Press n to make your first test."
-    :browsing | :filling_in(_) | :asking_to_save => " "
-    :holding(_) => "Move it with ↑ and ↓. Nothing changes until you drop it."
+    :browsing => "✓ selected, ? undecided, · left out. Tab to a record to see why."
+    :filling_in(_) | :asking_to_save => " "
+    :holding(_) => "This is what dropping it here would do. Nothing has changed yet."
     :changing_kind => "This is what that kind of group would do."
     :removing => "This is what removing it would do."
   }
+}
+
+// This always takes two rows, so that the panels don't jump when something is picked up.
+fn key_bar(mode: Mode) {
+  match mode {
+    :browsing => {
+      keys([
+        ("n", "new test"),
+        ("space", "pick up"),
+        ("e", "edit"),
+        ("x", "remove"),
+        ("g", "put in a group"),
+        ("k", "all/any/none"),
+      ])
+      keys([
+        ("t", "tidy"),
+        ("u", "undo"),
+        ("r", "redo"),
+        ("s", "save"),
+        ("q", "quit"),
+        ("tab", "next panel"),
+        ("←→", "scroll the table"),
+      ])
+    }
+    :holding(_) => preview_keys([("↑↓", "move"), ("space", "drop")])
+    :changing_kind => preview_keys([("k", "next kind"), ("space", "keep this kind")])
+    :removing => preview_keys([("space", "remove")])
+    :filling_in(_) | :asking_to_save => ui.column(height: :fixed(2), () => {})
+  }
+}
+
+fn preview_keys(own: [(Str, Str)]) {
+  keys(own)
+  keys([("escape", "cancel"), ("tab", "scroll the lists")])
+}
+
+fn keys(pairs: [(Str, Str)]) {
+  var runs = List<Run>()
+  for (key, action) in pairs {
+    if not runs.is_empty() { runs.push(Run { text: "  " }) }
+    runs.push(Run { text: key, style: Style { bold: true } })
+    runs.push(Run { text: " {action}", style: Style { dim: true } })
+  }
+
+  ui.styled_text(runs, wraps: false)
 }
 
 fn test_form(edit app: App) {
@@ -106,21 +152,21 @@ fn test_form(edit app: App) {
 }
 
 fn browsing_keys(edit app: App) {
-  if ui.is_pressed(:char('n'), help: "new test") { app.start_new_test() }
-  if ui.is_pressed(:char(' '), help: "pick up") or ui.is_pressed(:enter) {
+  if ui.is_pressed(:char('n')) { app.start_new_test() }
+  if ui.is_pressed(:char(' ')) or ui.is_pressed(:enter) {
     app.pick_up()
     ui.focus(outline_view.name)
   }
 
-  if ui.is_pressed(:char('e'), help: "edit") { app.start_editing() }
-  if ui.is_pressed(:char('g'), help: "group") { app.add_group() }
-  if ui.is_pressed(:char('k'), help: "kind") { app.try_next_kind() }
-  if ui.is_pressed(:char('x'), help: "remove") or ui.is_pressed(:delete) { app.try_removing() }
-  if ui.is_pressed(:char('t'), help: "tidy") { app.tidy() }
-  if ui.is_pressed(:char('u'), help: "undo") { app.undo() }
+  if ui.is_pressed(:char('e')) { app.start_editing() }
+  if ui.is_pressed(:char('g')) { app.add_group() }
+  if ui.is_pressed(:char('k')) { app.try_next_kind() }
+  if ui.is_pressed(:char('x')) or ui.is_pressed(:delete) { app.try_removing() }
+  if ui.is_pressed(:char('t')) { app.tidy() }
+  if ui.is_pressed(:char('u')) { app.undo() }
   if ui.is_pressed(:char('r')) { app.redo() }
-  if ui.is_pressed(:char('s'), help: "save") { _ = app.save() }
-  if ui.is_pressed(:char('q'), help: "quit") and app.request_quit() { ui.quit() }
+  if ui.is_pressed(:char('s')) { _ = app.save() }
+  if ui.is_pressed(:char('q')) and app.request_quit() { ui.quit() }
 }
 
 fn save_question(edit app: App) {
@@ -156,13 +202,13 @@ fn carrying_keys(edit app: App) {
   }
 }
 
-fn deciding_keys(edit app: App, action: Str) {
-  if ui.is_pressed(:char(' '), help: action) or ui.is_pressed(:enter) {
+fn deciding_keys(edit app: App) {
+  if ui.is_pressed(:char(' ')) or ui.is_pressed(:enter) {
     app.confirm()
     ui.focus(outline_view.name)
   }
 
-  if ui.is_pressed(:escape, help: "cancel") {
+  if ui.is_pressed(:escape) {
     app.call_off()
     ui.focus(outline_view.name)
   }

@@ -310,3 +310,20 @@ test "the outline shows how a highlighted record fares on each line" {
   lines = ["? ALL", "✓ ANY", "✓ city is \"Leeds\"", "· city is \"York\"", "? age is at least 65"]
   expect lines.all(line => screen.contains(line))
 }
+
+test "every key is listed at 80 columns, and the panels keep their size" {
+  var desk = Desk.new(mailing)
+  browsing = desk.press(down)
+  expect browsing.contains("k all/any/none") and browsing.contains("scroll the table")
+  changing = desk.press(each(" ", "k", "x", "n"))
+  expect changing.lines()[20].starts_with("╰") and browsing.lines()[20].starts_with("╰")
+}
+
+test "a tiny terminal and a table with no records can be used" {
+  sheet = Sheet.read("name\n")
+  file = ConditionFile.open("new.json", "new.json", sheet.columns)
+  session = ui.Session.new((each(1, 20, 80), each(1, 6, 24)))
+  var desk = Desk { app: App.new(sheet, "empty.csv", file), session }
+  _ = desk.press("n\r\rAnn\r\t\t\r\t\t{down}{right}s")
+  expect saved.decode(Fs.files["new.json"], ["name"]) == all_of([comparing(0, :equals, "Ann")])
+}
