@@ -1,0 +1,96 @@
+#!/usr/bin/env python3
+"""Types into the built program, $PROGRAM, with a long table and then a wide one, and checks its
+counts against SQLite, which also treats a blank (NULL) as unknown."""
+import csv
+import fcntl
+import json
+import os
+import pty
+import random
+import select
+import sqlite3
+import struct
+import subprocess
+import termios
+import time
+
+UP, DOWN = "\x1b[A", "\x1b[B"
+REDRAW = "\x0c"
+
+
+class Program:
+    def __init__(self, *arguments):
+        self.keyboard, terminal = pty.openpty()
+        fcntl.ioctl(terminal, termios.TIOCSWINSZ, struct.pack("4H", 30, 120, 0, 0))
+        command = [os.environ["PROGRAM"], *arguments]
+        self.process = subprocess.Popen(command, stdin=terminal, stdout=terminal)
+        os.close(terminal)
+
+    def press(self, keys, *expected):
+        """Types the keys, and waits until all of the texts have been drawn."""
+        start, output = time.monotonic(), b""
+        os.write(self.keyboard, (keys + REDRAW if keys else "").encode())
+        while not all(text.encode() in output for text in expected):
+            if not select.select([self.keyboard], [], [], 30)[0]:
+                self.process.kill()
+                raise SystemExit(f"it didn't show {expected}, but {output[-4000:].decode(errors='replace')!r}")
+            output += os.read(self.keyboard, 1 << 16)
+        print(f"{time.monotonic() - start:.2f} s: {expected}")
+
+    def save_and_quit(self):
+        os.write(self.keyboard, b"sq")
+        try:
+            while os.read(self.keyboard, 1 << 16):
+                pass
+        except OSError:
+            pass  # On Linux, this is how a read says that the program has closed the terminal.
+        assert self.process.wait() == 0
+
+
+def check(record_count, extra_columns):
+    rng = random.Random(1)
+    rows = [
+        [f"Person {n}", rng.choice(["Leeds", "York", None]), rng.choice([None, *range(18, 90)])]
+        + [rng.choice(["yes", "no", None])]
+        + [rng.randrange(10_000) for _ in range(extra_columns)]
+        for n in range(record_count)
+    ]
+    headings = ["name", "city", "age", "member"] + [f"extra {n}" for n in range(extra_columns)]
+    with open("people.csv", "w", newline="") as file:
+        csv.writer(file).writerows([headings] + rows)
+
+    database = sqlite3.connect(":memory:")
+    database.execute("create table people (city, age, member)")
+    database.executemany("insert into people values (?, ?, ?)", [row[1:4] for row in rows])
+
+    def count(where):
+        return f"{database.execute(f'select count(*) from people where {where}').fetchone()[0]:,} "
+
+    def preview(old, new):
+        return (
+            "Gained: " + count(f"({new}) is 1 and ({old}) is not 1"),
+            "Lost: " + count(f"({old}) is 1 and ({new}) is not 1"),
+            "Undecided: " + count(f"({new}) is null"),
+        )
+
+    leeds, retired, member = "city = 'Leeds'", "age >= 65", "member = 'yes'"
+    both, either = f"{leeds} and {retired}", f"{leeds} and ({retired} or {member})"
+    name = f"{record_count}.json"
+    program = Program("people.csv", name)
+    program.press("", count("1") + "selected")
+    program.press(f"n{DOWN}\r\rLeeds\r", *preview("1", leeds))
+    program.press(f" n{DOWN * 2}\r{DOWN * 7}\r65\r", *preview(leeds, both))
+    program.press(f" gn{DOWN * 3}\r\ryes\r", *preview(both, either))
+    program.press(DOWN, *preview(both, f"{both} and {member}"))
+    program.press(f"{UP} k", *preview(either, f"{leeds} and not ({retired} or {member})"))
+    program.press("kk t", count(either) + "selected", "Records")
+    program.save_and_quit()
+    with open(name) as file:
+        assert json.load(file)["sentence"] == (
+            'Select the records where city is "Leeds", '
+            'and either age is at least 65 or member is "yes".'
+        )
+
+
+check(record_count=100_000, extra_columns=6)
+check(record_count=200, extra_columns=1_000)
