@@ -22,6 +22,7 @@ pub type Mode =
 pub data App {
   bench: Workbench,
   table_name: Text,
+  column_widths: List<Int>,
   file: ConditionFile,
   mode: Mode = :browsing,
   // The highlighted line of the outline. That's where the held part is, if there is one.
@@ -34,7 +35,8 @@ pub data App {
 }
 
 pub fn App.new(take sheet: Sheet, table_name: Str, take file: ConditionFile) -> App {
-  App { bench: Workbench.new(sheet, file.condition), table_name, file }
+  column_widths = records_view.column_widths(sheet)
+  App { bench: Workbench.new(sheet, file.condition), table_name, column_widths, file }
 }
 
 pub fn App.start_new_test(edit self) { @mode = :filling_in(Form {}) }

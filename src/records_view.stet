@@ -6,11 +6,7 @@ import ./column_test { Truth }
 import ./sheet { Sheet }
 import ./workbench { Workbench }
 
-const max_column_width = 24
-
-// Widths are taken from this many records at the top, so that a long table draws as fast as a short
-// one.
-const measured_records = 100
+const max_column_width = 40
 
 // Where the user has scrolled to in each panel.
 pub data Position {
@@ -41,7 +37,7 @@ pub fn mark(result: Truth) -> Run {
   }
 }
 
-pub fn table(bench: Workbench, edit position: Position) {
+pub fn table(bench: Workbench, all_widths: [Int], edit position: Position) {
   sheet = bench.sheet.value
   ui.panel("Records", width: :weighted(2), () => {
     if ui.is_pressed(:left) and position.first_column > 0 { position.first_column -= 1 }
@@ -50,7 +46,7 @@ pub fn table(bench: Workbench, edit position: Position) {
     }
 
     first = position.first_column
-    widths = List.filled_by(sheet.columns.size - first, at => column_width(sheet, first + at))
+    widths = all_widths[first..]
     headings = cells(widths, at => sheet.columns[first + at])
     ui.label("  {numbered(sheet, "#")} {headings}", style: Style { bold: true })
     position.row = ui.list("Records", sheet.records.size, position.row, row => {
@@ -130,9 +126,14 @@ pub fn summary(sheet: Sheet, row: Size) -> Text {
 
 fn numbered(sheet: Sheet, number: Str) -> Text { number.pad_start("{sheet.records.size}".size) }
 
+// This reads every cell, so it's done once and not for each frame.
+pub fn column_widths(sheet: Sheet) -> List<Int> {
+  List.filled_by(sheet.columns.size, column => column_width(sheet, column))
+}
+
 fn column_width(sheet: Sheet, column: Size) -> Int {
   var width = unicode.display_width(sheet.columns[column])
-  for row in 0..min(sheet.records.size, measured_records) {
+  for row in 0..sheet.records.size {
     width = max(width, unicode.display_width(sheet.text_at(row, column)))
   }
 

@@ -31,7 +31,7 @@ pub fn show(edit app: App) {
       records_view.gained(app.bench, edit app.records_at)
       records_view.lost(app.bench, edit app.records_at)
     } else {
-      records_view.table(app.bench, edit app.records_at)
+      records_view.table(app.bench, app.column_widths, edit app.records_at)
     }
 
     records_view.undecided(app.bench, edit app.records_at)

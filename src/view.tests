@@ -327,3 +327,10 @@ test "a tiny terminal and a table with no records can be used" {
   _ = desk.press("n\r\rAnn\r\t\t\r\t\t{down}{right}s")
   expect saved.decode(Fs.files["new.json"], ["name"]) == all_of([comparing(0, :equals, "Ann")])
 }
+
+test "a column is wide enough for a value far down the table" {
+  sheet = Sheet.read("n\n{"1\n".repeat(200)}1234567\n")
+  file = ConditionFile.open("new.json", "new.json", sheet.columns)
+  var desk = Desk { app: App.new(sheet, "long.csv", file), session: ui.Session.new((80, 24)) }
+  expect desk.press("\t\t\x1b[F").contains("✓ 201 1234567")
+}
