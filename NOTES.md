@@ -11,3 +11,17 @@
 4. Moving a test never loses or copies one, and until I drop it my condition stays as it was.
 5. The sentence says what the condition does, with no doubt about what is grouped with what.
 6. What I saved opens again as the same condition, and neither my table nor some other file is ever written over.
+
+## Other rules
+- Only a record whose result is yes is selected. So one that goes from selected to undecided is lost, and appears in both lists, with a ? among the lost. One that goes from undecided to left out is neither gained nor lost.
+- While a test is held, the old selection is the one from before it was picked up, with the test still in its old place.
+- A cell that's empty or has only spaces is blank. Words such as "n/a" aren't.
+- Capitals and extra spaces don't matter in a test, but accents do. Two numbers are compared by value, so 010 is 10.0.
+- Only plain numbers (-1200.50) and dates (2026-12-31) have an order. A test can't be made with any other value for "is less than" and the like, and a cell such as £90 or 01/02/2026 leaves such a test unknown.
+- A new test starts below the highlighted test, or at the end of the highlighted group. A new group is ANY inside an ALL, and otherwise ALL.
+- A group is needless if it's an ALL or ANY with one member, an ALL in an ALL, an ANY in an ANY or a NONE, or a NONE that holds only a NONE. An empty group goes only where it changes nothing. There's always an outermost group.
+- The table may be separated by commas, semicolons, tabs or bars. Empty lines are skipped, and a column with no heading is called "column N". A row of the wrong length or a repeated heading is refused.
+- A saved condition names its columns, so it opens with any table that has them, and is refused by one that doesn't. The saved sentence is never read back.
+- If the condition's file has changed since it was opened or saved, the first save only warns, and the next replaces it.
+- Groups that are nested more than 255 deep can't be saved, since the JSON couldn't be read back. The program says so.
+- q and Ctrl-C ask about unsaved changes, and a second Ctrl-C quits anyway. If the program ends with unsaved changes, it prints their sentence to standard error.
