@@ -10,7 +10,7 @@
 3. Tidying never changes any record's result, and never throws away a test.
 4. Moving a test never loses or copies one, and until I drop it my condition stays as it was.
 5. The sentence says what the condition does, with no doubt about what is grouped with what.
-6. What I saved opens again as the same condition, and neither my table nor some other file is ever written over.
+6. What I saved opens again as the same condition. My table is never written over, and nor is anything else without a warning.
 
 ## Other rules
 - Only a record whose result is yes is selected. So one that goes from selected to undecided is lost, and appears in both lists, with a ? among the lost. One that goes from undecided to left out is neither gained nor lost.
