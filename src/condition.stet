@@ -69,19 +69,25 @@ pub spec fn fills_blanks(record: Record, filled: Record) -> Bool {
     and every i in 0..record.size { record[i] is none or filled[i] == record[i] }
 }
 
-pub spec fn blank_test_count(condition: Condition) -> Int {
-  claim result >= 0
-
+// Says that the condition has an "is blank" or an "is filled in" on this column.
+pub spec fn asks_if_blank(condition: Condition, column: Int) -> Bool {
   match condition {
-    :test(test) => if test.question is :compare(_, _) { 0 } else { 1 }
-    :group(_, members) => members.sum(member => blank_test_count(member))
+    :test(test) => test.column == column and test.question is :is_blank | :is_filled_in
+    :group(_, members) => any member in members { asks_if_blank(member, column) }
+  }
+}
+
+// Says that each column in which the condition looks for a blank is the same in both records.
+pub spec fn keeps_asked_blanks(condition: Condition, record: Record, filled: Record) -> Bool {
+  every i in 0..record.size {
+    not asks_if_blank(condition, i) or filled.get(i) == record.get(i)
   }
 }
 
 // Nobody is selected or left out on a guess: a record that's decided gets the same result whatever
-// its blanks turn out to be. That can't hold of a condition that asks whether a cell is blank.
+// its blanks turn out to be. Only a blank that the condition itself asks about has to stay blank.
 pub proof fn blanks_are_never_guessed(condition: Condition, record: Record, filled: Record) {
-  require fills_blanks(record, filled), blank_test_count(condition) == 0
+  require fills_blanks(record, filled), keeps_asked_blanks(condition, record, filled)
   claim meaning(condition, record) == :unknown
     or meaning(condition, filled) == meaning(condition, record)
 

@@ -1,4 +1,5 @@
 import ./samples { Shape, a, all_of, any_of, b, c, every_record, none_of }
+import ./sheet { Sheet }
 
 // Returns the results where (a, b) is yes yes, yes no, yes blank, no yes and so on.
 fn truth_table(condition: Condition) -> Text {
@@ -28,4 +29,12 @@ test "a blank isn't picked up by asking for the opposite" (shape: Shape) {
     is_unknown = shape.condition().result_for(record) == :unknown
     expect (none_of([shape.condition()]).result_for(record) == :unknown) == is_unknown
   }
+}
+
+test "asking about one blank doesn't settle another" {
+  c_is_blank = Shape.c_is_blank.condition()
+  sheet = Sheet.read("a,b,c\n,1,\n")
+  expect all_of([a, c_is_blank]).result_for(sheet.records[0]) == :unknown
+  expect any_of([a, c_is_blank]).result_for(sheet.records[0]) == :yes
+  expect all_of([c, c_is_blank]).result_for(sheet.records[0]) == :unknown
 }
