@@ -42,6 +42,17 @@ pub spec fn has_value(record: Record, column: Size) -> Bool {
   column < record.size and record[column] is not none
 }
 
+// Says that the test compares a cell that's blank, or that it can't put in order with its value.
+pub spec fn lacks_usable_cell(test: Test, record: Record) -> Bool {
+  :compare(comparison, value) = test.question else return false
+  some(some(cell)) = record.get(test.column) else return true
+  comparison.needs_order and not can_be_ordered(cell, value)
+}
+
+spec fn can_be_ordered(a: Value, b: Value) -> Bool {
+  (a.is_number() and b.is_number()) or (a.is_date() and b.is_date())
+}
+
 pub fn Test.answer(self, record: Record) -> Truth {
   // A blank counts as unknown, unless the test asks about the blank itself.
   claim match @question {
@@ -49,6 +60,9 @@ pub fn Test.answer(self, record: Record) -> Truth {
     :is_blank => result == if has_value(record, @column) { :no } else { :yes }
     :is_filled_in => result == if has_value(record, @column) { :yes } else { :no }
   }
+
+  // Nothing else is unknown, but a cell that has no order where one is needed.
+  claim (result == :unknown) == lacks_usable_cell(self, record)
 
   if @column < record.size and record[@column] is some(cell) {
     match @question {

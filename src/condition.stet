@@ -1,5 +1,5 @@
 // Tests in nested groups, and what they say about a record.
-import ./column_test { Test, Truth }
+import ./column_test { Test, Truth, lacks_usable_cell }
 import ./sheet { Record }
 
 pub type Kind = all_of | any_of | none_of
@@ -52,14 +52,72 @@ pub fn Condition.result_for(self, record: Record) -> Truth {
   }
 }
 
+// Says that a test of this column is unknown, and that so is every group around that test.
+pub spec fn hangs_on(condition: Condition, record: Record, column: Int) -> Bool {
+  meaning(condition, record) == :unknown and match condition {
+    :test(test) => test.column == column
+    :group(_, members) => any member in members { hangs_on(member, record, column) }
+  }
+}
+
+// Says that the record's cell is blank, or has no order beside a value that it's compared with.
+pub spec fn is_unusable(condition: Condition, record: Record, column: Int) -> Bool {
+  match condition {
+    :test(test) => test.column == column and lacks_usable_cell(test, record)
+    :group(_, members) => any member in members { is_unusable(member, record, column) }
+  }
+}
+
 // Returns the columns that leave the record undecided. A blank in a group that's decided anyway
 // isn't one of them.
 pub fn Condition.undecided_columns(self, record: Record) -> List<Size> {
+  claim every column: Size { result.has(column) == hangs_on(self, record, column) }
+
   if @result_for(record) != :unknown { return [] }
   match self {
     :test(test) => [test.column]
-    :group(_, members) =>
-      Set.of(members.flat_map(member => member.undecided_columns(record))).keys()
+    :group(_, members) => {
+      var columns = Set<Size>()
+      for at, member in members {
+        invariant every column: Size {
+          columns.has(column) == any done in members[..at] { hangs_on(done, record, column) }
+        }
+
+        columns.extend(member.undecided_columns(record))
+      }
+
+      columns.keys()
+    }
+  }
+}
+
+// An undecided record is always given a reason.
+pub proof fn undecided_has_a_reason(condition: Condition, record: Record) {
+  require meaning(condition, record) == :unknown
+  claim any column: Size { hangs_on(condition, record, column) }
+
+  match condition {
+    :test(test) => prove hangs_on(condition, record, test.column)
+    :group(_, members) => {
+      prove any member in members { meaning(member, record) == :unknown }
+      if members.first_where(member => meaning(member, record) == :unknown) is some(member) {
+        undecided_has_a_reason(member, record)
+        prove every column: Size {
+          not hangs_on(member, record, column) or hangs_on(condition, record, column)
+        }
+      }
+    }
+  }
+}
+
+// A cell that has a usable value is never blamed.
+pub proof fn reasons_are_true(condition: Condition, record: Record, column: Size) {
+  require hangs_on(condition, record, column)
+  claim is_unusable(condition, record, column)
+
+  if condition is :group(_, members)
+      and members.first_where(member => hangs_on(member, record, column)) is some(member) {
+    reasons_are_true(member, record, column)
   }
 }
 
@@ -96,6 +154,22 @@ pub proof fn blanks_are_never_guessed(condition: Condition, record: Record, fill
       meaning(member, record) == :unknown or meaning(member, filled) == meaning(member, record)
     } by {
       blanks_are_never_guessed(member, record, filled)
+    }
+  }
+}
+
+// No reason is left out: while the columns that it hangs on stay as they are, a record stays
+// undecided, however many of its other blanks are filled in.
+pub proof fn other_blanks_settle_nothing(condition: Condition, record: Record, filled: Record) {
+  require fills_blanks(record, filled), keeps_asked_blanks(condition, record, filled)
+  require every i in 0..record.size { not hangs_on(condition, record, i) or filled[i] == record[i] }
+
+  claim meaning(condition, filled) == meaning(condition, record)
+
+  blanks_are_never_guessed(condition, record, filled)
+  if condition is :group(_, members) and meaning(condition, record) == :unknown {
+    prove every member in members { meaning(member, filled) == meaning(member, record) } by {
+      other_blanks_settle_nothing(member, record, filled)
     }
   }
 }

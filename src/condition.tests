@@ -38,3 +38,8 @@ test "asking about one blank doesn't settle another" {
   expect any_of([a, c_is_blank]).result_for(sheet.records[0]) == :yes
   expect all_of([c, c_is_blank]).result_for(sheet.records[0]) == :unknown
 }
+
+test "each reason is given once, in the order of the condition" {
+  sheet = Sheet.read("a,b,c\n,,\n")
+  expect any_of([c, all_of([a, c]), none_of([a])]).undecided_columns(sheet.records[0]) == [2, 0]
+}
