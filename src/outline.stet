@@ -65,8 +65,48 @@ pub spec fn copies(test: Test, condition: Condition) -> Int {
   }
 }
 
+// Says that `after` is the same group as `before`, of the same kind, except for its member at `at`.
+spec fn differs_only_in(at: Size, before: Condition, after: Condition) -> Bool {
+  :group(kind, members) = before else return false
+  :group(new_kind, new_members) = after else return false
+  new_kind == kind
+    and new_members.size == members.size
+    and at < members.size
+    and every i in 0..members.size { i == at or new_members[i] == members[i] }
+}
+
+// Says that `whole` is `rest` with `part` put in at `place`, and that nothing else differs.
+pub spec fn is_put_in(whole: Condition, rest: Condition, part: Condition, place: [Size]) -> Bool {
+  :group(kind, members) = whole else return false
+  :group(rest_kind, others) = rest else return false
+  if place.is_empty() or place[0] >= members.size or kind != rest_kind { return false }
+  at = place[0]
+  if place.size == 1 { return members[at] == part and others == members.without(at) }
+  differs_only_in(at, rest, whole) and is_put_in(members[at], others[at], part, place[1..])
+}
+
+// Says that `after` has a new group of this kind around just the part at `place`, and that nothing
+// else differs.
+pub spec fn is_wrapped(after: Condition, before: Condition, place: [Size], kind: Kind) -> Bool {
+  :group(new_kind, new_members) = after else return false
+  if place.is_empty() { return new_kind == kind and new_members == [before] }
+  :group(_, members) = before else return false
+  differs_only_in(place[0], before, after)
+    and is_wrapped(new_members[place[0]], members[place[0]], place[1..], kind)
+}
+
+// Says that the group at `place` is now of this kind, and that nothing else differs.
+pub spec fn has_new_kind(after: Condition, before: Condition, place: [Size], kind: Kind) -> Bool {
+  :group(new_kind, new_members) = after else return false
+  :group(_, members) = before else return false
+  if place.is_empty() { return new_kind == kind and new_members == members }
+  differs_only_in(place[0], before, after)
+    and has_new_kind(new_members[place[0]], members[place[0]], place[1..], kind)
+}
+
 // Returns the condition with `part` at `gap`.
 pub fn inserted(take root: Condition, gap: [Size], take part: Condition) -> Condition {
+  claim is_put_in(result, root, part, gap)
   claim every test: Test {
     copies(test, result) == copies(test, root) + copies(test, part)
   }
@@ -84,6 +124,7 @@ pub fn inserted(take root: Condition, gap: [Size], take part: Condition) -> Cond
 
 // Returns what's left without the part at `place`, and that part.
 pub fn taken_out(root: Condition, place: [Size]) -> (Condition, Condition) {
+  claim is_put_in(root, result.0, result.1, place)
   claim every test: Test {
     copies(test, result.0) + copies(test, result.1) == copies(test, root)
   }
@@ -102,6 +143,8 @@ pub fn taken_out(root: Condition, place: [Size]) -> (Condition, Condition) {
 
 // Returns the condition with a new group around the part at `place`.
 pub fn wrapped(root: Condition, place: [Size], kind: Kind) -> Condition {
+  claim is_wrapped(result, root, place, kind)
+  claim tests_in(result) == tests_in(root)
   claim kind == :none_of or is_equivalent(result, root)
 
   if place.is_empty() { return :group(kind, [root]) }
@@ -113,9 +156,32 @@ pub fn wrapped(root: Condition, place: [Size], kind: Kind) -> Condition {
 
 // Returns the condition with the group at `place` changed to another kind.
 pub fn with_kind(root: Condition, place: [Size], kind: Kind) -> Condition {
+  claim has_new_kind(result, root, place, kind)
+  claim tests_in(result) == tests_in(root)
+
   :group(outer, members) = root else panic("only a group has a kind")
   if place.is_empty() { return :group(kind, members) }
   var changed = copy members
   changed[place[0]] = with_kind(members[place[0]], place[1..], kind)
   :group(outer, changed)
+}
+
+// A part that's put back where it came from leaves the condition just as it was.
+pub proof fn putting_back_changes_nothing(
+  before: Condition,
+  after: Condition,
+  rest: Condition,
+  part: Condition,
+  place: [Size],
+) {
+  require is_put_in(before, rest, part, place), is_put_in(after, rest, part, place)
+  claim after == before
+
+  if place.size > 1
+      and before is :group(_, was)
+      and after is :group(_, now)
+      and rest is :group(_, others) {
+    at = place[0]
+    putting_back_changes_nothing(was[at], now[at], others[at], part, place[1..])
+  }
 }
