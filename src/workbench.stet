@@ -15,14 +15,29 @@ pub type Workbench {
 }
   // The preview is never out of date.
   claim is_exact(@preview.value, @condition, @proposal, @sheet.records)
+  // The table stays as it was opened.
+  claim every method { identical(@sheet, old @sheet) }
+
+// The conditions that undo goes back through, and those that redo goes on through. In both, the
+// nearest is the last.
+pub spec fn Workbench.earlier(self) -> [Condition] { @past.map(step => step.value) }
+pub spec fn Workbench.later(self) -> [Condition] { @undone.map(step => step.value) }
+
+pub spec fn Workbench.has_history_of(self, other: Workbench) -> Bool {
+  @earlier() == other.earlier() and @later() == other.later()
+}
 
 pub fn Workbench.new(take sheet: Sheet, condition: Condition) -> Workbench {
+  claim result.condition == condition and result.proposal == condition
+  claim result.earlier().is_empty() and result.later().is_empty()
+
   preview = Frozen.of(Preview.of(condition, condition, sheet.records))
   Workbench { sheet: Frozen.of(sheet), condition, proposal: condition, preview }
 }
 
 pub fn Workbench.propose(edit self, take proposal: Condition) {
   claim @condition == old @condition and @proposal == proposal
+  claim @has_history_of(old self)
 
   @preview = Frozen.of(Preview.of(@condition, proposal, @sheet.records))
   @proposal = proposal
@@ -30,6 +45,7 @@ pub fn Workbench.propose(edit self, take proposal: Condition) {
 
 pub fn Workbench.withdraw(edit self) {
   claim @condition == old @condition and @proposal == @condition
+  claim @has_history_of(old self)
 
   @propose(@condition)
 }
@@ -45,14 +61,34 @@ pub fn Workbench.accept(edit self) {
         == (selects(old @condition, record) and not selects(@condition, record))
   }
 
+  // Each change is one step to undo, and ends redo.
+  claim if @condition == old @condition {
+    @has_history_of(old self)
+  } else {
+    @earlier() == (old self).earlier() + [old @condition] and @later().is_empty()
+  }
+
   if @proposal == @condition { return }
   @past.push(Frozen.of(@condition))
   @undone.clear()
   @settle_on(@proposal)
 }
 
+// Says that `back` is one step earlier than `ahead` in the same history.
+pub spec fn is_one_step_before(back: Workbench, ahead: Workbench) -> Bool {
+  ahead.earlier() == back.earlier() + [back.condition]
+    and back.later() == ahead.later() + [ahead.condition]
+}
+
 // Returns false if there's nothing to undo.
 pub fn Workbench.undo(edit self) -> Bool {
+  claim result == not (old self).earlier().is_empty()
+  claim if result {
+    is_one_step_before(self, old self) and @proposal == @condition
+  } else {
+    identical(self, old self)
+  }
+
   earlier = @past.pop() else return false
   @undone.push(Frozen.of(@condition))
   @settle_on(earlier.value)
@@ -61,6 +97,13 @@ pub fn Workbench.undo(edit self) -> Bool {
 
 // Returns false if there's nothing to redo.
 pub fn Workbench.redo(edit self) -> Bool {
+  claim result == not (old self).later().is_empty()
+  claim if result {
+    is_one_step_before(old self, self) and @proposal == @condition
+  } else {
+    identical(self, old self)
+  }
+
   later = @undone.pop() else return false
   @past.push(Frozen.of(@condition))
   @settle_on(later.value)
@@ -71,4 +114,16 @@ fn Workbench.settle_on(edit self, take condition: Condition) {
   @preview = Frozen.of(Preview.of(condition, condition, @sheet.records))
   @proposal = condition
   @condition = condition
+}
+
+// No work is lost either way: undo brings back the condition from before a change, and redo brings
+// back the change.
+pub fn survives_undo_and_redo(take bench: Workbench) -> Bool {
+  require bench.proposal != bench.condition
+  claim result
+
+  (before, after) = (bench.condition, bench.proposal)
+  bench.accept()
+  is_undone = bench.undo() and bench.condition == before
+  is_undone and bench.redo() and bench.condition == after
 }
