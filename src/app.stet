@@ -1,15 +1,28 @@
 // The state of the interface, and what the user can do to it.
-import ./condition { Condition, Kind }
+import ./column_test { Test }
+import ./condition { Condition, Kind, tests_in }
 import ./condition_file { ConditionFile }
 import ./form { Form }
-import ./outline { Place }
+import ./outline { Place, copies, has_new_kind, is_put_in }
 import ./records_view { Position }
 import ./sheet { Sheet }
 import ./tidy
 import ./workbench { Workbench }
 
-// A test or a group that's being moved, and the condition without it.
-pub data Hand { part: Condition, rest: Condition }
+// Whether what's held is a new test, stands in for a test that's being edited, or is being moved.
+pub type Origin = added | replaces(Condition) | moved
+
+// A test or a group that's held, and the condition without it.
+pub data Hand { part: Condition, rest: Condition, origin: ProofOnly<Origin> }
+
+// Says that the hand has all of the condition, but for an edited test that was at `home`.
+spec fn comes_from(hand: Hand, condition: Condition, home: [Size]) -> Bool {
+  match hand.origin {
+    :added => hand.rest == condition
+    :replaces(edited) => is_put_in(condition, hand.rest, edited, home)
+    :moved => is_put_in(condition, hand.rest, hand.part, home)
+  }
+}
 
 pub type Mode =
   | browsing
@@ -19,32 +32,66 @@ pub type Mode =
   | removing
   | asking_to_save
 
-pub data App {
-  bench: Workbench,
-  table_name: Text,
-  column_widths: List<Int>,
-  file: ConditionFile,
-  mode: Mode = :browsing,
+// The views can change only the notice and the scrolling, except through the methods below.
+pub type App {
+  pub readonly bench: Workbench,
+  pub readonly table_name: Text,
+  pub readonly column_widths: List<Int>,
+  pub readonly file: ConditionFile,
+  pub readonly mode: Mode = :browsing,
   // The highlighted line of the outline. That's where the held part is, if there is one.
-  cursor: Place = [],
+  pub readonly cursor: Place = [],
   // Where the cursor goes back to if a change is called off.
   home: Place = [],
   // What the last key did, or why it didn't.
-  notice: Text = "",
-  records_at: Position = Position {},
+  pub notice: Text = "",
+  pub records_at: Position = Position {},
 }
+  // The lists, the table's marks and the sentence are all drawn from the proposal. So it has to be
+  // the condition itself, or else just the change that the mode and the cursor show.
+  claim match @mode {
+    :browsing | :filling_in(_) | :asking_to_save => @bench.proposal == @bench.condition
+    :holding(hand) => is_put_in(@bench.proposal, hand.rest, hand.part, @cursor)
+      and comes_from(hand, @bench.condition, @home)
+    :changing_kind => any kind: Kind {
+      has_new_kind(@bench.proposal, @bench.condition, @cursor, kind)
+    }
+    :removing => any part: Condition { is_put_in(@bench.condition, @bench.proposal, part, @cursor) }
+  }
+  // Nothing else changes the condition, so it stays as it was until what's held is dropped.
+  claim every method except [confirm, add_group, tidy, rearrange, undo, redo] {
+    @bench.condition == old @bench.condition and @bench.has_history_of(old @bench)
+  }
 
 pub fn App.new(take sheet: Sheet, table_name: Str, take file: ConditionFile) -> App {
+  claim result.bench.condition == file.condition and result.mode is :browsing
+
   column_widths = records_view.column_widths(sheet)
   App { bench: Workbench.new(sheet, file.condition), table_name, column_widths, file }
 }
 
-pub fn App.start_new_test(edit self) { @mode = :filling_in(Form {}) }
+// During a change, the cursor is the change's own, and stays where it is.
+pub fn App.highlight(edit self, take place: Place) {
+  if @mode is :browsing { @cursor = place }
+}
+
+pub fn App.start_new_test(edit self) {
+  proved require @mode is :browsing
+
+  @mode = :filling_in(Form {})
+}
 
 pub fn App.start_editing(edit self) {
+  proved require @mode is :browsing
+
   :test(test) =
     outline.part_at(@bench.condition, @cursor) else return @say("Only a test can be edited.")
   @mode = :filling_in(Form.editing(test, @bench.sheet.value))
+}
+
+// Keeps what has been chosen and typed in the dialog so far.
+pub fn App.fill_in(edit self, take form: Form) {
+  if @mode is :filling_in(_) { @mode = :filling_in(form) }
 }
 
 // A finished test is held and not yet dropped, so that its effect is seen first.
@@ -52,11 +99,11 @@ pub fn App.advance_form(edit self) {
   :filling_in(form) = edit @mode else return
   test = form.advance(@bench.sheet.value) else return
   if form.is_edit {
-    (rest, _) = outline.taken_out(@bench.condition, @cursor)
-    @hold(Hand { part: :test(test), rest }, @cursor)
+    (rest, edited) = outline.taken_out(@bench.condition, @cursor)
+    @hold(Hand { part: :test(test), rest, origin: proof_only(:replaces(edited)) }, @cursor)
   } else {
     @hold(
-      Hand { part: :test(test), rest: @bench.condition },
+      Hand { part: :test(test), rest: @bench.condition, origin: proof_only(:added) },
       outline.gap_near(@bench.condition, @cursor),
     )
   }
@@ -68,12 +115,25 @@ pub fn App.go_back_in_form(edit self) {
 }
 
 pub fn App.pick_up(edit self) {
+  proved require @mode is :browsing
+  claim (old @cursor).is_empty() or (@mode is :holding(hand) and hand.origin is :moved)
+
+  // Nobody is gained or lost until it's moved.
+  claim @bench.proposal == @bench.condition
+
   if @cursor.is_empty() { return @say("The outermost group can't be moved.") }
   (rest, part) = outline.taken_out(@bench.condition, @cursor)
-  @hold(Hand { part, rest }, @cursor)
+  @hold(Hand { part, rest, origin: proof_only(:moved) }, @cursor)
+  proof if @mode is :holding(hand) {
+    outline.putting_back_changes_nothing(
+      @bench.condition, @bench.proposal, hand.rest, hand.part, @cursor,
+    )
+  }
 }
 
 fn App.hold(edit self, take hand: Hand, take gap: Place) {
+  proved require comes_from(hand, @bench.condition, @cursor)
+
   @home = @cursor
   @bench.propose(outline.inserted(hand.rest, gap, hand.part))
   @cursor = gap
@@ -96,6 +156,8 @@ pub type Step = up | down | top | bottom
 
 // Moves what's held to another gap.
 pub fn App.carry(edit self, step: Step) {
+  claim identical(@mode, old @mode)
+
   :holding(hand) = @mode else return
   gaps = outline.gaps(hand.rest)
   at = gaps.find(@cursor) else panic("what's held is always at a gap")
@@ -118,6 +180,8 @@ table next_kind(kind: Kind) -> Kind {
 
 // Previews the next kind for the group at the cursor, or for the one that the cursor's test is in.
 pub fn App.try_next_kind(edit self) {
+  proved require @mode is :browsing | :changing_kind
+
   if @mode is :browsing { @home = @cursor }
   if outline.part_at(@bench.proposal, @cursor) is :test(_) { _ = @cursor.pop() }
   kind = next_kind(outline.kind_at(@bench.proposal, @cursor))
@@ -126,6 +190,8 @@ pub fn App.try_next_kind(edit self) {
 }
 
 pub fn App.try_removing(edit self) {
+  proved require @mode is :browsing
+
   if @cursor.is_empty() { return @say("The outermost group can't be removed.") }
   @home = @cursor
   @bench.propose(outline.taken_out(@bench.condition, @cursor).0)
@@ -134,6 +200,9 @@ pub fn App.try_removing(edit self) {
 
 // The new group differs in kind from the one around it, since otherwise it could never matter.
 pub fn App.add_group(edit self) {
+  proved require @mode is :browsing
+  claim is_rearranged(@bench.condition, old @bench.condition)
+
   around = outline.kind_at(@bench.condition, @cursor.first_items(max(@cursor.size - 1, 0)))
   @rearrange(
     outline.wrapped(@bench.condition, @cursor, if around == :all_of { :any_of } else { :all_of })
@@ -142,6 +211,9 @@ pub fn App.add_group(edit self) {
 }
 
 pub fn App.tidy(edit self) {
+  proved require @mode is :browsing
+  claim is_rearranged(@bench.condition, old @bench.condition)
+
   tidied = tidy.tidy(@bench.condition)
   if tidied == @bench.condition { return @say("There's nothing to tidy.") }
   @rearrange(tidied)
@@ -149,9 +221,14 @@ pub fn App.tidy(edit self) {
   @say("Tidied. Every record has the same result as before.")
 }
 
+// Says that the two have the same tests, and the same result for every record.
+spec fn is_rearranged(after: Condition, before: Condition) -> Bool {
+  tidy.is_equivalent(after, before) and tests_in(after) == tests_in(before)
+}
+
 // Makes a change that needs no preview.
 fn App.rearrange(edit self, take condition: Condition) {
-  proved require tidy.is_equivalent(condition, @bench.condition)
+  proved require @mode is :browsing and is_rearranged(condition, @bench.condition)
 
   @bench.propose(condition)
   @bench.accept()
@@ -159,6 +236,20 @@ fn App.rearrange(edit self, take condition: Condition) {
 
 // Makes the change that's being previewed.
 pub fn App.confirm(edit self) {
+  claim @bench.condition == old @bench.proposal and @mode is :browsing
+
+  // A move never loses or copies a test, wherever it's dropped.
+  claim if old @mode is :holding(hand) and hand.origin is :moved {
+    every test: Test {
+      copies(test, @bench.condition) == copies(test, old @bench.condition)
+    }
+  }
+
+  proof if @mode is :holding(hand) and hand.origin is :moved {
+    outline.parts_add_up(@bench.condition, hand.rest, hand.part, @home)
+    outline.parts_add_up(@bench.proposal, hand.rest, hand.part, @cursor)
+  }
+
   @say("Done: {@bench.preview.gained.size} gained, {@bench.preview.lost.size} lost.")
   @bench.accept()
   @cursor = outline.nearest_place(@bench.condition, @cursor)
@@ -166,6 +257,8 @@ pub fn App.confirm(edit self) {
 }
 
 pub fn App.call_off(edit self) {
+  claim @mode is :browsing
+
   @bench.withdraw()
   @cursor = @home
   @mode = :browsing
@@ -173,11 +266,17 @@ pub fn App.call_off(edit self) {
 }
 
 pub fn App.undo(edit self) {
+  proved require @mode is :browsing
+  claim @bench.condition == ((old @bench).earlier().last() else old @bench.condition)
+
   @say(if @bench.undo() { "Undone. Press r to redo it." } else { "There's nothing to undo." })
   @cursor = outline.nearest_place(@bench.condition, @cursor)
 }
 
 pub fn App.redo(edit self) {
+  proved require @mode is :browsing
+  claim @bench.condition == ((old @bench).later().last() else old @bench.condition)
+
   @say(if @bench.redo() { "Redone." } else { "There's nothing to redo." })
   @cursor = outline.nearest_place(@bench.condition, @cursor)
 }
@@ -186,6 +285,9 @@ pub fn App.has_unsaved_changes(self) -> Bool { @bench.condition != @file.conditi
 
 // Returns false if it couldn't be saved.
 pub fn App.save(edit self) -> Bool {
+  // What's saved is what the screen shows, since nothing is being previewed.
+  proved require @mode is :browsing | :asking_to_save
+
   @file.save(@bench.condition, @bench.sheet.columns) catch problem {
     @say("Not saved: {problem.message()}")
     return false
@@ -201,6 +303,10 @@ pub fn App.request_quit(edit self) -> Bool {
   if not @has_unsaved_changes() { return true }
   @mode = :asking_to_save
   false
+}
+
+pub fn App.put_off_quitting(edit self) {
+  if @mode is :asking_to_save { @mode = :browsing }
 }
 
 fn App.say(edit self, notice: Str) { @notice = notice }

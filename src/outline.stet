@@ -166,6 +166,20 @@ pub fn with_kind(root: Condition, place: [Size], kind: Kind) -> Condition {
   :group(outer, changed)
 }
 
+// A condition's tests are those of any one part, and those of the rest.
+pub proof fn parts_add_up(whole: Condition, rest: Condition, part: Condition, place: [Size]) {
+  require is_put_in(whole, rest, part, place)
+  claim every test: Test {
+    copies(test, whole) == copies(test, rest) + copies(test, part)
+  }
+
+  if place.size > 1 and whole is :group(_, members) and rest is :group(_, others) {
+    at = place[0]
+    parts_add_up(members[at], others[at], part, place[1..])
+    prove members == others.with_item_at(at, members[at])
+  }
+}
+
 // A part that's put back where it came from leaves the condition just as it was.
 pub proof fn putting_back_changes_nothing(
   before: Condition,

@@ -42,7 +42,7 @@ pub fn show(edit app: App) {
       ui.styled_text(line_runs(app, root, places[line], row), wraps: false)
     })
 
-    if app.mode is :browsing { app.cursor = places[chosen] }
+    app.highlight(places[chosen])
   })
 }
 

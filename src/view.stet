@@ -141,8 +141,11 @@ fn keys(pairs: [(Str, Str)]) {
 }
 
 fn test_form(edit app: App) {
-  :filling_in(form) = edit app.mode else return
-  request = form_view.show(edit form, app.bench.sheet.columns) else return
+  :filling_in(before) = app.mode else return
+  var form = copy before
+  asked = form_view.show(edit form, app.bench.sheet.columns)
+  app.fill_in(form)
+  request = asked else return
   match request {
     :advance => app.advance_form()
     :go_back => app.go_back_in_form()
@@ -151,33 +154,38 @@ fn test_form(edit app: App) {
   if app.mode is :holding(_) { ui.focus(outline_view.name) }
 }
 
+// Only one key is handled, since the rest may not apply in the mode that it leads to.
 fn browsing_keys(edit app: App) {
-  if ui.is_pressed(:char('n')) { app.start_new_test() }
+  proved require app.mode is :browsing
+
+  if ui.is_pressed(:char('n')) { return app.start_new_test() }
   if ui.is_pressed(:char(' ')) or ui.is_pressed(:enter) {
     app.pick_up()
-    ui.focus(outline_view.name)
+    return ui.focus(outline_view.name)
   }
 
-  if ui.is_pressed(:char('e')) { app.start_editing() }
-  if ui.is_pressed(:char('g')) { app.add_group() }
-  if ui.is_pressed(:char('k')) { app.try_next_kind() }
-  if ui.is_pressed(:char('x')) or ui.is_pressed(:delete) { app.try_removing() }
-  if ui.is_pressed(:char('t')) { app.tidy() }
-  if ui.is_pressed(:char('u')) { app.undo() }
-  if ui.is_pressed(:char('r')) { app.redo() }
+  if ui.is_pressed(:char('e')) { return app.start_editing() }
+  if ui.is_pressed(:char('g')) { return app.add_group() }
+  if ui.is_pressed(:char('k')) { return app.try_next_kind() }
+  if ui.is_pressed(:char('x')) or ui.is_pressed(:delete) { return app.try_removing() }
+  if ui.is_pressed(:char('t')) { return app.tidy() }
+  if ui.is_pressed(:char('u')) { return app.undo() }
+  if ui.is_pressed(:char('r')) { return app.redo() }
   if ui.is_pressed(:char('s')) { _ = app.save() }
   if ui.is_pressed(:char('q')) and app.request_quit() { ui.quit() }
 }
 
 fn save_question(edit app: App) {
+  proved require app.mode is :asking_to_save
+
   ui.dialog("save", "Save before you quit?", () => {
     ui.text("Your latest changes aren't in {app.file.name}.")
     if ui.is_pressed(:char('y'), help: "save and quit") {
-      if app.save() { ui.quit() } else { app.mode = :browsing }
+      if app.save() { ui.quit() } else { app.put_off_quitting() }
     }
 
     if ui.is_pressed(:char('n'), help: "just quit") { ui.quit() }
-    if ui.is_pressed(:escape, help: "go back") { app.mode = :browsing }
+    if ui.is_pressed(:escape, help: "go back") { app.put_off_quitting() }
     ui.separator()
     ui.key_help()
   })
