@@ -1,11 +1,13 @@
 // A Session runs the view with no terminal.
 import system { FakeDisk }
-import ./condition { Condition }
+import ./condition { Condition, Kind }
 import ./condition_file { ConditionFile }
+import ./flat_model as flat { Check, Token }
 import ./outline
 import ./samples { all_of, any_of, comparing, none_of }
 import ./saved
 import ./sheet { Sheet }
+import ./tidy
 
 with Fs, Disk, FileInfo, FileControl = FakeDisk.new()
 
@@ -333,4 +335,296 @@ test "a column is wide enough for a value far down the table" {
   file = ConditionFile.open("new.json", "new.json", sheet.columns)
   var desk = Desk { app: App.new(sheet, "long.csv", file), session: ui.Session.new((80, 24)) }
   expect desk.press("\t\t\x1b[F").contains("✓ 201 1234567")
+}
+
+// Returns the lines inside the panel whose title starts with this.
+fn panel(screen: Str, title: Str) -> List<Text> {
+  lines = screen.lines()
+  top = lines.find_where(line => line.contains("╭ {title}")) else panic("no {title} in {screen}")
+  (before, after) = lines[top].cut_text("╭ {title}")
+  left = before.char_count()
+  width = 1 + title.char_count() + (after else "").cut_text("╮").0.char_count()
+  var inside = List<Text>()
+  for line in lines[top + 1..] {
+    chars = line.char_list()
+    if chars[left] == '╰' { break }
+    text = chars[left + 1..left + 1 + width].map(one => "{one}").join("")
+    if not text.is_blank() { inside.push(text.trim_end()) }
+  }
+
+  inside
+}
+
+fn first_words(lines: [Text], count: Int) -> List<Text> {
+  lines.map(line => line.words().list().first_items(count).join(" ").trim_suffix(","))
+}
+
+const names: List<Text> = ["1 Ann", "2 Bob", "3 Cara", "4 Dev", "5 Eve"]
+const everyone: List<Int> = [0, 1, 2, 3, 4]
+
+// The program beside the model, which has the condition, its history and what's in the file.
+type Pair {
+  desk: Desk,
+  tokens: List<Token>,
+  in_file: List<Token>,
+  earlier: List<List<Token>> = [],
+  later: List<List<Token>> = [],
+}
+
+// Checks what every screen has, where `shown` is the condition or the one that's being previewed.
+fn Pair.expect_common(self, screen: Str, shown: [Token]) {
+  expect @desk.app.bench.condition == flat.as_condition(@tokens)
+  expect in_file() == flat.as_condition(@in_file)
+  expect screen.contains(if @tokens == @in_file { "(saved)" } else { "(not saved)" })
+  expect panel(screen, "In words").join(" ")
+    == sentence.describe(flat.as_condition(shown), ["name", "city", "age"])
+
+  undecided = everyone
+    .filter(person => flat.result(shown, person) == :unknown)
+    .map(person => "{names[person]}: {flat.reasons(shown, person).join(", ")}")
+  expect screen.contains("Undecided: {undecided.size} ")
+  expect panel(screen, "Undecided") == or_nobody(undecided)
+}
+
+fn or_nobody(take lines: List<Text>) -> List<Text> {
+  if lines.is_empty() { ["nobody"] } else { lines }
+}
+
+fn selected_count(tokens: [Token]) -> Int {
+  everyone.count(person => flat.result(tokens, person) == :yes)
+}
+
+// Checks each line's depth and words, and that just those from `start` to `end` have the sign.
+fn expect_outline(screen: Str, tokens: [Token], sign: Str = " ", start: Int = 0, end: Int = 0) {
+  lines = panel(screen, "Condition")
+  starts = flat.line_starts(tokens)
+  expect lines.size == starts.size
+  for line, at in starts {
+    words = match tokens[at] {
+      :test(check) => copy check.words
+      :open(kind) => "{kind.name.trim_suffix("_of").upper_ascii()} of these"
+      :close => panic("that has no line")
+    }
+
+    expect lines[line].starts_with(if start <= at < end { sign } else { " " })
+    expect lines[line].cut_text(words).0.char_count() == 2 + 3 * flat.groups_around(tokens, at).size
+    expect lines[line].contains(words)
+  }
+}
+
+fn Pair.expect_browsing(edit self) {
+  screen = @desk.press("")
+  @expect_common(screen, @tokens)
+  expect_outline(screen, @tokens)
+  expect screen.starts_with("{selected_count(@tokens)} selected of 5")
+  expect first_words(panel(screen, "Records")[1..], 3) == everyone.map(person => {
+    mark = match flat.result(@tokens, person) {
+      :yes => "✓"
+      :no => "·"
+      :unknown => "?"
+    }
+
+    "{mark} {names[person]}"
+  })
+}
+
+fn Pair.expect_preview(self, screen: Str, shown: [Token]) {
+  @expect_common(screen, shown)
+  expect screen.starts_with("{selected_count(@tokens)} → {selected_count(shown)} selected of 5")
+  var gained = List<Text>(), lost = List<Text>()
+  for person, name in names {
+    (was, now) = (flat.result(@tokens, person), flat.result(shown, person))
+    if was != :yes and now == :yes { gained.push("+ {name}") }
+    if was == :yes and now == :no { lost.push("- {name}") }
+    if was == :yes and now == :unknown { lost.push("? {name}") }
+  }
+
+  expect screen.contains("Gained: {gained.size} ") and screen.contains("Lost: {lost.size} ")
+  expect first_words(panel(screen, "Gained"), 3) == or_nobody(gained)
+  expect first_words(panel(screen, "Lost"), 3) == or_nobody(lost)
+}
+
+fn Pair.change_to(edit self, take tokens: List<Token>) {
+  if tokens == @tokens { return }
+  @earlier.push(replace(edit @tokens, tokens))
+  @later.clear()
+}
+
+// `stray` stands for the keys that only work while browsing.
+type Nudge = up | down | top | bottom | stray
+type Nudges = List<Nudge> where it.size <= 4
+type Ending = space | enter | escape | interrupt
+type Presses = Int where 1 <= it <= 3
+
+type Action =
+  | move(Nudges, Ending)
+  | add(Check, Nudges, Ending)
+  | edit_to(Check, Nudges, Ending)
+  | change_kind(Presses, Ending)
+  | remove(Ending)
+  | add_group
+  | tidy
+  | undo
+  | redo
+  | save
+
+// Each action is taken on a line of the outline.
+type Actions = List<(u8, Action)> where it.size <= 8
+
+const stray_keys = "nexsgturq"
+
+fn Pair.finish(edit self, take shown: List<Token>, ending: Ending) {
+  _ = @desk.press(match ending {
+    :space => " "
+    :enter => "\r"
+    :escape => escape
+    :interrupt => "\x03"
+  })
+
+  if ending is :space | :enter { return @change_to(shown) }
+  if ending is :escape { return }
+
+  // Ctrl-C calls the change off too, and ends the program unless there's work to save.
+  expect @desk.session.has_quit() == (@tokens == @in_file)
+  if not @desk.session.has_quit() {
+    expect @desk.press("").contains("Save before you quit?")
+    _ = @desk.press(escape)
+  }
+}
+
+// In a flat row, Up and Down move what's held by one token, inside the outermost brackets.
+fn Pair.carry(
+  edit self,
+  rest: [Token],
+  part: [Token],
+  start: Int,
+  nudges: [Nudge],
+  ending: Ending,
+) {
+  var at = start
+  for nudge in [Nudge.stray] + nudges {
+    (keys, to): (Text, Int) = match nudge {
+      :up => (up, max(at - 1, 1))
+      :down => (down, min(at + 1, rest.size - 1))
+      :top => ("\x1b[H", 1)
+      :bottom => ("\x1b[F", rest.size - 1)
+      :stray => ("k{stray_keys}", at)
+    }
+
+    at = to
+    screen = @desk.press(keys)
+    shown = flat.spliced(rest, at, at, part)
+    @expect_preview(screen, shown)
+    expect_outline(screen, shown, "»", at, at + part.size)
+  }
+
+  @finish(flat.spliced(rest, at, at, part), ending)
+}
+
+// Fills in the dialog from its first step, over whatever it held.
+fn Pair.choose(edit self, check: Check) {
+  (column, choice, value): (Int, Int, Str) = match check {
+    :in_leeds => (1, 0, "\x15Leeds\r")
+    :in_york => (1, 0, "\x15York\r")
+    :retired => (2, 7, "\x1565\r")
+    :has_no_age => (2, 8, "")
+    :unordered => (0, 7, "\x155\r")
+  }
+
+  _ = @desk.press("\x1b[H{down.repeat(column)}\r\x1b[H{down.repeat(choice)}\r{value}")
+}
+
+fn Pair.change_kind(edit self, at: Int, presses: Presses, ending: Ending) {
+  group = if @tokens[at] is :open(_) { at } else { flat.groups_around(@tokens, at).last() else 0 }
+  var shown = copy @tokens
+  for _ in 0..presses {
+    :open(kind) = shown[group] else panic("that isn't a group")
+    shown[group] = :open(Kind.all[(Int(kind) + 1) % 3])
+    screen = @desk.press("k{down}{stray_keys}")
+    @expect_preview(screen, shown)
+    expect_outline(screen, shown, "»", group, group + 1)
+  }
+
+  @finish(shown, ending)
+}
+
+fn Pair.take(edit self, line: Int, action: Action) {
+  _ = @desk.press("\x1b[H{down.repeat(line)}")
+  tokens = copy @tokens
+  at = flat.line_starts(tokens)[line]
+  end = flat.end_of(tokens, at)
+  rest = flat.spliced(tokens, at, end, [])
+  match action {
+    :move(nudges, ending) => {
+      _ = @desk.press(" ")
+      if at > 0 { @carry(rest, tokens[at..end], at, nudges, ending) }
+    }
+    :add(check, nudges, ending) => {
+      _ = @desk.press("n")
+      @choose(check)
+      @carry(
+        tokens,
+        [:test(check)],
+        if tokens[at] is :test(_) { end } else { end - 1 },
+        nudges,
+        ending,
+      )
+    }
+    :edit_to(check, nudges, ending) => {
+      _ = @desk.press("e")
+      :test(edited) = tokens[at] else return
+      for _ in 0..if edited == :has_no_age { 1 } else { 2 } { _ = @desk.press(escape) }
+      @choose(check)
+      @carry(rest, [:test(check)], at, nudges, ending)
+    }
+    :change_kind(presses, ending) => @change_kind(at, presses, ending)
+    :remove(ending) => {
+      _ = @desk.press("x")
+      if at == 0 { return }
+      screen = @desk.press("k{down}{stray_keys}")
+      @expect_preview(screen, rest)
+      expect_outline(screen, tokens, "x", at, end)
+      @finish(rest, ending)
+    }
+    :add_group => {
+      _ = @desk.press("g")
+      around = tokens[flat.groups_around(tokens, at).last() else 0]
+      opening = Token.open(if around == :open(:all_of) { :any_of } else { :all_of })
+      @change_to(flat.spliced(tokens, at, end, [opening] + tokens[at..end] + [Token.close]))
+    }
+    :tidy => {
+      _ = @desk.press("t")
+      @change_to(flat.as_tokens(tidy.tidy(flat.as_condition(tokens))))
+    }
+    :undo => {
+      _ = @desk.press("u")
+      if @earlier.pop() is some(before) { @later.push(replace(edit @tokens, before)) }
+    }
+    :redo => {
+      _ = @desk.press("r")
+      if @later.pop() is some(after) { @earlier.push(replace(edit @tokens, after)) }
+    }
+    :save => {
+      _ = @desk.press("s")
+      @in_file = tokens
+    }
+  }
+}
+
+test "every screen, and the file, agree with a plain model" (actions: Actions) {
+  set_time_limit(120s)
+  start = all_of([any_of([in_leeds, in_york]), none_of([]), retired])
+  var pair = Pair {
+    desk: Desk.new(start),
+    tokens: flat.as_tokens(start),
+    in_file: flat.as_tokens(start),
+  }
+
+  pair.desk.session.resize((180, 44))
+  pair.expect_browsing()
+  for (line, action) in actions {
+    pair.take(line % flat.line_starts(pair.tokens).size, action)
+    pair.expect_browsing()
+    if pair.desk.session.has_quit() { return }
+  }
 }
