@@ -3,6 +3,8 @@ import csv
 import unicode
 import ./value { Value }
 
+const separators: List<csv.Separator> = [',', ';', '\t', '|']
+
 // A value for each column, or none where the cell is blank.
 pub type Record = List<Value?>
 
@@ -26,7 +28,7 @@ pub fn Sheet.read(bytes: [u8]) -> Sheet {
 }
 
 fn read_rows(text: Str) -> Sheet {
-  var reader = csv.reader(text, csv.guess_separator(text))
+  var reader = csv.reader(text, separator_of(text))
   if not reader.next() { fail Problem.no_headings }
   columns = column_names(reader.row)
 
@@ -41,6 +43,21 @@ fn read_rows(text: Str) -> Sheet {
   }
 
   Sheet { columns, records }
+}
+
+// The guess can be a separator that's only inside a heading, and then the headings can't be read.
+// Only that row decides, so that a damaged record is reported, and not split in some other way.
+fn separator_of(text: Str) -> csv.Separator {
+  guess = csv.guess_separator(text)
+  if heading_count(text, guess) > 0 { return guess }
+  separators.first_where(other => heading_count(text, other) > 1) else guess
+}
+
+// Returns 0 if the first row can't be read.
+fn heading_count(text: Str, separator: csv.Separator) -> Size {
+  var reader = csv.reader(text, separator)
+  _ = reader.next() catch csv.ParseError(_) { return 0 }
+  reader.row.size
 }
 
 fn column_names(headings: [Text]) -> List<Text> {

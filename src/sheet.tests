@@ -16,6 +16,7 @@ test "a table may have no records" { expect Sheet.read("name,age\n").records.is_
 test "a damaged table is refused" {
   expect Sheet.read("") fails :no_headings
   expect Sheet.read([0x4d, 0xfc, 0x6c]) fails :not_utf8
+  expect Sheet.read("\"a\"x,b\n1,2\n") fails :malformed(csv.ParseError { line: 1, .. })
   expect Sheet.read("Age,name,age \n") fails :repeated_heading("age")
   expect Sheet.read("a,b\n1,2\n{each("1", "1,2,3", "1,\"2")}\n") fails :malformed(csv.ParseError {
     line: 3,
@@ -26,4 +27,39 @@ test "a damaged table is refused" {
 test "whatever is read has a cell for each column" (text: Text) {
   sheet = Sheet.read(text) catch _ { return }
   expect sheet.records.all(record => record.size == sheet.columns.size)
+}
+
+test "a heading may have another separator in it" {
+  expect Sheet.read("\",\", ; \n").columns == [",", ";"]
+  sheet = Sheet.read("\"Surname, name\",likes;dislikes\n\"Archer, Ann\",tea;coffee\n")
+  expect sheet.columns == ["Surname, name", "likes;dislikes"]
+    and sheet.text_at(0, 1) == "tea;coffee"
+}
+
+type Cell = empty | spaces | zero | not_available | quote | separators | two_lines
+
+// How a cell is written in the file, and what it should be read as.
+table written(cell: Cell) -> (Str, Str) {
+  :empty         => ("", "")
+  :spaces        => (" \u{a0}", "")
+  :zero          => ("0", "0")
+  :not_available => ("n/a", "n/a")
+  :quote         => (`""""`, `"`)
+  :separators    => ("\",;\t|\"", ",; |")
+  :two_lines     => ("\"a\r\nb\"", "a b")
+}
+
+test "each cell is read into its own row and column, and only a blank is blank" (
+  rows: List<[Cell; 3]>,
+) {
+  separator = each(",", ";", "\t", "|")
+  lines = rows.map(row => row.map(cell => written(cell).0).join(separator) + "\n")
+  sheet = Sheet.read("a{separator}b{separator}c\n{lines.join("")}")
+  expect sheet.records.size == rows.size
+  for at, row in rows {
+    for column, cell in row {
+      expect sheet.text_at(at, column) == written(cell).1
+      expect (sheet.records[at][column] is none) == (cell is :empty | :spaces)
+    }
+  }
 }
