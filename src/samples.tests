@@ -2,6 +2,7 @@
 import ./column_test { Comparison, Question, Test, Truth }
 import ./condition { Condition, Kind }
 import ./sheet { Record, Sheet }
+import ./value { Value }
 
 // Every combination of yes, no and blank in three columns.
 pub fn every_record() -> Sheet {
@@ -40,5 +41,85 @@ pub fn Shape.condition(self) -> Condition {
     :on_c => c
     :c_is_blank => :test(Test { column: 2, question: :is_blank })
     :group(kind, members) => :group(kind, members.map(member => member.condition()))
+  }
+}
+
+// Text that could be taken for a part of a sentence, or of a file.
+pub const awkward_texts: List<Text> = [
+  "and",
+  "OR",
+  "nor",
+  "not",
+  "either",
+  "Neither",
+  "both",
+  "is",
+  "is on",
+  "None of these",
+  "contains",
+  "starts with",
+  "it is not true that",
+  "is blank",
+  ",",
+  ";",
+  ":",
+  ".",
+  "(",
+  ")",
+  "\"",
+  "\\",
+  "5",
+  "5.",
+  "2026-01-01",
+  "Müller",
+]
+
+pub type Piece = awkward(u8) | spaced(u8) | other(Text)
+pub type Pieces = List<Piece> where 1 <= it.size <= 3
+
+pub fn joined(pieces: [Piece]) -> Text {
+  pieces
+    .map(piece => match piece {
+      :awkward(pick) => awkward_texts[pick % awkward_texts.size]
+      :spaced(pick) => " {awkward_texts[pick % awkward_texts.size]} "
+      :other(text) => text
+    })
+    .join("")
+}
+
+// Returns the columns of a table with these two headings, with a 2 after the second if the two
+// would be the same. They're quoted, since otherwise a semicolon in them could be the table's
+// separator.
+pub fn columns_headed(first: Str, second: Str) -> List<Text> {
+  row = [first, second].map(heading => "\"{heading.replace("\"", "\"\"")}\"").join(",")
+  sheet = Sheet.read(row) catch :repeated_heading(_) { return columns_headed(first, "{second}2") }
+  sheet.columns
+}
+
+pub type Operand = text | number | date
+
+// A condition on two columns that can ask any question, for a test to generate.
+pub type Rich =
+  | compare(on_first: Bool, Comparison, Operand)
+  | is_blank(on_first: Bool)
+  | is_filled_in(on_first: Bool)
+  | group(Kind, List<Rich>)
+
+// `text` is the value wherever one can be text, unless it's blank.
+pub fn Rich.condition(self, text: Str) -> Condition {
+  match self {
+    :compare(on_first, comparison, operand) => {
+      value: Str = match operand {
+        :text if not comparison.needs_order and Value.read(text) is not none => text
+        :text | :number => "5"
+        :date => "2026-01-02"
+      }
+
+      comparing(if on_first { 0 } else { 1 }, comparison, value)
+    }
+    :is_blank(on_first) => :test(Test { column: if on_first { 0 } else { 1 }, question: :is_blank })
+    :is_filled_in(on_first) =>
+      :test(Test { column: if on_first { 0 } else { 1 }, question: :is_filled_in })
+    :group(kind, members) => :group(kind, members.map(member => member.condition(text)))
   }
 }

@@ -8,7 +8,10 @@ import ./condition { Condition, Kind }
 import ./value { Value }
 
 // A column's name is quoted if it could be mistaken for a part of the sentence.
-const joining_words: List<Text> = ["and", "or", "nor", "not", "either", "neither", "both", "is"]
+const joining_words: List<Text> = [
+  "and", "or", "nor", "not", "none", "either", "neither", "both", "is",
+]
+
 const punctuation = ascii_set(",;:()\"")
 
 type Level = outermost | inner | bracketed

@@ -1,5 +1,7 @@
-import ./samples { Shape, a, all_of, any_of, b, c, comparing, every_record, none_of }
-import ./sheet { Sheet }
+import ./samples {
+  Operand, Pieces, Rich, Shape, a, all_of, any_of, b, c, comparing, every_record, none_of,
+}
+import ./sheet { Record, Sheet }
 
 fn said(condition: Condition) -> Text {
   describe(condition, ["a", "b", "c"]).trim_prefix("Select the records where ").replace(" is 1", "")
@@ -40,6 +42,11 @@ test "empty groups" {
 test "names and values can't pass for parts of the sentence" {
   expect describe(comparing(0, :contains, `x" or "y`), ["Name and address"])
     == `Select the records where "Name and address" contains "x"" or ""y".`
+
+  // A survey may well have this heading. Without quotes it would seem to be about the other tests.
+  expect describe(all_of([a, :test(Test { column: 1, question: :is_blank })]), [
+    "a", "None of these",
+  ]) == `Select the records where a is 1 and "None of these" is blank.`
 }
 
 test "the opposite of a comparison is worded as one that gives the opposite answers" {
@@ -53,13 +60,17 @@ test "the opposite of a comparison is worded as one that gives the opposite answ
   }
 }
 
-// Splits the text at each separator that isn't in brackets.
+// Splits the text at each separator that isn't in brackets or quotes, or in "is on or before".
 fn split_outside_brackets(text: Str, separator: Str) -> List<Text> {
-  var parts = List<Text>(), depth = 0, start = 0
+  var parts = List<Text>(), depth = 0, start = 0, is_quoted = false
   for at, byte in text.bytes {
+    if byte == '"' { is_quoted = not is_quoted }
+    if is_quoted { continue }
     if byte == '(' { depth += 1 }
     if byte == ')' { depth -= 1 }
-    if depth == 0 and text[at..].starts_with(separator) {
+    if depth == 0
+        and text.bytes[at..].starts_with(separator)
+        and not text[..at].ends_with(" is on") {
       parts.push(text[start..at])
       start = at + separator.size
     }
@@ -69,38 +80,180 @@ fn split_outside_brackets(text: Str, separator: Str) -> List<Text> {
   parts
 }
 
-// Reads a sentence as a person would, who splits it at its strongest marks first.
-fn understand(text: Str) -> Condition {
-  ways: [(Str, Str, Kind); 6] = [
-    ("none of these is true: ", "; ", :none_of),
-    ("", ", and ", :all_of),
-    ("", ", or ", :any_of),
-    ("", " and ", :all_of),
-    ("either ", " or ", :any_of),
-    ("neither ", " nor ", :none_of),
-  ]
-  for (opening, separator, kind) in ways {
-    parts = split_outside_brackets(text.trim_prefix(opening), separator)
-    if parts.size > 1 { return :group(kind, parts.map(part => understand(part))) }
+// What a reader couldn't be sure of.
+type Doubt { about: Text }
+
+// Returns what's inside the quotes, where a doubled quote stands for one.
+fn unquoted(text: Str) -> Text? {
+  inside = try (try text.strip_prefix("\"")).strip_suffix("\"")
+  if inside.replace("\"\"", "").has('"') { none } else { inside.replace("\"\"", "\"") }
+}
+
+// A name that's not in quotes can't have a word or a mark that the sentence groups things with.
+fn understand_column(text: Str, columns: [Text]) -> Size? {
+  if unquoted(text) is some(name) { return columns.find(name) }
+  grouping: [Str] = ["and", "or", "nor", "not", "either", "neither", "none", "is"]
+  if text.lower_ascii().split(' ').any(word => grouping.has(word)) { return none }
+  if text.bytes.any(byte => byte is ',' | ';' | ':' | '(' | ')' | '"') { return none }
+  columns.find(text)
+}
+
+// Only a number or a date can go without quotes.
+fn understand_value(text: Str) -> Text? {
+  if text.bytes.all(byte => byte is '0'..='9' | '+' | '-' | '.') {
+    copy text
+  } else {
+    unquoted(text)
+  }
+}
+
+// Each way to word a comparison, and whether it means the opposite.
+const wordings: List<(Text, Comparison, Bool)> = [
+  ("is", :equals, false),
+  ("is not", :equals, true),
+  ("contains", :contains, false),
+  ("does not contain", :contains, true),
+  ("starts with", :starts_with, false),
+  ("does not start with", :starts_with, true),
+  ("is less than", :less_than, false),
+  ("is before", :less_than, false),
+  ("is at most", :at_most, false),
+  ("is on or before", :at_most, false),
+  ("is more than", :more_than, false),
+  ("is after", :more_than, false),
+  ("is at least", :at_least, false),
+  ("is on or after", :at_least, false),
+]
+
+// Tries every place where the name could end, and fails unless just one makes sense.
+fn understand_test(text: Str, columns: [Text]) -> Condition {
+  var readings = List<Condition>()
+  for at, byte in text.bytes {
+    if byte != ' ' { continue }
+    column = understand_column(text[..at], columns) else continue
+    rest = text[at + 1..]
+    if rest == "is blank" { readings.push(:test(Test { column, question: :is_blank })) }
+    if rest == "is filled in" {
+      readings.push(:test(Test { column, question: :is_filled_in }))
+    }
+
+    for (wording, comparison, is_opposite) in wordings {
+      value = understand_value(rest.strip_prefix("{wording} ") else continue) else continue
+      test = comparing(column, comparison, value)
+      readings.push(if is_opposite { none_of([test]) } else { test })
+    }
   }
 
-  if text.strip_prefix("it is not true that ") is some(rest) { return none_of([understand(rest)]) }
-  if text.starts_with("(") { return understand(text[1..text.size - 1]) }
+  [only] = readings else fail Doubt { about: text }
+  only
+}
+
+// Each way to join a group's members: its opening, its separator, and how strongly that separates.
+const joinings: List<(Text, Text, Int, Kind)> = [
+  ("none of these is true: ", "; ", 2, :none_of),
+  ("", ", and ", 2, :all_of),
+  ("", ", or ", 2, :any_of),
+  ("", " and ", 1, :all_of),
+  ("either ", " or ", 1, :any_of),
+  ("neither ", " nor ", 1, :none_of),
+]
+
+// Reads a clause as a person would, who splits it at its strongest marks first. That person doesn't
+// know whether "and" comes before "or", so each member can only have weaker marks, or brackets.
+fn understand(text: Str, columns: [Text], weaker_than: Int = 3) -> Condition fails Doubt {
+  for (opening, separator, strength, kind) in joinings {
+    parts = split_outside_brackets(text.trim_prefix(opening), separator)
+    if parts.size == 1 { continue }
+    if strength >= weaker_than or not text.starts_with(opening) { fail Doubt { about: text } }
+    return :group(kind, parts.map(part => understand(part, columns, strength)))
+  }
+
+  if text.strip_prefix("it is not true that (") is some(rest) {
+    return none_of([understand(rest.trim_suffix(")"), columns)])
+  }
+
+  if text.starts_with("(") { return understand(text[1..text.size - 1], columns) }
   match text {
     "Select every record" | "an empty group, which always passes" => all_of([])
     "Select no records" | "an empty group, which never passes" => any_of([])
-    "c is blank" => :test(Test { column: 2, question: :is_blank })
-    "c is filled in" => :test(Test { column: 2, question: :is_filled_in })
-    else =>
-      comparing(Int(text[0] - 'a'), if text.contains("not") { :differs } else { :equals }, "1")
+    else => understand_test(text, columns)
+  }
+}
+
+// Returns the column and the value of each test, in order.
+fn subjects(condition: Condition) -> List<(Size, Text)> {
+  match condition {
+    :test(test) => [
+      (test.column, if test.question is :compare(_, value) { value.text } else { "" }),
+    ]
+    :group(_, members) => members.flat_map(member => subjects(member))
+  }
+}
+
+fn expect_understood(condition: Condition, columns: [Text], records: [Record]) {
+  sentence = describe(condition, columns)
+  understood =
+    understand(sentence.trim_prefix("Select the records where ").trim_suffix("."), columns)
+  expect subjects(understood) == subjects(condition)
+  for record in records {
+    expect understood.result_for(record) == condition.result_for(record)
   }
 }
 
 test "someone who has only the sentence selects the same records" (shape: Shape) {
   sheet = every_record()
-  sentence = describe(shape.condition(), sheet.columns)
-  understood = understand(sentence.trim_prefix("Select the records where ").trim_suffix("."))
-  for record in sheet.records {
-    expect understood.result_for(record) == shape.condition().result_for(record)
+  expect_understood(shape.condition(), sheet.columns, sheet.records)
+}
+
+// Every pair of cells that tell the comparisons of a Rich condition apart.
+fn telling_records(text: Str) -> List<Record> {
+  written: List<Text> = [
+    "",
+    text,
+    "{text}x",
+    "x{text}",
+    "4",
+    "5",
+    "55",
+    "15",
+    "2026-01-01",
+    "2026-01-02",
+    "2026-01-03",
+    "2026-01-02x",
+    "x2026-01-02",
+  ]
+  cells = written.map(cell => Value.read(cell))
+  cells.flat_map(first => cells.map(second => copy [first, second][..]))
+}
+
+test "every comparison and its opposite are understood" {
+  test = Rich.compare(true, each(Comparison.all), each(Operand.all)).condition("Leeds")
+  expect_understood(each(all_of([test]), none_of([test])), ["a", "b"], telling_records("Leeds"))
+}
+
+test "an awkward name or value is understood, wherever it stands" {
+  word = each(samples.awkward_texts)
+  text: Text = each(word, "{word} x", "x {word} y", "x{word}")
+  test = comparing(0, :equals, text)
+  other = comparing(1, :at_most, "2026-01-02")
+  inner = any_of([test, all_of([none_of([test]), other]), none_of([all_of([test, other])])])
+  for condition in [test, all_of([test, inner]), any_of([inner, test]), none_of([test, inner])] {
+    expect_understood(condition, [text, "b"], telling_records(text))
   }
+}
+
+test "any condition is understood, whatever its names and values" (
+  rich: Rich,
+  first: Pieces,
+  second: Pieces,
+  value: Pieces,
+) {
+  text = samples.joined(value)
+  columns = samples.columns_headed(samples.joined(first), samples.joined(second))
+  expect_understood(rich.condition(text), columns, telling_records(text))
+}
+
+test "the reader is in doubt where a person would be" {
+  unclear = each("a is 1 and either b is 1 or a is 1", "a is 1, and b is 1, or a is 1", "a is x")
+  expect understand(unclear, ["a", "b"]) fails Doubt { .. }
 }
