@@ -12,11 +12,12 @@ pub type ConditionFile {
   pub readonly condition: Condition,
 }
 
-pub type SaveProblem = too_deep | changed_elsewhere | disk(io.Error)
+pub type SaveProblem = too_deep | unreadable | changed_elsewhere | disk(io.Error)
 
 pub fn SaveProblem.message(self) -> Text {
   match self {
     :too_deep => "its groups are nested too deeply. Press t to tidy it."
+    :unreadable => "it wouldn't open again as the same condition."
     :changed_elsewhere => "something else has changed the file. Save again to replace it."
     :disk(error) => "{error}"
   }
@@ -42,7 +43,10 @@ pub fn ConditionFile.save(edit self, condition: Condition, columns: [Text]) {
     @condition == old @condition
   }
 
-  text = saved.encode(condition, columns) catch _ { fail SaveProblem.too_deep }
+  text = saved.encode(condition, columns) catch e {
+    fail if e is saved.Unreadable(_) { SaveProblem.unreadable } else { SaveProblem.too_deep }
+  }
+
   var found: List<u8>? = none
   io.update(@path, wait: 2s, current => {
     if current is some(bytes)

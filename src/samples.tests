@@ -74,7 +74,10 @@ pub const awkward_texts: List<Text> = [
   "Müller",
 ]
 
-pub type Piece = awkward(u8) | spaced(u8) | other(Text)
+// The reader of sentences tries every word as the end of a name, so long names would be slow.
+pub type ShortText = Text where it.size <= 40
+
+pub type Piece = awkward(u8) | spaced(u8) | other(ShortText)
 pub type Pieces = List<Piece> where 1 <= it.size <= 3
 
 pub fn joined(pieces: [Piece]) -> Text {

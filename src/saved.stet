@@ -23,14 +23,22 @@ data Compare { column: Text, comparison: Comparison, value: Text }
 
 pub type Invalid { pub reason: Text }
 
-// Fails with TooDeep if the result couldn't be read back.
+pub type Unreadable {}
+
+// Fails with TooDeep or Unreadable if the result couldn't be read back.
 pub fn encode(condition: Condition, columns: [Text]) -> Text {
+  // This is checked on every call. That a fair condition passes the check is only tested.
+  claim if succeeds { decode(result, columns) == condition }
+
   document = Document {
     sentence: sentence.describe(condition, columns),
     condition: to_part(condition, columns),
   }
 
-  json.pretty(json.encode_deep(document)) + "\n"
+  text = json.pretty(json.encode_deep(document)) + "\n"
+  reread = decode(text, columns) catch _ { fail Unreadable {} }
+  if reread != condition { fail Unreadable {} }
+  text
 }
 
 fn to_part(condition: Condition, columns: [Text]) -> Part {

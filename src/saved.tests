@@ -1,4 +1,4 @@
-import ./samples { Shape, a, all_of, any_of, b, comparing, none_of }
+import ./samples { Pieces, Rich, Shape, a, all_of, any_of, b, comparing, none_of }
 
 const columns: List<Text> = ["a", "b", "c"]
 
@@ -15,6 +15,24 @@ test "what's saved reads back the same" (shapes: List<Shape>, comparison: Compar
   question = Question.comparing(comparison, value) catch _ { Question.is_filled_in }
   condition = any_of(shapes.map(shape => shape.condition()) + [:test(Test { column: 1, question })])
   expect decode(encode(condition, columns), columns) == condition
+}
+
+test "any condition is saved with its sentence, whatever its names and values" (
+  rich: Rich,
+  first: Pieces,
+  second: Pieces,
+  value: Pieces,
+) {
+  names = samples.columns_headed(samples.joined(first), samples.joined(second))
+  condition = all_of([rich.condition(samples.joined(value))])
+  text = encode(condition, names)
+  expect decode(text, names) == condition
+  expect json.decode_saved<Document>(text).sentence == sentence.describe(condition, names)
+}
+
+// No table has these two columns. They stand for any slip that would change a saved condition.
+test "a condition is refused rather than saved if it would open as another" {
+  expect encode(all_of([b]), ["a", "A"]) fails Unreadable {}
 }
 
 test "columns are found by name" {
