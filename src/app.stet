@@ -288,6 +288,12 @@ pub fn App.save(edit self) -> Bool {
   // What's saved is what the screen shows, since nothing is being previewed.
   proved require @mode is :browsing | :asking_to_save
 
+  claim before ConditionFile.save(_, condition, columns) {
+    condition == old @bench.proposal and columns == old @bench.sheet.columns
+  }
+
+  claim if result { ConditionFile.save returned _ and not @has_unsaved_changes() }
+
   @file.save(@bench.condition, @bench.sheet.columns) catch problem {
     @say("Not saved: {problem.message()}")
     return false

@@ -1,7 +1,12 @@
 // Loading and saving the condition's file.
+import file_changes { Snapshot }
 import io
+import tasks
 import ./condition { Condition }
 import ./saved
+
+// How long a save waits for another copy of the program that's saving the same file.
+const time_to_wait = 2s
 
 pub type ConditionFile {
   path: Path,
@@ -25,6 +30,15 @@ pub fn SaveProblem.message(self) -> Text {
 
 // A file that's there has to hold a condition, so that a save can't replace some other file.
 pub fn ConditionFile.open(take path: Path, name: Str, columns: [Text]) -> ConditionFile {
+  claim never uses files except [files.read]
+  claim if succeeds and result.exists() {
+    any io.read(from, _) returned bytes {
+      from == path
+        and result.contents.value == bytes
+        and saved.decode(bytes, columns) == result.condition
+    }
+  }
+
   bytes = io.read(path) catch io.Error { reason: :missing, .. } {
     return ConditionFile { path, name, contents: Frozen.of(none), condition: :group(:all_of, []) }
   }
@@ -38,34 +52,42 @@ pub fn ConditionFile.exists(self) -> Bool { @contents.value is not none }
 pub fn ConditionFile.save(edit self, condition: Condition, columns: [Text]) {
   // Work is never taken for saved when it wasn't.
   claim if succeeds {
-    io.update returned _ and @condition == condition
+    Snapshot.replace_if_unchanged returned _ and @condition == condition
   } else {
     @condition == old @condition
+  }
+
+  // What's written is this condition, to this file, and it opens as the same condition.
+  claim before Snapshot.replace_if_unchanged(_, path, written) {
+    path == old @path and saved.decode(written, columns) == condition
+  }
+
+  // All that's ever written over is what was opened, saved or warned about, or else the same bytes.
+  claim before Snapshot.replace_if_unchanged(seen, _, written) {
+    seen.bytes is none or seen.bytes == old @contents.value or seen.bytes == written
+  }
+
+  claim if succeeds {
+    any Snapshot.replace_if_unchanged(_, _, written) returned _ { @contents.value == written }
+  }
+
+  claim if fails {
+    fails :changed_elsewhere or @contents.value == old @contents.value
   }
 
   text = saved.encode(condition, columns) catch e {
     fail if e is saved.Unreadable(_) { SaveProblem.unreadable } else { SaveProblem.too_deep }
   }
 
-  var found: List<u8>? = none
-  io.update(@path, wait: 2s, current => {
-    if current is some(bytes)
-        and not (@contents.value is some(known) and known == bytes)
-        and bytes != text.bytes {
-      found = copy bytes
-      fail SaveProblem.changed_elsewhere
-    }
+  seen = file_changes.snapshot(@path) catch error { fail SaveProblem.disk(error) }
+  if seen.bytes is some(bytes) and seen.bytes != @contents.value and bytes != text.bytes {
+    // The user is now told, so the next save may replace it.
+    @contents = Frozen.of(seen.bytes)
+    fail SaveProblem.changed_elsewhere
+  }
 
-    copy text.bytes
-  }) catch e {
-    match e {
-      io.Error(error) => fail SaveProblem.disk(error)
-      SaveProblem(problem) => {
-        // The user has now been told, so the next save may replace it.
-        @contents = Frozen.of(found)
-        fail problem
-      }
-    }
+  tasks.limit_waits(time_to_wait, () => seen.replace_if_unchanged(@path, text)) catch error {
+    fail SaveProblem.disk(error)
   }
 
   @contents = Frozen.of(text.into_bytes())

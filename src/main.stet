@@ -2,6 +2,7 @@
 //
 // Builds a condition that selects records from a table.
 import cli
+import file_changes { Snapshot }
 import io
 import screen_io { ScreenIo }
 import system
@@ -13,6 +14,11 @@ import ./saved
 import ./sentence
 import ./sheet { Sheet }
 import ./view
+
+// A save is the only way that any file is changed.
+claim never uses files except [files.read, Snapshot.replace_if_unchanged]
+claim never uses Snapshot.replace_if_unchanged except [ConditionFile.save]
+claim never uses ConditionFile.save except [App.save]
 
 // Builds a condition that selects records from TABLE, a CSV file with a row of headings.
 // It's saved in CONDITION, a JSON file, which is opened first if it exists.

@@ -1,0 +1,57 @@
+import sim
+import system { FakeDisk }
+import ./samples { a, all_of, b, c }
+
+with Fs, Disk, FileInfo, FileControl = FakeDisk.new()
+
+const columns: List<Text> = ["a", "b", "c"]
+
+fn opened() -> ConditionFile { ConditionFile.open("mailing.json", "mailing.json", columns) }
+
+// Returns false if it couldn't be saved.
+fn is_saved(edit file: ConditionFile, condition: Condition) -> Bool {
+  file.save(condition, columns) catch _ { return false }
+  true
+}
+
+fn opened_with(condition: Condition) -> ConditionFile {
+  var file = opened()
+  file.save(condition, columns)
+  opened()
+}
+
+test "whatever fails, the file opens as the old condition or the new, and the new if it was saved" {
+  var file = opened_with(all_of([a]))
+  was_saved = simulate(() => is_saved(edit file, all_of([b])))
+  Disk.restart(Sim.below(9))
+  expect opened().condition == all_of([b]) or (not was_saved and opened().condition == all_of([a]))
+}
+
+test "of several copies that save at once, just one succeeds, and the file is that one's" {
+  start = if each(true, false) { opened_with(all_of([])) } else { opened() }
+  conditions = [all_of([a]), all_of([b]), all_of([c])]
+  saves = simulate(only: [], () => tasks.map(conditions, condition => {
+    var file = copy start
+    is_saved(edit file, condition)
+  }))
+
+  expect saves.count(succeeded => succeeded) == 1
+  expect opened().condition == conditions[saves.find(true) else panic("nobody saved")]
+}
+
+test "each change by someone else gets a warning of its own" {
+  var file = opened_with(all_of([a]))
+  for other in ["a letter", "another letter"] {
+    Fs.files["mailing.json"] = copy other.bytes
+    expect file.save(all_of([b]), columns) fails :changed_elsewhere
+    expect Fs.files["mailing.json"] == other.bytes
+  }
+
+  expect is_saved(edit file, all_of([b])) and opened().condition == all_of([b])
+}
+
+test "there's no warning if nothing would be lost" {
+  var file = opened_with(all_of([a]))
+  if each(true, false) { io.remove("mailing.json") } else { _ = opened_with(all_of([b])) }
+  expect is_saved(edit file, all_of([b])) and opened().condition == all_of([b])
+}
