@@ -281,7 +281,7 @@ pub fn App.redo(edit self) {
   @cursor = outline.nearest_place(@bench.condition, @cursor)
 }
 
-pub fn App.has_unsaved_changes(self) -> Bool { @bench.condition != @file.condition }
+pub fn App.has_unsaved_changes(self) -> Bool { not @file.holds(@bench.condition) }
 
 // Returns false if it couldn't be saved.
 pub fn App.save(edit self) -> Bool {
@@ -305,6 +305,8 @@ pub fn App.save(edit self) -> Bool {
 
 // Returns true if the program can end now, and otherwise asks about the unsaved changes.
 pub fn App.request_quit(edit self) -> Bool {
+  claim result == @file.holds(@bench.condition)
+
   if @is_previewing() { @call_off() }
   if not @has_unsaved_changes() { return true }
   @mode = :asking_to_save

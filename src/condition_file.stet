@@ -15,6 +15,8 @@ pub type ConditionFile {
   contents: Frozen<List<u8>?>,
   // The condition that was last loaded or saved. With no file, that's an empty group.
   pub readonly condition: Condition,
+  // Whether a save has since found something else in the file, or failed and may have changed it.
+  is_in_doubt: Bool = false,
 }
 
 pub type SaveProblem = too_deep | unreadable | changed_elsewhere | disk(io.Error)
@@ -49,12 +51,22 @@ pub fn ConditionFile.open(take path: Path, name: Str, columns: [Text]) -> Condit
 
 pub fn ConditionFile.exists(self) -> Bool { @contents.value is not none }
 
+// Returns true if, as far as the program has seen, the file would open as this condition.
+pub fn ConditionFile.holds(self, condition: Condition) -> Bool {
+  not @is_in_doubt and @condition == condition
+}
+
 pub fn ConditionFile.save(edit self, condition: Condition, columns: [Text]) {
   // Work is never taken for saved when it wasn't.
   claim if succeeds {
-    Snapshot.replace_if_unchanged returned _ and @condition == condition
+    Snapshot.replace_if_unchanged returned _ and @holds(condition)
   } else {
-    @condition == old @condition
+    @condition == old @condition and (@is_in_doubt or not old @is_in_doubt)
+  }
+
+  // Nor is what was saved before, once the file may hold something else.
+  claim if fails :changed_elsewhere or Snapshot.replace_if_unchanged failed _ {
+    not @holds(@condition)
   }
 
   // What's written is this condition, to this file, and it opens as the same condition.
@@ -80,6 +92,7 @@ pub fn ConditionFile.save(edit self, condition: Condition, columns: [Text]) {
   }
 
   seen = file_changes.snapshot(@path) catch error { fail SaveProblem.disk(error) }
+  @is_in_doubt = true  // Even a write that fails may have replaced the file.
   if seen.bytes is some(bytes) and seen.bytes != @contents.value and bytes != text.bytes {
     // The user is now told, so the next save may replace it.
     @contents = Frozen.of(seen.bytes)
@@ -92,4 +105,5 @@ pub fn ConditionFile.save(edit self, condition: Condition, columns: [Text]) {
 
   @contents = Frozen.of(text.into_bytes())
   @condition = condition
+  @is_in_doubt = false
 }

@@ -24,6 +24,7 @@ test "whatever fails, the file opens as the old condition or the new, and the ne
   var file = opened_with(all_of([a]))
   was_saved = simulate(() => is_saved(edit file, all_of([b])))
   Disk.restart(Sim.below(9))
+  expect file.condition == opened().condition or not file.holds(file.condition)
   expect opened().condition == all_of([b]) or (not was_saved and opened().condition == all_of([a]))
 }
 

@@ -295,6 +295,15 @@ test "someone else's save isn't replaced without a warning" {
   expect in_file() == any_of([all_of([])])
 }
 
+test "a condition isn't called saved once the file is known to hold something else" {
+  var desk = Desk.new(mailing), other = Desk.new(mailing)
+  _ = other.press("gs")
+  expect desk.press("s").contains("(not saved)")
+  expect desk.press("q").contains("Save before you quit?")
+  _ = desk.press("y")
+  expect desk.session.has_quit() and in_file() == mailing
+}
+
 test "an undecided record says which columns leave it so" {
   var desk = Desk.new(any_of([mailing, all_of([in_york, retired]), comparing(0, :at_least, "5")]))
   desk.session.resize((160, 24))
