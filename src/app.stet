@@ -306,6 +306,7 @@ pub fn App.save(edit self) -> Bool {
 // Returns true if the program can end now, and otherwise asks about the unsaved changes.
 pub fn App.request_quit(edit self) -> Bool {
   claim result == @file.holds(@bench.condition)
+  claim if result { @file.condition == @bench.condition }
 
   if @is_previewing() { @call_off() }
   if not @has_unsaved_changes() { return true }

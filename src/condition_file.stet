@@ -10,6 +10,8 @@ const time_to_wait = 2s
 
 pub type ConditionFile {
   path: Path,
+  // The table's file, which a link could make this path lead to at any time.
+  table: Path,
   pub readonly name: Text,
   // What the file held when it was last seen, or none if there was no file.
   contents: Frozen<List<u8>?>,
@@ -19,19 +21,25 @@ pub type ConditionFile {
   is_in_doubt: Bool = false,
 }
 
-pub type SaveProblem = too_deep | unreadable | changed_elsewhere | disk(io.Error)
+pub type SaveProblem = too_deep | unreadable | is_table | changed_elsewhere | disk(io.Error)
 
 pub fn SaveProblem.message(self) -> Text {
   match self {
     :too_deep => "its groups are nested too deeply. Press t to tidy it."
     :unreadable => "it wouldn't open again as the same condition."
+    :is_table => "that name now leads to the table, which is never written over."
     :changed_elsewhere => "something else has changed the file. Save again to replace it."
     :disk(error) => "{error}"
   }
 }
 
 // A file that's there has to hold a condition, so that a save can't replace some other file.
-pub fn ConditionFile.open(take path: Path, name: Str, columns: [Text]) -> ConditionFile {
+pub fn ConditionFile.open(
+  take path: Path,
+  name: Str,
+  take table: Path,
+  columns: [Text],
+) -> ConditionFile {
   claim never uses files except [files.read]
   claim if succeeds and result.exists() {
     any io.read(from, _) returned bytes {
@@ -42,11 +50,17 @@ pub fn ConditionFile.open(take path: Path, name: Str, columns: [Text]) -> Condit
   }
 
   bytes = io.read(path) catch io.Error { reason: :missing, .. } {
-    return ConditionFile { path, name, contents: Frozen.of(none), condition: :group(:all_of, []) }
+    return ConditionFile {
+      path,
+      table,
+      name,
+      contents: Frozen.of(none),
+      condition: :group(:all_of, []),
+    }
   }
 
   condition = saved.decode(bytes, columns)
-  ConditionFile { path, name, contents: Frozen.of(bytes), condition }
+  ConditionFile { path, table, name, contents: Frozen.of(bytes), condition }
 }
 
 pub fn ConditionFile.exists(self) -> Bool { @contents.value is not none }
@@ -59,7 +73,7 @@ pub fn ConditionFile.holds(self, condition: Condition) -> Bool {
 pub fn ConditionFile.save(edit self, condition: Condition, columns: [Text]) {
   // Work is never taken for saved when it wasn't.
   claim if succeeds {
-    Snapshot.replace_if_unchanged returned _ and @holds(condition)
+    Snapshot.replace_if_unchanged returned _ and @condition == condition and @holds(condition)
   } else {
     @condition == old @condition and (@is_in_doubt or not old @is_in_doubt)
   }
@@ -72,6 +86,11 @@ pub fn ConditionFile.save(edit self, condition: Condition, columns: [Text]) {
   // What's written is this condition, to this file, and it opens as the same condition.
   claim before Snapshot.replace_if_unchanged(_, path, written) {
     path == old @path and saved.decode(written, columns) == condition
+  }
+
+  // It's not the table. That's checked shortly before the write, and not during it.
+  claim before Snapshot.replace_if_unchanged(_, path, _) {
+    io.is_same_file(path, old @table) returned false
   }
 
   // All that's ever written over is what was opened, saved or warned about, or else the same bytes.
@@ -90,6 +109,9 @@ pub fn ConditionFile.save(edit self, condition: Condition, columns: [Text]) {
   text = saved.encode(condition, columns) catch e {
     fail if e is saved.Unreadable(_) { SaveProblem.unreadable } else { SaveProblem.too_deep }
   }
+
+  is_table = io.is_same_file(@path, @table) catch error { fail SaveProblem.disk(error) }
+  if is_table { fail SaveProblem.is_table }
 
   seen = file_changes.snapshot(@path) catch error { fail SaveProblem.disk(error) }
   @is_in_doubt = true  // Even a write that fails may have replaced the file.

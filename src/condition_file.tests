@@ -6,7 +6,9 @@ with Fs, Disk, FileInfo, FileControl = FakeDisk.new()
 
 const columns: List<Text> = ["a", "b", "c"]
 
-fn opened() -> ConditionFile { ConditionFile.open("mailing.json", "mailing.json", columns) }
+fn opened() -> ConditionFile {
+  ConditionFile.open("mailing.json", "mailing.json", "people.csv", columns)
+}
 
 // Returns false if it couldn't be saved.
 fn is_saved(edit file: ConditionFile, condition: Condition) -> Bool {

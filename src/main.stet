@@ -51,8 +51,8 @@ fn load_sheet(file: cli.File) -> Sheet {
   }
 }
 
-fn open_condition(file: cli.File, columns: [Text]) -> ConditionFile {
-  ConditionFile.open(file.path(), file.text(), columns) catch e {
+fn open_condition(file: cli.File, table: cli.File, columns: [Text]) -> ConditionFile {
+  ConditionFile.open(file.path(), file.text(), table.path(), columns) catch e {
     fail Failure {
       message: match e {
         io.Error(error) => "can't read the condition: {error}"
@@ -64,7 +64,7 @@ fn open_condition(file: cli.File, columns: [Text]) -> ConditionFile {
 
 fn run(options: Options) -> ui.Ending {
   sheet = load_sheet(options.table)
-  file = open_condition(options.condition, sheet.columns)
+  file = open_condition(options.condition, options.table, sheet.columns)
   var app = App.new(sheet, options.table.text(), file)
   ending = run_on_screen(edit app) catch e {
     fail Failure { message: "can't use the terminal: {e}" }

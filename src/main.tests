@@ -1,6 +1,8 @@
 // These tests run the real main on a fake terminal. Time is simulated, so waiting takes no time.
+import file_details
 import sockets { FakeSignals }
 import system { FakeDisk, FakeEnv, FakeLog, FakeStdin, FakeStdout }
+import tasks
 import unix { FakeTerminal }
 
 fn disk_with_table() -> FakeDisk {
@@ -70,6 +72,21 @@ test "a file that isn't a condition is left alone, even if it's the table" {
   before = Fs.files["people.csv"]
   Stdin.after(1s, "sq")
   expect main() == 1 and Fs.files["people.csv"] == before
+}
+
+test "the table is left alone if the condition's name becomes a link to it" {
+  run_as_written()
+  before = Fs.files["people.csv"]
+  Stdin.after(2s, "{only_ann}sss")
+  Stdin.after(3s, "qn")
+  _ = tasks.map([true, false], is_main => if is_main {
+    expect main() == 0
+  } else {
+    _ = tasks.sleep(1s)
+    file_details.make_symlink("people.csv", "mailing.json")
+  })
+
+  expect Fs.files["people.csv"] == before and Stdout.out.contains("now leads to the table")
 }
 
 test "unsaved work is printed if the program is stopped" {

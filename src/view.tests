@@ -38,7 +38,7 @@ type Desk { app: App, session: ui.Session }
 fn Desk.new(condition: Condition) -> Desk {
   sheet = Sheet.read(people)
   Fs.files["mailing.json"] = saved.encode(condition, sheet.columns).into_bytes()
-  file = ConditionFile.open("mailing.json", "mailing.json", sheet.columns)
+  file = ConditionFile.open("mailing.json", "mailing.json", "people.csv", sheet.columns)
   Desk { app: App.new(sheet, "people.csv", file), session: ui.Session.new((80, 24)) }
 }
 
@@ -332,7 +332,7 @@ test "every key is listed at 80 columns, and the panels keep their size" {
 
 test "a tiny terminal and a table with no records can be used" {
   sheet = Sheet.read("name\n")
-  file = ConditionFile.open("new.json", "new.json", sheet.columns)
+  file = ConditionFile.open("new.json", "new.json", "people.csv", sheet.columns)
   session = ui.Session.new((each(1, 20, 80), each(1, 6, 24)))
   var desk = Desk { app: App.new(sheet, "empty.csv", file), session }
   _ = desk.press("n\r\rAnn\r\t\t\r\t\t{down}{right}s")
@@ -341,7 +341,7 @@ test "a tiny terminal and a table with no records can be used" {
 
 test "a column is wide enough for a value far down the table" {
   sheet = Sheet.read("n\n{"1\n".repeat(200)}1234567\n")
-  file = ConditionFile.open("new.json", "new.json", sheet.columns)
+  file = ConditionFile.open("new.json", "new.json", "people.csv", sheet.columns)
   var desk = Desk { app: App.new(sheet, "long.csv", file), session: ui.Session.new((80, 24)) }
   expect desk.press("\t\t\x1b[F").contains("✓ 201 1234567")
 }
