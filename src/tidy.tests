@@ -29,3 +29,22 @@ test "every record keeps its result, and one tidying is enough" (shape: Shape) {
     expect tidied.result_for(record) == shape.condition().result_for(record)
   }
 }
+
+// The kinds of needless group that NOTES.md lists. `around` is none for the outermost group.
+fn has_needless_group(condition: Condition, around: Kind?) -> Bool {
+  :group(kind, members) = condition else return false
+  is_needless = match (kind, members) {
+    (:none_of, [:group(:none_of, _)]) => true
+    (:all_of | :any_of, [:group(_, _)]) => true
+    (:all_of | :any_of, [:test(_)]) => around is not none
+    (:all_of, _) => around == :all_of
+    (:any_of, _) => around == :any_of or around == :none_of
+    else => false
+  }
+
+  is_needless or members.any(member => has_needless_group(member, kind))
+}
+
+test "no needless group is left" (shape: Shape) {
+  expect not has_needless_group(tidy(shape.condition()), none)
+}
