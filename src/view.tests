@@ -243,6 +243,17 @@ test "whatever is pressed, the screen shows just what Enter then does" (keys: Li
   expect names_in(screen, "Lost").join(" ") == before.filter(name => not after.has(name)).join(" ")
 }
 
+test "whatever is pressed or clicked, the cursor stays on a line" (picks: List<u8>) {
+  var desk = Desk.new(mailing)
+  _ = desk.press("")
+  for pick in picks.first_items(60) {
+    events = desk.session.active_events()
+    desk.session.send_event(events[pick % events.size])
+    _ = desk.press("")
+    expect outline.places(desk.app.outlined()).has(desk.app.cursor)
+  }
+}
+
 test "a held part can go anywhere and back without changing anything else" (moves: List<Bool>) {
   var desk = Desk.new(mailing)
   _ = desk.press("{down.repeat(2)} ")
