@@ -99,12 +99,8 @@ pub proof fn undecided_has_a_reason(condition: Condition, record: Record) {
   match condition {
     :test(test) => prove hangs_on(condition, record, test.column)
     :group(_, members) => {
-      prove any member in members { meaning(member, record) == :unknown }
       if members.first_where(member => meaning(member, record) == :unknown) is some(member) {
         undecided_has_a_reason(member, record)
-        prove every column: Size {
-          not hangs_on(member, record, column) or hangs_on(condition, record, column)
-        }
       }
     }
   }

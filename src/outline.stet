@@ -176,7 +176,6 @@ pub proof fn parts_add_up(whole: Condition, rest: Condition, part: Condition, pl
   if place.size > 1 and whole is :group(_, members) and rest is :group(_, others) {
     at = place[0]
     parts_add_up(members[at], others[at], part, place[1..])
-    prove members == others.with_item_at(at, members[at])
   }
 }
 
