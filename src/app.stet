@@ -62,6 +62,11 @@ pub type App {
   claim every method except [confirm, add_group, tidy, rearrange, undo, redo] {
     @bench.condition == old @bench.condition and @bench.has_history_of(old @bench)
   }
+  // Every change is one step to undo.
+  claim every method except [undo, redo] {
+    @bench.condition == old @bench.condition
+      or @bench.earlier() == (old @bench).earlier() + [old @bench.condition]
+  }
 
 pub fn App.new(take sheet: Sheet, table_name: Str, take file: ConditionFile) -> App {
   claim result.bench.condition == file.condition and result.mode is :browsing
