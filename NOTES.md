@@ -20,6 +20,7 @@
 - Only plain numbers (-1200.50) and dates (2026-12-31) have an order. A test can't be made with any other value for "is less than" and the like, and a cell such as £90 or 01/02/2026 leaves such a test unknown.
 - A new test starts below the highlighted test, or at the end of the highlighted group. A new group is ANY inside an ALL, and otherwise ALL.
 - A group is needless if it's an ALL or ANY with one member, an ALL in an ALL, an ANY in an ANY or a NONE, or a NONE that holds only a NONE. An empty group goes only where it changes nothing. There's always an outermost group.
+- In the sentence, a column's name is in quotes if it has a word such as "and", "none" or "is", or a comma, colon, semicolon, round bracket or quote.
 - The table may be separated by commas, semicolons, tabs or bars. Empty lines are skipped, and a column with no heading is called "column N". A row of the wrong length or a repeated heading is refused.
 - A saved condition names its columns, so it opens with any table that has them, and is refused by one that doesn't. The saved sentence is never read back.
 - If the condition's file has changed since it was opened or saved, the first save only warns, and the next replaces it.
