@@ -7,7 +7,7 @@ import ./outline { Place, copies, has_new_kind, is_put_in }
 import ./records_view { Position }
 import ./sheet { Sheet }
 import ./tidy
-import ./workbench { Workbench }
+import ./workbench { Workbench, is_one_step_before }
 
 // Whether what's held is a new test, stands in for a test that's being edited, or is being moved.
 pub type Origin = added | replaces(Condition) | moved
@@ -272,7 +272,11 @@ pub fn App.call_off(edit self) {
 
 pub fn App.undo(edit self) {
   proved require @mode is :browsing
-  claim @bench.condition == ((old @bench).earlier().last() else old @bench.condition)
+  claim if (old @bench).earlier().is_empty() {
+    identical(@bench, old @bench)
+  } else {
+    is_one_step_before(@bench, old @bench)
+  }
 
   @say(if @bench.undo() { "Undone. Press r to redo it." } else { "There's nothing to undo." })
   @cursor = outline.nearest_place(@bench.condition, @cursor)
@@ -280,7 +284,11 @@ pub fn App.undo(edit self) {
 
 pub fn App.redo(edit self) {
   proved require @mode is :browsing
-  claim @bench.condition == ((old @bench).later().last() else old @bench.condition)
+  claim if (old @bench).later().is_empty() {
+    identical(@bench, old @bench)
+  } else {
+    is_one_step_before(old @bench, @bench)
+  }
 
   @say(if @bench.redo() { "Redone." } else { "There's nothing to redo." })
   @cursor = outline.nearest_place(@bench.condition, @cursor)

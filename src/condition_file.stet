@@ -20,6 +20,7 @@ pub type ConditionFile {
   // Whether a save has since found something else in the file, or failed and may have changed it.
   is_in_doubt: Bool = false,
 }
+  claim every method { @path == old @path and @table == old @table }
 
 pub type SaveProblem = too_deep | unreadable | is_table | changed_elsewhere | disk(io.Error)
 
@@ -41,6 +42,7 @@ pub fn ConditionFile.open(
   columns: [Text],
 ) -> ConditionFile {
   claim never uses files except [files.read]
+  claim if succeeds { result.path == path and result.table == table }
   claim if succeeds and result.exists() {
     any io.read(from, _) returned bytes {
       from == path
