@@ -89,6 +89,21 @@ test "the table is left alone if the condition's name becomes a link to it" {
   expect Fs.files["people.csv"] == before and Stdout.out.contains("now leads to the table")
 }
 
+test "the table is left alone if it's renamed to the condition's name" {
+  run_as_written()
+  before = Fs.files["people.csv"]
+  Stdin.after(2s, "{only_ann}sss")
+  Stdin.after(3s, "qn")
+  _ = tasks.map([true, false], is_main => if is_main {
+    expect main() == 0
+  } else {
+    _ = tasks.sleep(1s)
+    io.rename("people.csv", "mailing.json")
+  })
+
+  expect Fs.files["mailing.json"] == before and Stdout.out.contains("isn't a saved condition")
+}
+
 test "unsaved work is printed if the program is stopped" {
   run_as_written()
   Stdin.after(1s, only_ann)
