@@ -95,6 +95,11 @@ pub fn ConditionFile.save(edit self, condition: Condition, columns: [Text]) {
     io.is_same_file(path, old @table) returned false
   }
 
+  // Nor is it a table or a letter, however that came to have this name.
+  claim before Snapshot.replace_if_unchanged(seen, _, _) {
+    if seen.bytes is some(bytes) { saved.is_condition(bytes) }
+  }
+
   // All that's ever written over is what was opened, saved or warned about, or else the same bytes.
   claim before Snapshot.replace_if_unchanged(seen, _, written) {
     seen.bytes is none or seen.bytes == old @contents.value or seen.bytes == written

@@ -62,6 +62,12 @@ fn to_part(condition: Condition, columns: [Text]) -> Part {
   }
 }
 
+// Returns true for any saved condition, even one for another table's columns.
+pub fn is_condition(bytes: [u8]) -> Bool {
+  _ = json.decode_saved<Document>(bytes) catch _ { return false }
+  true
+}
+
 pub fn decode(bytes: [u8], columns: [Text]) -> Condition {
   claim if succeeds { result is :group(_, _) }
 
