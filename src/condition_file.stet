@@ -22,13 +22,20 @@ pub type ConditionFile {
 }
   claim every method { @path == old @path and @table == old @table }
 
-pub type SaveProblem = too_deep | unreadable | is_table | changed_elsewhere | disk(io.Error)
+pub type SaveProblem =
+  | too_deep
+  | unreadable
+  | is_table
+  | not_a_condition
+  | changed_elsewhere
+  | disk(io.Error)
 
 pub fn SaveProblem.message(self) -> Text {
   match self {
     :too_deep => "its groups are nested too deeply. Press t to tidy it."
     :unreadable => "it wouldn't open again as the same condition."
     :is_table => "that name now leads to the table, which is never written over."
+    :not_a_condition => "the file there isn't a saved condition. Move it away, and save again."
     :changed_elsewhere => "something else has changed the file. Save again to replace it."
     :disk(error) => "{error}"
   }
@@ -81,7 +88,9 @@ pub fn ConditionFile.save(edit self, condition: Condition, columns: [Text]) {
   }
 
   // Nor is what was saved before, once the file may hold something else.
-  claim if fails :changed_elsewhere or Snapshot.replace_if_unchanged failed _ {
+  claim if fails :changed_elsewhere
+      or fails :not_a_condition
+      or Snapshot.replace_if_unchanged failed _ {
     not @holds(@condition)
   }
 
@@ -122,6 +131,10 @@ pub fn ConditionFile.save(edit self, condition: Condition, columns: [Text]) {
 
   seen = file_changes.snapshot(@path) catch error { fail SaveProblem.disk(error) }
   @is_in_doubt = true  // Even a write that fails may have replaced the file.
+  if seen.bytes is some(bytes) and not saved.is_condition(bytes) {
+    fail SaveProblem.not_a_condition
+  }
+
   if seen.bytes is some(bytes) and seen.bytes != @contents.value and bytes != text.bytes {
     // The user is now told, so the next save may replace it.
     @contents = Frozen.of(seen.bytes)

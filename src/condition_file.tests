@@ -44,13 +44,27 @@ test "of several copies that save at once, just one succeeds, and the file is th
 
 test "each change by someone else gets a warning of its own" {
   var file = opened_with(all_of([a]))
-  for other in ["a letter", "another letter"] {
+  for other in [saved.encode(all_of([c]), ["x", "y", "z"]), saved.encode(all_of([c]), columns)] {
     Fs.files["mailing.json"] = copy other.bytes
     expect file.save(all_of([b]), columns) fails :changed_elsewhere
     expect Fs.files["mailing.json"] == other.bytes
   }
 
   expect is_saved(edit file, all_of([b])) and opened().condition == all_of([b])
+}
+
+test "a file that isn't a condition is left alone, and the save works once it's moved" {
+  var file = opened_with(all_of([a]))
+  other = each("a letter", "a,b,c\n1,0,1\n", `{"name": "Ann"}`, "")
+  Fs.files["mailing.json"] = copy other.bytes
+  for _ in 0..3 {
+    expect file.save(all_of([a]), columns) fails :not_a_condition
+  }
+
+  expect Fs.files["mailing.json"] == other.bytes and not file.holds(all_of([a]))
+
+  io.rename("mailing.json", "other")
+  expect is_saved(edit file, all_of([a])) and opened().condition == all_of([a])
 }
 
 test "there's no warning if nothing would be lost" {
