@@ -306,6 +306,14 @@ test "someone else's save isn't replaced without a warning" {
   expect in_file() == any_of([all_of([])])
 }
 
+test "keys that were typed before the warning don't answer it" {
+  var desk = Desk.new(all_of([])), other = Desk.new(all_of([]))
+  _ = other.press("{new_retired}\rs")
+  screen = desk.press(each("gss", "gqyqy", "gsqy", "gs{down}"))
+  expect in_file() == all_of([retired]) and not desk.session.has_quit()
+  expect screen.contains("else has changed the file")
+}
+
 test "a condition isn't called saved once the file is known to hold something else" {
   var desk = Desk.new(mailing), other = Desk.new(mailing)
   _ = other.press("gs")
