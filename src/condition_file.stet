@@ -118,9 +118,8 @@ pub fn ConditionFile.save(edit self, condition: Condition, columns: [Text]) {
     any Snapshot.replace_if_unchanged(_, _, written) returned _ { @contents.value == written }
   }
 
-  claim if fails {
-    fails :changed_elsewhere or @contents.value == old @contents.value
-  }
+  // Stopping at someone else's work doesn't make it ours to write over.
+  claim if fails { @contents.value == old @contents.value }
 
   text = saved.encode(condition, columns) catch e {
     fail if e is saved.Unreadable(_) { SaveProblem.unreadable } else { SaveProblem.too_deep }

@@ -314,6 +314,14 @@ test "keys that were typed before the warning don't answer it" {
   expect screen.contains("else has changed the file")
 }
 
+test "no run of saves, quits and edits replaces someone else's save" (picks: List<u8>) {
+  var desk = Desk.new(all_of([])), other = Desk.new(all_of([]))
+  _ = other.press("{new_retired}\rs")
+  keys = ["s", "s", "q", "y", "g", "u", "r", "t", "k", " ", "\r", "\t", down]
+  _ = desk.press(picks.first_items(30).map(pick => keys[pick % keys.size]).join(""))
+  expect in_file() == all_of([retired])
+}
+
 test "a condition isn't called saved once the file is known to hold something else" {
   var desk = Desk.new(mailing), other = Desk.new(mailing)
   _ = other.press("gs")
