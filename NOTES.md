@@ -23,7 +23,7 @@
 - In the sentence, a column's name is in quotes if it has a word such as "and", "none" or "is", or a comma, colon, semicolon, round bracket or quote.
 - The table may be separated by commas, semicolons, tabs or bars. Empty lines are skipped, and a column with no heading is called "column N". A row of the wrong length or a repeated heading is refused.
 - A saved condition names its columns, so it opens with any table that has them, and is refused by one that doesn't. The saved sentence is never read back.
-- If the condition's file has changed since it was opened or saved, the first save only warns, and the next replaces it.
+- If the condition's file has changed since it was opened or saved, s only warns, however often it's pressed, and the warning stays on the screen. Then o overwrites it, unless it has changed again.
 - A save is refused if the condition's name has become a link to the table, or if the file there isn't a saved condition, even an empty or a damaged one. It works again once that file is moved away.
 - After a save that found something else in the file, or that failed as it wrote, the condition counts as not saved until a save succeeds, even if it's the one that was opened.
 - Groups that are nested more than 255 deep can't be saved, since the JSON couldn't be read back. The program says so.

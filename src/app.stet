@@ -297,17 +297,21 @@ pub fn App.redo(edit self) {
 pub fn App.has_unsaved_changes(self) -> Bool { not @file.holds(@bench.condition) }
 
 // Returns false if it couldn't be saved.
-pub fn App.save(edit self) -> Bool {
+pub fn App.save(edit self, overwrites: Bool = false) -> Bool {
   // What's saved is what the screen shows, since nothing is being previewed.
   proved require @mode is :browsing | :asking_to_save
 
-  claim before ConditionFile.save(_, condition, columns) {
-    condition == old @bench.proposal and columns == old @bench.sheet.columns
+  claim before ConditionFile.save(_, condition, columns, may_overwrite) {
+    condition == old @bench.proposal
+      and columns == old @bench.sheet.columns
+      and may_overwrite == overwrites
   }
 
+  // A second try could overwrite a conflict that nobody was told of.
+  claim ConditionFile.save.calls.size <= 1
   claim if result { ConditionFile.save returned _ and not @has_unsaved_changes() }
 
-  @file.save(@bench.condition, @bench.sheet.columns) catch problem {
+  @file.save(@bench.condition, @bench.sheet.columns, overwrites) catch problem {
     @say("Not saved: {problem.message()}")
     return false
   }

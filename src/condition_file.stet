@@ -13,8 +13,10 @@ pub type ConditionFile {
   // The table's file, which a link could make this path lead to at any time.
   table: Path,
   pub readonly name: Text,
-  // What the file held when it was last seen, or none if there was no file.
+  // What was last loaded or saved, or none if there was no file.
   contents: Frozen<List<u8>?>,
+  // Someone else's condition, if that's what the latest look at the file found.
+  conflict: Frozen<List<u8>?> = Frozen.of(none),
   // The condition that was last loaded or saved. With no file, that's an empty group.
   pub readonly condition: Condition,
   // Whether a save has since found something else in the file, or failed and may have changed it.
@@ -36,7 +38,7 @@ pub fn SaveProblem.message(self) -> Text {
     :unreadable => "it wouldn't open again as the same condition."
     :is_table => "that name now leads to the table, which is never written over."
     :not_a_condition => "the file there isn't a saved condition. Move it away, and save again."
-    :changed_elsewhere => "something else has changed the file. Save again to replace it."
+    :changed_elsewhere => "something else has changed the file. Press o to overwrite it."
     :disk(error) => "{error}"
   }
 }
@@ -79,7 +81,15 @@ pub fn ConditionFile.holds(self, condition: Condition) -> Bool {
   not @is_in_doubt and @condition == condition
 }
 
-pub fn ConditionFile.save(edit self, condition: Condition, columns: [Text]) {
+pub fn ConditionFile.has_conflict(self) -> Bool { @conflict.value is not none }
+
+// With `overwrites`, it may also replace what the save before it stopped at.
+pub fn ConditionFile.save(
+  edit self,
+  condition: Condition,
+  columns: [Text],
+  overwrites: Bool = false,
+) {
   // Work is never taken for saved when it wasn't.
   claim if succeeds {
     Snapshot.replace_if_unchanged returned _ and @condition == condition and @holds(condition)
@@ -109,9 +119,13 @@ pub fn ConditionFile.save(edit self, condition: Condition, columns: [Text]) {
     if seen.bytes is some(bytes) { saved.is_condition(bytes) }
   }
 
-  // All that's ever written over is what was opened, saved or warned about, or else the same bytes.
+  // All that's ever written over is what was opened or saved, the same bytes, or else a conflict
+  // that was reported and that the caller chose to overwrite.
   claim before Snapshot.replace_if_unchanged(seen, _, written) {
-    seen.bytes is none or seen.bytes == old @contents.value or seen.bytes == written
+    seen.bytes is none
+      or seen.bytes == old @contents.value
+      or seen.bytes == written
+      or (overwrites and seen.bytes == old @conflict.value)
   }
 
   claim if succeeds {
@@ -120,6 +134,11 @@ pub fn ConditionFile.save(edit self, condition: Condition, columns: [Text]) {
 
   // Stopping at someone else's work doesn't make it ours to write over.
   claim if fails { @contents.value == old @contents.value }
+
+  // A new conflict is always reported.
+  claim fails :changed_elsewhere
+    or @conflict.value is none
+    or @conflict.value == old @conflict.value
 
   text = saved.encode(condition, columns) catch e {
     fail if e is saved.Unreadable(_) { SaveProblem.unreadable } else { SaveProblem.too_deep }
@@ -130,14 +149,14 @@ pub fn ConditionFile.save(edit self, condition: Condition, columns: [Text]) {
 
   seen = file_changes.snapshot(@path) catch error { fail SaveProblem.disk(error) }
   @is_in_doubt = true  // Even a write that fails may have replaced the file.
-  if seen.bytes is some(bytes) and not saved.is_condition(bytes) {
-    fail SaveProblem.not_a_condition
-  }
-
-  if seen.bytes is some(bytes) and seen.bytes != @contents.value and bytes != text.bytes {
-    // The user is now told, so the next save may replace it.
-    @contents = Frozen.of(seen.bytes)
-    fail SaveProblem.changed_elsewhere
+  reported = replace(edit @conflict, Frozen.of(none))
+  if seen.bytes is some(bytes) {
+    if not saved.is_condition(bytes) { fail SaveProblem.not_a_condition }
+    is_ours = seen.bytes == @contents.value or bytes == text.bytes
+    if not is_ours and not (overwrites and seen.bytes == reported.value) {
+      @conflict = Frozen.of(seen.bytes)
+      fail SaveProblem.changed_elsewhere
+    }
   }
 
   tasks.limit_waits(time_to_wait, () => seen.replace_if_unchanged(@path, text)) catch error {

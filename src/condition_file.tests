@@ -46,11 +46,12 @@ test "each change by someone else gets a warning of its own" {
   var file = opened_with(all_of([a]))
   for other in [saved.encode(all_of([c]), ["x", "y", "z"]), saved.encode(all_of([c]), columns)] {
     Fs.files["mailing.json"] = copy other.bytes
-    expect file.save(all_of([b]), columns) fails :changed_elsewhere
+    expect file.save(all_of([b]), columns, overwrites: each(true, false)) fails :changed_elsewhere
     expect Fs.files["mailing.json"] == other.bytes
   }
 
-  expect is_saved(edit file, all_of([b])) and opened().condition == all_of([b])
+  file.save(all_of([b]), columns, overwrites: true)
+  expect opened().condition == all_of([b])
 }
 
 test "a file that isn't a condition is left alone, and the save works once it's moved" {
@@ -58,7 +59,7 @@ test "a file that isn't a condition is left alone, and the save works once it's 
   other = each("a letter", "a,b,c\n1,0,1\n", `{"name": "Ann"}`, "")
   Fs.files["mailing.json"] = copy other.bytes
   for _ in 0..3 {
-    expect file.save(all_of([a]), columns) fails :not_a_condition
+    expect file.save(all_of([a]), columns, overwrites: true) fails :not_a_condition
   }
 
   expect Fs.files["mailing.json"] == other.bytes and not file.holds(all_of([a]))

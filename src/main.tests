@@ -77,7 +77,7 @@ test "a file that isn't a condition is left alone, even if it's the table" {
 test "the table is left alone if the condition's name becomes a link to it" {
   run_as_written()
   before = Fs.files["people.csv"]
-  Stdin.after(2s, "{only_ann}sss")
+  Stdin.after(2s, "{only_ann}ssos")
   Stdin.after(3s, "qn")
   _ = tasks.map([true, false], is_main => if is_main {
     expect main() == 0
@@ -92,7 +92,7 @@ test "the table is left alone if the condition's name becomes a link to it" {
 test "the table is left alone if it's renamed to the condition's name" {
   run_as_written()
   before = Fs.files["people.csv"]
-  Stdin.after(2s, "{only_ann}sss")
+  Stdin.after(2s, "{only_ann}ssos")
   Stdin.after(3s, "qn")
   _ = tasks.map([true, false], is_main => if is_main {
     expect main() == 0

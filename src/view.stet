@@ -3,6 +3,7 @@ import unicode
 import extra/term_ui as ui
 import extra/tui { Run, Style }
 import ./app { App, Mode, Step }
+import ./condition_file { SaveProblem }
 import ./form_view
 import ./outline_view
 import ./records_view
@@ -86,6 +87,7 @@ fn in_words(bench: Workbench) {
 fn status(app: App) -> Text {
   if not app.notice.is_empty() { return app.notice }
   match app.mode {
+    :browsing if app.file.has_conflict() => "Not saved: {SaveProblem.changed_elsewhere.message()}"
     :browsing if app.bench.condition is :group(_, []) => "Press n to make your first test."
     :browsing => "✓ selected, ? undecided, · left out. Tab to a record to see why."
     :filling_in(_) | :asking_to_save => " "
@@ -172,6 +174,9 @@ fn browsing_keys(edit app: App) {
   if ui.is_pressed(:char('u')) { return app.undo() }
   if ui.is_pressed(:char('r')) { return app.redo() }
   if ui.is_pressed(:char('s')) { _ = app.save() }
+
+  // This has its own key, since a second s could have been typed before the warning was drawn.
+  if app.file.has_conflict() and ui.is_pressed(:char('o')) { _ = app.save(overwrites: true) }
   if ui.is_pressed(:char('q')) and app.request_quit() { ui.quit() }
 }
 

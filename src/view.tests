@@ -301,9 +301,8 @@ test "a save that fails doesn't quit, and can be tried again" {
 test "someone else's save isn't replaced without a warning" {
   var desk = Desk.new(all_of([])), other = Desk.new(all_of([]))
   _ = other.press("{new_retired}\rs")
-  expect desk.press("gs").contains("something else has changed") and in_file() == all_of([retired])
-  _ = desk.press("s")
-  expect in_file() == any_of([all_of([])])
+  expect desk.press("gos").contains("something else has changed") and in_file() == all_of([retired])
+  expect not desk.press("o").contains("has changed") and in_file() == any_of([all_of([])])
 }
 
 test "keys that were typed before the warning don't answer it" {
@@ -327,7 +326,7 @@ test "a condition isn't called saved once the file is known to hold something el
   _ = other.press("gs")
   expect desk.press("s").contains("(not saved)")
   expect desk.press("q").contains("Save before you quit?")
-  _ = desk.press("y")
+  _ = desk.press("yoq")
   expect desk.session.has_quit() and in_file() == mailing
 }
 
