@@ -1,4 +1,6 @@
 // A Session runs the view with no terminal.
+import file_details
+import io
 import system { FakeDisk }
 import ./condition { Condition, Kind }
 import ./condition_file { ConditionFile }
@@ -328,6 +330,21 @@ test "a condition isn't called saved once the file is known to hold something el
   expect desk.press("q").contains("Save before you quit?")
   _ = desk.press("yoq")
   expect desk.session.has_quit() and in_file() == mailing
+}
+
+test "a condition isn't called saved once a link or a folder has taken its file's place" {
+  var desk = Desk.new(mailing)
+  io.save("people.csv", people)
+  io.remove("mailing.json")
+  if each(true, false) {
+    file_details.make_symlink("people.csv", "mailing.json")
+  } else {
+    io.make_folders("mailing.json")
+  }
+
+  screen = desk.press("s")
+  expect screen.contains("Not saved:") and screen.contains("(not saved)")
+  expect desk.press("q").contains("Save before you quit?")
 }
 
 test "an undecided record says which columns leave it so" {
