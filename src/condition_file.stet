@@ -97,12 +97,8 @@ pub fn ConditionFile.save(
     @condition == old @condition and (@is_in_doubt or not old @is_in_doubt)
   }
 
-  // Nor is what was saved before, once the file may hold something else.
-  claim if fails :changed_elsewhere
-      or fails :not_a_condition
-      or Snapshot.replace_if_unchanged failed _ {
-    not @holds(@condition)
-  }
+  // Nor is what was saved before, once anything has gone wrong with the file.
+  claim succeeds or fails :too_deep or fails :unreadable or not @holds(@condition)
 
   // What's written is this condition, to this file, and it opens as the same condition.
   claim before Snapshot.replace_if_unchanged(_, path, written) {
