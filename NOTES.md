@@ -25,6 +25,6 @@
 - A saved condition names its columns, so it opens with any table that has them, and is refused by one that doesn't. The saved sentence is never read back.
 - If the condition's file has changed since it was opened or saved, s only warns, however often it's pressed, and the warning stays on the screen. Then o overwrites it, unless it has changed again.
 - A save is refused if the condition's name has become a link to the table, or if the file there isn't a saved condition, even an empty or a damaged one. It works again once that file is moved away.
-- After a save that found something else in the file, or that failed as it wrote, the condition counts as not saved until a save succeeds, even if it's the one that was opened.
+- After a save that found something else in the file's place, or that couldn't read or write it, the condition counts as not saved until a save succeeds, even if it's the one that was opened.
 - Groups that are nested more than 255 deep can't be saved, since the JSON couldn't be read back. The program says so.
 - q and Ctrl-C ask about unsaved changes, and a second Ctrl-C quits anyway. If the program ends with unsaved changes, it prints their sentence to standard error.

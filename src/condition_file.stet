@@ -19,7 +19,7 @@ pub type ConditionFile {
   conflict: Frozen<List<u8>?> = Frozen.of(none),
   // The condition that was last loaded or saved. With no file, that's an empty group.
   pub readonly condition: Condition,
-  // Whether a save has since found something else in the file, or failed and may have changed it.
+  // Whether a save has since found something else there, or failed to read or write the file.
   is_in_doubt: Bool = false,
 }
   claim every method { @path == old @path and @table == old @table }
@@ -140,11 +140,11 @@ pub fn ConditionFile.save(
     fail if e is saved.Unreadable(_) { SaveProblem.unreadable } else { SaveProblem.too_deep }
   }
 
+  @is_in_doubt = true  // Whatever fails from here on, the file may no longer hold the condition.
   is_table = io.is_same_file(@path, @table) catch error { fail SaveProblem.disk(error) }
   if is_table { fail SaveProblem.is_table }
 
   seen = file_changes.snapshot(@path) catch error { fail SaveProblem.disk(error) }
-  @is_in_doubt = true  // Even a write that fails may have replaced the file.
   reported = replace(edit @conflict, Frozen.of(none))
   if seen.bytes is some(bytes) {
     if not saved.is_condition(bytes) { fail SaveProblem.not_a_condition }
