@@ -63,3 +63,17 @@ test "each cell is read into its own row and column, and only a blank is blank" 
     }
   }
 }
+
+test "a table opens even if another separator splits some of its rows" {
+  emails = Sheet.read("email\nann@a.org; ann@b.org\nbob@a.org; bob@b.org\n")
+  expect emails.text_at(1, 0) == "bob@a.org; bob@b.org"
+
+  survey = Sheet.read("name,tea;coffee;milk\nAnn,yes;no\nBob,no;no\n")
+  expect survey.columns == ["name", "tea;coffee;milk"] and survey.text_at(1, 1) == "no;no"
+}
+
+test "the line that's blamed is the damaged one" {
+  expect Sheet.read("name,tags\nAnn,x\nBob\nCara,a;b\nDev,a;b\nEve,a;b\n") fails :malformed(
+    csv.ParseError { line: 3, .. }
+  )
+}
