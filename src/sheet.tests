@@ -77,3 +77,37 @@ test "the line that's blamed is the damaged one" {
     csv.ParseError { line: 3, .. }
   )
 }
+
+type Mark = x | comma | semicolon | bar
+type Marks = List<Mark> where 1 <= it.size <= 3
+
+fn as_text(marks: [Mark]) -> Text { marks.map(mark => ["x", ",", ";", "|"][Int(mark)]).join("") }
+
+// As a spreadsheet does, this quotes only the cells that have the separator in them.
+fn exported(rows: [List<Text>], separator: Str) -> Text {
+  rows
+    .map(row => {
+      row.map(cell => if cell.contains(separator) { "\"{cell}\"" } else { cell }).join(separator)
+        + "\n"
+    })
+    .join("")
+}
+
+test "whatever a spreadsheet exports opens, and as it was unless its headings split two ways" (
+  marks: [Marks; 3],
+  records: List<[Marks; 3]>,
+  has_plain_headings: Bool,
+) {
+  (width, separator) = each((1, ","), (2, ","), (3, ","), (2, ";"), (3, "\t"), (2, "|"))
+  is_plain = has_plain_headings or width == 1
+  headings = List.filled_by(width, at => "h{at}{if is_plain { "" } else { as_text(marks[at]) }}")
+  rows = records.map(record => record[..width].map(cell => as_text(cell)))
+  sheet = Sheet.read(exported([headings] + rows, separator))
+  expect sheet.records.size == rows.size
+  if not is_plain { return }
+
+  expect sheet.columns == headings
+  for at, row in rows {
+    expect List.filled_by(width, column => sheet.text_at(at, column)) == row
+  }
+}
