@@ -24,11 +24,24 @@ pub fn Problem.message(self) -> Text {
 // Reads CSV whose first row names the columns.
 pub fn Sheet.read(bytes: [u8]) -> Sheet {
   text = bytes.utf8() else fail Problem.not_utf8
-  read_rows(text) catch csv.ParseError(error) { fail Problem.malformed(error) }
+  read_any_way(text) catch csv.ParseError(error) { fail Problem.malformed(error) }
 }
 
-fn read_rows(text: Str) -> Sheet {
-  var reader = csv.reader(text, separator_of(text))
+// If no separator fits every row, it reports the fault that the likeliest one meets.
+fn read_any_way(text: Str) -> Sheet {
+  possible = possible_separators(text)
+  likeliest = possible.first() else return read_rows(text, ',')
+  read_rows(text, likeliest) catch problem {
+    for other in possible[1..] {
+      return read_rows(text, other) catch _ { continue }
+    }
+
+    fail problem
+  }
+}
+
+fn read_rows(text: Str, separator: csv.Separator) -> Sheet {
+  var reader = csv.reader(text, separator)
   if not reader.next() { fail Problem.no_headings }
   columns = column_names(reader.row)
 
@@ -45,12 +58,11 @@ fn read_rows(text: Str) -> Sheet {
   Sheet { columns, records }
 }
 
-// The guess can be a separator that's only inside a heading, and then the headings can't be read.
-// Only that row decides, so that a damaged record is reported, and not split in some other way.
-fn separator_of(text: Str) -> csv.Separator {
+// Returns those that split the headings, with the likeliest first. The guess looks at just a few
+// rows, and allows for a title and for short rows, so it only sets the order.
+fn possible_separators(text: Str) -> List<csv.Separator> {
   guess = csv.guess_separator(text)
-  if heading_count(text, guess) > 0 { return guess }
-  separators.first_where(other => heading_count(text, other) > 1) else guess
+  separators.filter(one => heading_count(text, one) > 1).sorted_by(one => one != guess)
 }
 
 // Returns 0 if the first row can't be read.
