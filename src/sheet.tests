@@ -111,3 +111,9 @@ test "whatever a spreadsheet exports opens, and as it was unless its headings sp
     expect List.filled_by(width, column => sheet.text_at(at, column)) == row
   }
 }
+
+test "with one column, an empty line between records is a blank" {
+  sheet =
+    Sheet.read("\nemail\nann@example.org\n\ncara@example.org\n\n".replace("\n", each("\n", "\r\n")))
+  expect sheet.records.size == 3 and sheet.records[1][0] is none
+}
