@@ -50,11 +50,15 @@ table written(cell: Cell) -> (Str, Str) {
 }
 
 test "each cell is read into its own row and column, and only a blank is blank" (
-  rows: List<[Cell; 3]>,
+  drawn: List<[Cell; 3]>,
 ) {
-  separator = each(",", ";", "\t", "|")
+  (separator, width) = (each(",", ";", "\t", "|"), each(1..=3))
+  var rows = drawn.map(row => copy row[..width])
+
+  // Empty lines at the end of a file aren't records.
+  if width == 1 { rows.push([:zero]) }
   lines = rows.map(row => row.map(cell => written(cell).0).join(separator) + "\n")
-  sheet = Sheet.read("a{separator}b{separator}c\n{lines.join("")}")
+  sheet = Sheet.read("{["a", "b", "c"][..width].join(separator)}\n{lines.join("")}")
   expect sheet.records.size == rows.size
   for at, row in rows {
     for column, cell in row {
