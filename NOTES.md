@@ -22,7 +22,7 @@
 - A group is needless if it's an ALL or ANY with one member, an ALL in an ALL, an ANY in an ANY or a NONE, or a NONE that holds only a NONE. An empty group goes only where it changes nothing. There's always an outermost group.
 - In the sentence, a column's name is in quotes if it has a word such as "and", "none" or "is", or a comma, colon, semicolon, round bracket or quote.
 - The table may be separated by commas, semicolons, tabs or bars: whichever splits the headings, and every row into as many cells. If none splits the headings, there's one column, and a comma in it has to be quoted.
-- Empty lines are skipped, and a column with no heading is called "column N". A row of the wrong length or a repeated heading is refused.
+- Empty lines are skipped, except that in a table with one column, each is a blank record if another record follows it. A column with no heading is called "column N". A row of the wrong length or a repeated heading is refused.
 - A saved condition names its columns, so it opens with any table that has them, and is refused by one that doesn't. The saved sentence is never read back.
 - If the condition's file has changed since it was opened or saved, s only warns, however often it's pressed, and the warning stays on the screen. Then o overwrites it, unless it has changed again.
 - A save is refused if the condition's name has become a link to the table, or if the file there isn't a saved condition, even an empty or a damaged one. It works again once that file is moved away.

@@ -45,13 +45,16 @@ fn read_rows(text: Str, separator: csv.Separator) -> Sheet {
   if not reader.next() { fail Problem.no_headings }
   columns = column_names(reader.row)
 
-  var records = List<Record>()
+  var records = List<Record>(), last_row = reader.row_number
   while reader.next() {
     // A row of another length has often been split in the wrong place, so it isn't padded.
     if reader.row.size != columns.size {
       fail csv.ParseError { line: reader.line, kind: :wrong_cell_count }
     }
 
+    // The reader skips empty lines, but with one column, that's how a blank is written.
+    if columns.size == 1 { records.grow_by(reader.row_number - last_row - 1, [none]) }
+    last_row = reader.row_number
     records.push(reader.row.map(cell => Value.read(cell)))
   }
 
