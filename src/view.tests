@@ -78,6 +78,13 @@ test "the table scrolls sideways as far as its last column" {
   expect desk.press(right.repeat(9)).contains("2 67")
 }
 
+test "the table scrolls sideways from any panel, as the list of keys says" {
+  var desk = Desk.new(mailing)
+  expect desk.press("\t".repeat(each(0..4))).contains("←→ scroll the table")
+  expect desk.press(right).contains("2 York   67")
+  expect desk.press("\x1b[D").contains("2 Bob   York")
+}
+
 test "a held test shows who would be gained and lost at each place" {
   var desk = Desk.new(mailing)
   picked_up = desk.press("{down.repeat(4)} ")
