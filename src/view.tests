@@ -85,6 +85,18 @@ test "the table scrolls sideways from any panel, as the list of keys says" {
   expect desk.press("\x1b[D").contains("2 Bob   York")
 }
 
+test "each listed key does the same whichever panel has the focus" {
+  key = each("n", " ", "e", "x", "g", "k", "t", "u", "r", "s", "q", right, "{right}{right}\x1b[D")
+  var here = Desk.new(mailing), there = Desk.new(mailing)
+  _ = here.press("{down.repeat(2)}{key}")
+  _ = there.press("{down.repeat(2)}{"\t".repeat(each(1..4))}{key}")
+  expect (here.app.mode is :filling_in(_)) == (there.app.mode is :filling_in(_))
+  expect here.app.is_previewing() == there.app.is_previewing()
+  expect here.app.bench.proposal == there.app.bench.proposal and here.app.notice == there.app.notice
+  expect here.app.records_at == there.app.records_at
+  expect here.session.has_quit() == there.session.has_quit()
+}
+
 test "a held test shows who would be gained and lost at each place" {
   var desk = Desk.new(mailing)
   picked_up = desk.press("{down.repeat(4)} ")
