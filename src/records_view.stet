@@ -39,12 +39,14 @@ pub fn mark(result: Truth) -> Run {
 
 pub fn table(bench: Workbench, all_widths: [Int], edit position: Position) {
   sheet = bench.sheet.value
-  ui.panel("Records", width: :weighted(2), () => {
-    if ui.is_pressed(:left) and position.first_column > 0 { position.first_column -= 1 }
-    if ui.is_pressed(:right) and position.first_column + 1 < sheet.columns.size {
-      position.first_column += 1
-    }
 
+  // Inside the panel, these would work only while it had the focus.
+  if ui.is_pressed(:left) and position.first_column > 0 { position.first_column -= 1 }
+  if ui.is_pressed(:right) and position.first_column + 1 < sheet.columns.size {
+    position.first_column += 1
+  }
+
+  ui.panel("Records", width: :weighted(2), () => {
     first = position.first_column
     widths = all_widths[first..]
     headings = cells(widths, at => sheet.columns[first + at])
