@@ -408,6 +408,17 @@ test "a column is wide enough for a value far down the table" {
   expect desk.press("\t\t\x1b[F").contains("✓ 201 1234567")
 }
 
+test "the dialog shows all of a long heading, and the comparison after it" {
+  question = "Which of our newsletters would you like to receive by post?"
+  sheet = Sheet.read("{question} (first),{question} (second)\n")
+  file = ConditionFile.open("new.json", "new.json", "people.csv", sheet.columns)
+  var desk = Desk { app: App.new(sheet, "survey.csv", file), session: ui.Session.new((80, 24)) }
+  screen = desk.press("n")
+  expect screen.contains("(first)") and screen.contains("(second)")
+  expect desk.press("{down}\r").contains("(second) …")
+  expect desk.press("{down}\r").contains("(second) is not …")
+}
+
 // Returns the lines inside the panel whose title starts with this.
 fn panel(screen: Str, title: Str) -> List<Text> {
   lines = screen.lines()
