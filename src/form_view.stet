@@ -36,16 +36,13 @@ pub fn show(edit form: Form, columns: [Text]) -> Request? {
   request
 }
 
-fn prompt(text: Str) { ui.label(text, style: Style { bold: true }) }
+fn prompt(text: Str) { ui.text(text, style: Style { bold: true }) }
 
 fn menu(items: [Text], chosen: Size) -> Size {
-  ui.list(
-    "menu",
-    items.size,
-    chosen,
-    height: :fixed(min(items.size, choices.size)),
-    at => ui.label("  {items[at]}"),
-  )
+  ui.list("menu", items.size, chosen, height: :at_most(choices.size), at => ui.row(() => {
+    ui.label("  ", width: :fixed(2))
+    ui.text(items[at], width: :fill)
+  }))
 }
 
 // Returns true at Enter.
