@@ -51,7 +51,10 @@ pub fn ConditionFile.open(
   columns: [Text],
 ) -> ConditionFile {
   claim never uses files except [files.read]
-  claim if succeeds { result.path == path and result.table == table }
+  claim if succeeds {
+    result.path == path and result.table == table and not result.has_conflict()
+  }
+
   claim if succeeds and result.exists() {
     any io.read(from, _) returned bytes {
       from == path
@@ -131,10 +134,14 @@ pub fn ConditionFile.save(
   // Stopping at someone else's work doesn't make it ours to write over.
   claim if fails { @contents.value == old @contents.value }
 
-  // A new conflict is always reported.
-  claim fails :changed_elsewhere
-    or @conflict.value is none
-    or @conflict.value == old @conflict.value
+  // A new conflict is always reported, and is what was found in the file.
+  claim if fails :changed_elsewhere {
+    any file_changes.snapshot(from, _) returned found {
+      from == old @path and @conflict.value == found.bytes
+    }
+  } else {
+    @conflict.value is none or @conflict.value == old @conflict.value
+  }
 
   text = saved.encode(condition, columns) catch e {
     fail if e is saved.Unreadable(_) { SaveProblem.unreadable } else { SaveProblem.too_deep }
