@@ -3,6 +3,10 @@
 ## Open questions
 - The spec says that a blank counts as unknown. Should a test be able to ask about the blank itself? It can here: "is blank" and "is filled in" always answer yes or no, since otherwise nobody could write to "everyone with no email". Every other test of a blank is unknown.
 - The spec doesn't say what an empty group means. Here an empty ALL or NONE lets everyone through and an empty ANY lets nobody through, and the screen says so beside the group.
+- Should the sentence mention blanks? It doesn't, so someone who has only `city is not "Leeds"` might include a person with no city, whom the program leaves undecided. It could end with a clause that says so.
+- Are there tables with a decimal comma? A point is always the decimal mark here, even between semicolons, so a German 1.200 is less than 1000, and 85,50 has no order. An option could set the mark.
+- Which separator wins if two fit every row, as in `name,likes;dislikes` above `Ann,tea;coffee`? Here a guess decides, and it takes the semicolon for that one. An option could name it.
+- Should quitting look at the file again? Only a save does, so if the file is deleted or replaced afterward, the header still says "saved", and q doesn't ask.
 
 ## Rules that must always hold
 1. The people shown as gained and lost are exactly those who enter and leave my selection when I drop what I'm holding.
@@ -27,5 +31,7 @@
 - If the condition's file has changed since it was opened or saved, s only warns, however often it's pressed, and the warning stays on the screen. Then o overwrites it, unless it has changed again.
 - A save is refused if the condition's name has become a link to the table, or if the file there isn't a saved condition, even an empty or a damaged one. It works again once that file is moved away.
 - After a save that found something else in the file's place, or that couldn't read or write it, the condition counts as not saved until a save succeeds, even if it's the one that was opened.
+- A new condition file can be read only by its owner. One that's already there keeps its permissions.
+- The table cuts a cell short at 40 characters, and the outline cuts a line at the panel's edge. Tests use the whole cell, and the sentence has the whole test.
 - Groups that are nested more than 255 deep can't be saved, since the JSON couldn't be read back. The program says so.
 - q and Ctrl-C ask about unsaved changes, and a second Ctrl-C quits anyway. If the program ends with unsaved changes, it prints their sentence to standard error.
