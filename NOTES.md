@@ -1,33 +1,32 @@
 # Notes
 
 ## Open questions
-- The spec says that a blank counts as unknown. Should a test be able to ask about the blank itself? It can here: "is blank" and "is filled in" always answer yes or no, since otherwise nobody could write to "everyone with no email". Every other test of a blank is unknown.
-- The spec doesn't say what an empty group means. Here an empty ALL or NONE lets everyone through and an empty ANY lets nobody through, and the screen says so beside the group.
-- Should the sentence mention blanks? It doesn't, so someone who has only `city is not "Leeds"` might include a person with no city, whom the program leaves undecided. It could end with a clause that says so.
-- Are there tables with a decimal comma? A point is always the decimal mark here, even between semicolons, so a German 1.200 is less than 1000, and 85,50 has no order. An option could set the mark.
-- Which separator wins if two fit every row, as in `name,likes;dislikes` above `Ann,tea;coffee`? Here a guess decides, and it takes the semicolon for that one. An option could name it.
-- Should quitting look at the file again? Only a save does, so if the file is deleted or replaced afterward, the header still says "saved", and q doesn't ask.
+None.
 
 ## Rules that must always hold
 1. The people shown as gained and lost are exactly those who enter and leave my selection when I drop what I'm holding.
 2. A blank is never guessed at. A record that it leaves undecided isn't selected, and is listed separately.
 3. Tidying never changes any record's result, and never throws away a test.
 4. Moving a test never loses or copies one, and until I drop it my condition stays as it was.
-5. The sentence says what the condition does, with no doubt about what is grouped with what.
+5. The sentence says what the condition does, blanks included, with no doubt about what is grouped with what.
 6. What I saved opens again as the same condition. My table is never written over, and nor is anything else without a warning.
+7. The way that a test is drawn never changes where it lands, or who is gained and lost.
 
 ## Other rules
 - Only a record whose result is yes is selected. So one that goes from selected to undecided is lost, and appears in both lists, with a ? among the lost. One that goes from undecided to left out is neither gained nor lost.
 - While a test is held, the old selection is the one from before it was picked up, with the test still in its old place.
 - A cell that's empty or has only spaces is blank. Words such as "n/a" aren't.
+- "is blank" and "is filled in" always answer yes or no. Every other test of a blank is unknown.
+- An empty ALL or NONE lets everyone through, and an empty ANY lets nobody through. The screen says so beside the group.
 - Capitals and extra spaces don't matter in a test, but accents do. Two numbers are compared by value, so 010 is 10.0.
 - Only plain numbers (-1200.50) and dates (2026-12-31) have an order. A test can't be made with any other value for "is less than" and the like, and a cell such as £90 or 01/02/2026 leaves such a test unknown.
 - A new test starts below the highlighted test, or at the end of the highlighted group. A new group is ANY inside an ALL, and otherwise ALL.
 - A group is needless if it's an ALL or ANY with one member, an ALL in an ALL, an ANY in an ANY or a NONE, or a NONE that holds only a NONE. An empty group goes only where it changes nothing. There's always an outermost group.
 - In the sentence, a column's name is in quotes if it has a word such as "and", "none" or "is", or a comma, colon, semicolon, round bracket or quote.
+- A closing sentence follows after one space, on the screen, in the file and in the "Not saved" line. It depends on the condition alone. If any test needs an order, as "is less than" and "is before" do, it's `A blank, or a cell that can't be put in order, counts as unknown, and undecided records are not selected.` Otherwise, if there's any test besides "is blank" and "is filled in", it's `A blank counts as unknown, and undecided records are not selected.` Otherwise there's none.
 - The table may be separated by commas, semicolons, tabs or bars: whichever splits the headings, and every row into as many cells. If none splits the headings, there's one column, and a comma in it has to be quoted.
 - Empty lines are skipped, except that in a table with one column, each is a blank record if another record follows it. A column with no heading is called "column N". A row of the wrong length or a repeated heading is refused.
-- A saved condition names its columns, so it opens with any table that has them, and is refused by one that doesn't. The saved sentence is never read back.
+- A saved condition names its columns, so it opens with any table that has them, and is refused by one that doesn't. The saved sentence is never read back, so a file with other wording counts as saved, and s writes today's.
 - If the condition's file has changed since it was opened or saved, s only warns, however often it's pressed, and the warning stays on the screen. Then o overwrites it, unless it has changed again.
 - A save is refused if the condition's name has become a link to the table, or if the file there isn't a saved condition, even an empty or a damaged one. It works again once that file is moved away.
 - After a save that found something else in the file's place, or that couldn't read or write it, the condition counts as not saved until a save succeeds, even if it's the one that was opened.
