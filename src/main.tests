@@ -4,6 +4,7 @@ import sockets { FakeSignals }
 import system { FakeDisk, FakeEnv, FakeLog, FakeStdin, FakeStdout }
 import tasks
 import unix { FakeTerminal }
+import ./samples { about_blanks }
 
 fn disk_with_table() -> FakeDisk {
   var disk = FakeDisk.new()
@@ -59,7 +60,9 @@ test "a condition is saved with its sentence, and opened again" {
   run_as_written()
   Stdin.after(1s, "{only_ann}sq")
   expect main() == 0
-  expect Fs.files["mailing.json"].contains(`"Select the records where name is \"Ann\"."`)
+  expect Fs.files["mailing.json"].contains(
+    `"Select the records where name is \"Ann\".` + "{about_blanks}\""
+  )
 
   Stdout.out.clear()
   Stdin.after(1s, "q")
@@ -109,5 +112,14 @@ test "unsaved work is printed if the program is stopped" {
   Stdin.after(1s, only_ann)
   if each(true, false) { Signals.after(2s, :term) } else { Stdin.after(2s, "\x03\x03") }
   expect main() == 130 and not Fs.files.has("mailing.json")
-  expect Log.lines.has("Not saved: Select the records where name is \"Ann\".")
+  expect Log.lines.has("Not saved: Select the records where name is \"Ann\".{about_blanks}")
+}
+
+test "a long unsaved sentence is printed to its end" {
+  run_as_written()
+  heading = "x".repeat(2000)
+  Fs.files["people.csv"] = copy "{heading}\nAnn\n".bytes
+  Stdin.after(1s, "{only_ann}qn")
+  expect main() == 0
+  expect Log.lines.has("Not saved: Select the records where {heading} is \"Ann\".{about_blanks}")
 }

@@ -31,6 +31,10 @@ pub fn all_of(take members: List<Condition>) -> Condition { :group(:all_of, memb
 pub fn any_of(take members: List<Condition>) -> Condition { :group(:any_of, members) }
 pub fn none_of(take members: List<Condition>) -> Condition { :group(:none_of, members) }
 
+// The two closing sentences, each with the space before it.
+pub const about_blanks = " A blank counts as unknown, and undecided records are not selected."
+pub const about_order = " A blank, or a cell that can't be put in order, counts as unknown, and undecided records are not selected."
+
 // The outline of a condition on `every_record`, for a test to generate.
 pub type Shape = on_a | on_b | on_c | c_is_blank | group(Kind, List<Shape>)
 

@@ -3,8 +3,9 @@
 // The reader must never have to guess what goes with what. So commas separate the members of the
 // outermost group, the groups just inside it use no commas, and deeper ones are in brackets.
 import unicode
-import ./column_test { Comparison, Test }
-import ./condition { Condition, Kind }
+import ./column_test { Comparison, Test, has_value }
+import ./condition { Condition, Kind, is_unusable }
+import ./sheet { Record }
 import ./value { Value }
 
 // A column's name is quoted if it could be mistaken for a part of the sentence.
@@ -20,7 +21,41 @@ pub fn describe(condition: Condition, columns: [Text]) -> Text {
   match condition {
     :group(:all_of | :none_of, []) => "Select every record."
     :group(:any_of, []) => "Select no records."
-    else => "Select the records where {clause(condition, columns, :outermost)}."
+    else => {
+      opening = "Select the records where {clause(condition, columns, :outermost)}."
+      if closing(unknowns(condition)) is some(words) { "{opening} {words}" } else { opening }
+    }
+  }
+}
+
+// Which cells can leave one of a condition's tests unknown.
+type Unknowns = no_cells | blanks | blanks_and_unordered
+
+table closing(cells: Unknowns) -> Str? {
+  :no_cells             => none
+  :blanks               => "A blank counts as unknown, and undecided records are not selected."
+  :blanks_and_unordered => "A blank, or a cell that can't be put in order, counts as unknown, and undecided records are not selected."
+}
+
+fn unknowns(condition: Condition) -> Unknowns {
+  // In any table, the reader is told of every kind of cell that leaves a test unknown.
+  claim every record: Record, column: Size {
+    not is_unusable(condition, record, column)
+      or result == :blanks_and_unordered
+      or (result == :blanks and not has_value(record, column))
+  }
+
+  match condition {
+    :test(test) => match test.question {
+      :compare(comparison, _) if comparison.needs_order => :blanks_and_unordered
+      :compare(_, _) => :blanks
+      :is_blank | :is_filled_in => :no_cells
+    }
+    :group(_, members) => {
+      found = members.map(member => unknowns(member))
+      if found.has(:blanks_and_unordered) { return :blanks_and_unordered }
+      if found.has(:blanks) { :blanks } else { :no_cells }
+    }
   }
 }
 

@@ -1,10 +1,21 @@
 import ./samples {
-  Operand, Pieces, Rich, Shape, a, all_of, any_of, b, c, comparing, every_record, none_of,
+  Operand, Pieces, Rich, Shape, a, about_blanks, about_order, all_of, any_of, b, c, comparing,
+  every_record, none_of,
 }
-import ./sheet { Record, Sheet }
+import ./sheet { Sheet }
+
+// Returns the selection, and the closing sentence, which may be empty.
+fn split_closing(text: Str) -> (Text, Text) {
+  for ending in [about_blanks, about_order] {
+    if text.strip_suffix(ending) is some(selection) { return (selection, ending) }
+  }
+
+  (text, "")
+}
 
 fn said(condition: Condition) -> Text {
-  describe(condition, ["a", "b", "c"]).trim_prefix("Select the records where ").replace(" is 1", "")
+  (selection, _) = split_closing(describe(condition, ["a", "b", "c"]))
+  selection.trim_prefix("Select the records where ").replace(" is 1", "")
 }
 
 test "a whole sentence" {
@@ -14,6 +25,21 @@ test "a whole sentence" {
   ])
   expect describe(condition, ["city", "age", "last order"])
     == `Select the records where city is "Leeds", and either age is at least 65 or last order is before 2026-01-01.`
+      + about_order
+}
+
+fn tests_of(rich: Rich) -> List<Rich> {
+  if rich is :group(_, members) { members.flat_map(member => tests_of(member)) } else { [rich] }
+}
+
+test "the closing sentence follows from the tests, however they're grouped" (rich: Rich) {
+  tests = tests_of(rich)
+  has_order =
+    tests.any(test => test is :compare(_, :less_than | :at_most | :more_than | :at_least, _))
+  has_other = tests.any(test => test is not :is_blank(_) | :is_filled_in(_))
+  (selection, ending) = split_closing(describe(rich.condition("Leeds"), ["a", "b"]))
+  expect ending == if has_order { about_order } else if has_other { about_blanks } else { "" }
+  expect not selection.contains("unknown")
 }
 
 test "each way of grouping reads differently" {
@@ -41,12 +67,12 @@ test "empty groups" {
 
 test "names and values can't pass for parts of the sentence" {
   expect describe(comparing(0, :contains, `x" or "y`), ["Name and address"])
-    == `Select the records where "Name and address" contains "x"" or ""y".`
+    == `Select the records where "Name and address" contains "x"" or ""y".` + about_blanks
 
   // A survey may well have this heading. Without quotes it would seem to be about the other tests.
   expect describe(all_of([a, :test(Test { column: 1, question: :is_blank })]), [
     "a", "None of these",
-  ]) == `Select the records where a is 1 and "None of these" is blank.`
+  ]) == `Select the records where a is 1 and "None of these" is blank.` + about_blanks
 }
 
 test "the opposite of a comparison is worded as one that gives the opposite answers" {
@@ -191,12 +217,17 @@ fn subjects(condition: Condition) -> List<(Size, Text)> {
 }
 
 fn expect_understood(condition: Condition, columns: [Text], records: [Record]) {
-  sentence = describe(condition, columns)
+  (sentence, ending) = split_closing(describe(condition, columns))
   understood =
     understand(sentence.trim_prefix("Select the records where ").trim_suffix("."), columns)
   expect subjects(understood) == subjects(condition)
   for record in records {
     expect understood.result_for(record) == condition.result_for(record)
+
+    // The reader has to be told of whatever leaves a record undecided.
+    for column in condition.undecided_columns(record) {
+      expect ending == about_order or (ending == about_blanks and record[column] is none)
+    }
   }
 }
 

@@ -6,7 +6,7 @@ import ./condition { Condition, Kind }
 import ./condition_file { ConditionFile }
 import ./flat_model as flat { Check, Token }
 import ./outline
-import ./samples { all_of, any_of, comparing, none_of }
+import ./samples { about_blanks, about_order, all_of, any_of, comparing, none_of }
 import ./saved
 import ./sheet { Sheet }
 import ./tidy
@@ -37,9 +37,14 @@ const mailing = all_of([any_of([in_leeds, in_york]), retired])
 type Desk { app: App, session: ui.Session }
 
 // Starts with this condition in the file.
-fn Desk.new(condition: Condition) -> Desk {
-  sheet = Sheet.read(people)
-  Fs.files["mailing.json"] = saved.encode(condition, sheet.columns).into_bytes()
+fn Desk.new(condition: Condition, table: Str = people) -> Desk {
+  Fs.files["mailing.json"] = saved.encode(condition, Sheet.read(table).columns).into_bytes()
+  Desk.open(table)
+}
+
+// Starts with whatever is in the file.
+fn Desk.open(table: Str) -> Desk {
+  sheet = Sheet.read(table)
   file = ConditionFile.open("mailing.json", "mailing.json", "people.csv", sheet.columns)
   Desk { app: App.new(sheet, "people.csv", file), session: ui.Session.new((80, 24)) }
 }
@@ -435,6 +440,39 @@ fn panel(screen: Str, title: Str) -> List<Text> {
   }
 
   inside
+}
+
+const customers: Str = embed "../sample/customers.csv"
+
+fn words_on(screen: Str) -> Text { panel(screen, "In words").join(" ") }
+
+test "the sentence says that a blank is unknown, and an earlier file's is replaced at a save" {
+  Fs.files["mailing.json"] = copy `{"sentence":"Select the records where city is not \"Leeds\".","condition":{"all_of":[{"compare":{"column":"city","comparison":"differs","value":"Leeds"}}]}}`.bytes
+  var desk = Desk.open(customers)
+  screen = desk.press("")
+  expect screen.starts_with("9 selected") and screen.contains("(saved)")
+  expect panel(screen, "Undecided") == [" 7 Grace Lin: no city"]
+  expect words_on(screen) == `Select the records where city is not "Leeds".` + about_blanks
+
+  expect desk.press("s").contains("Saved the condition")
+  expect Fs.files["mailing.json"].contains(`is not \"Leeds\".` + "{about_blanks}\"")
+}
+
+test "the sentence speaks once of cells with no order, if any test needs one" {
+  var desk = Desk.new(all_of([retired]), customers)
+  screen = desk.press("")
+  expect screen.starts_with("5 selected") and screen.contains("Undecided: 2 ")
+  expect words_on(screen) == "Select the records where age is at least 65.{about_order}"
+  expect words_on(desk.press("n{down}\r\rLeeds\r "))
+    == "Select the records where age is at least 65 and city is \"Leeds\".{about_order}"
+}
+
+test "the sentence says nothing of unknowns if there can be none" {
+  var desk = Desk.new(all_of([]), customers)
+  expect words_on(desk.press("")) == "Select every record."
+  screen = desk.press("n{down.repeat(6)}\r{down.repeat(8)}\r ")
+  expect screen.starts_with("5 selected")
+  expect words_on(screen) == "Select the records where email is blank."
 }
 
 fn first_words(lines: [Text], count: Int) -> List<Text> {

@@ -88,7 +88,9 @@ def check(record_count, extra_columns):
     with open(name) as file:
         assert json.load(file)["sentence"] == (
             'Select the records where city is "Leeds", '
-            'and either age is at least 65 or member is "yes".'
+            'and either age is at least 65 or member is "yes". '
+            "A blank, or a cell that can't be put in order, counts as unknown, "
+            "and undecided records are not selected."
         )
 
 
