@@ -53,6 +53,14 @@ test "it says what's wrong with a table" {
     and Log.lines.any(line => line.contains("people.csv") and line.contains("line 2"))
 }
 
+test "it lists the separators if sep= names another" {
+  run_as_written()
+  Fs.files["people.csv"] = copy "sep={each(":", " ", "\"", "x", "§")}\nname:city\nAnn:Leeds\n".bytes
+  Stdin.after(1s, "q")
+  expect main() == 1
+  expect Log.lines.any(line => line.contains("a comma, a semicolon, a tab or a bar"))
+}
+
 // Makes the test `name is "Ann"`, and drops it.
 const only_ann = "n\r\rAnn\r\r"
 

@@ -121,3 +121,21 @@ test "with one column, an empty line between records is a blank" {
     Sheet.read("\nemail\nann@example.org\n\ncara@example.org\n\n".replace("\n", each("\n", "\r\n")))
   expect sheet.records.size == 3 and sheet.records[1][0] is none
 }
+
+test "a first line of sep= is neither headings nor a record" {
+  table = "{each("", "\u{feff}")}sep=;\nname;city;age\nAnn;Leeds;70\nBob;York;40\n"
+  sheet = Sheet.read(table.replace("\n", each("\n", "\r\n")))
+  expect sheet.columns == ["name", "city", "age"] and sheet.records.size == 2
+  expect sheet.text_at(0, 0) == "Ann"
+  expect Sheet.read("sep=;") fails :no_headings
+  expect Sheet.read("sep=;\n") fails :no_headings
+}
+
+test "only the separator that sep= names is tried" {
+  sheet = Sheet.read("sep=,\nname,likes;dislikes\nAnn,tea;coffee\n")
+  expect sheet.columns == ["name", "likes;dislikes"] and sheet.records.size == 1
+  expect Sheet.read("sep=;\nname;city\nAnn;Leeds\nBob,York\n") fails :malformed(csv.ParseError {
+    line: 4,
+    ..,
+  })
+}

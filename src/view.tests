@@ -406,6 +406,12 @@ test "a tiny terminal and a table with no records can be used" {
   expect saved.decode(Fs.files["new.json"], ["name"]) == all_of([comparing(0, :equals, "Ann")])
 }
 
+test "the records below a sep= line are numbered from 1" {
+  var desk = Desk.new(all_of([retired]), "sep=;\nname;city;age\nAnn;Leeds;70\nBob;York;40\n")
+  screen = desk.press("")
+  expect screen.starts_with("1 selected of 2 records") and screen.contains("✓ 1 Ann")
+}
+
 test "a column is wide enough for a value far down the table" {
   sheet = Sheet.read("n\n{"1\n".repeat(200)}1234567\n")
   file = ConditionFile.open("new.json", "new.json", "people.csv", sheet.columns)
