@@ -139,3 +139,36 @@ test "only the separator that sep= names is tried" {
     ..,
   })
 }
+
+test "with a sep= line, any export opens just as it was, or else its damaged line is blamed" (
+  marks: [Marks; 3],
+  records: List<[Marks; 3]>,
+  has_mark: Bool,
+  has_windows_ends: Bool,
+  damaged: u8?,
+) {
+  (separator, width) = (each(",", ";", "\t", "|"), each(1..=3))
+  headings = List.filled_by(width, at => "h{at}{as_text(marks[at])}")
+  var rows = records.map(record => record[..width].map(cell => as_text(cell)))
+  too_long = damaged.map(pick => pick % (rows.size + 1))
+  if too_long is some(at) { rows.insert(at, headings + ["x"]) }
+  lines = "{if has_mark { "\u{feff}" } else { "" }}sep={separator}\n{exported([headings] + rows, separator)}"
+  table = lines.replace("\n", if has_windows_ends { "\r\n" } else { "\n" })
+
+  if too_long is some(at) {
+    expect Sheet.read(table) fails :malformed(csv.ParseError { line: at + 3, .. })
+    return
+  }
+
+  sheet = Sheet.read(table)
+  expect sheet.columns == headings and sheet.records.size == rows.size
+  for at, row in rows {
+    expect List.filled_by(width, column => sheet.text_at(at, column)) == row
+  }
+}
+
+test "any other line with sep= is a part of the table" {
+  first = each("sep=", "sep=ab", "sep=;;", "SEP=x", " sep=x", "\"sep=x\"", "\nsep=x")
+  expect Sheet.read("{first}\n").columns[0].lower_ascii().starts_with("sep=")
+  expect Sheet.read("name\nsep=;\n").text_at(0, 0) == "sep=;"
+}
