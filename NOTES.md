@@ -24,7 +24,8 @@ None.
 - A group is needless if it's an ALL or ANY with one member, an ALL in an ALL, an ANY in an ANY or a NONE, or a NONE that holds only a NONE. An empty group goes only where it changes nothing. There's always an outermost group.
 - In the sentence, a column's name is in quotes if it has a word such as "and", "none" or "is", or a comma, colon, semicolon, round bracket or quote.
 - A closing sentence follows after one space, on the screen, in the file and in the "Not saved" line. It depends on the condition alone. If any test needs an order, as "is less than" and "is before" do, it's `A blank, or a cell that can't be put in order, counts as unknown, and undecided records are not selected.` Otherwise, if there's any test besides "is blank" and "is filled in", it's `A blank counts as unknown, and undecided records are not selected.` Otherwise there's none.
-- The table may be separated by commas, semicolons, tabs or bars: whichever splits the headings, and every row into as many cells. If none splits the headings, there's one column, and a comma in it has to be quoted.
+- If the table's first line is exactly `sep=` and one character, that's the separator, and no other is tried. Any but a comma, a semicolon, a tab or a bar is refused. The line is neither headings nor a record, but it counts in the line numbers of errors.
+- Without that line, the table may be separated by commas, semicolons, tabs or bars: whichever splits the headings, and every row into as many cells. If none splits the headings, there's one column, and a comma in it has to be quoted.
 - Empty lines are skipped, except that in a table with one column, each is a blank record if another record follows it. A column with no heading is called "column N". A row of the wrong length or a repeated heading is refused.
 - A saved condition names its columns, so it opens with any table that has them, and is refused by one that doesn't. The saved sentence is never read back, so a file with other wording counts as saved, and s writes today's.
 - If the condition's file has changed since it was opened or saved, s only warns, however often it's pressed, and the warning stays on the screen. Then o overwrites it, unless it has changed again.

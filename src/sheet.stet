@@ -10,25 +10,43 @@ pub type Record = List<Value?>
 
 pub type Sheet { pub readonly columns: List<Text>, pub readonly records: List<Record> }
 
-pub type Problem = not_utf8 | no_headings | repeated_heading(Text) | malformed(csv.ParseError)
+pub type Problem =
+  | not_utf8
+  | unknown_separator
+  | no_headings
+  | repeated_heading(Text)
+  | malformed(csv.ParseError)
 
 pub fn Problem.message(self) -> Text {
   match self {
     :not_utf8 => "it isn't UTF-8 text. In a spreadsheet, save it as \"CSV UTF-8\""
+    :unknown_separator => "its \"sep=\" line has to name a comma, a semicolon, a tab or a bar"
     :no_headings => "it has no row of headings"
     :repeated_heading(name) => "two columns are called \"{name}\""
     :malformed(error) => "{error}"
   }
 }
 
-// Reads CSV whose first row names the columns.
+// Reads CSV whose first row names the columns. A line such as `sep=;` may come before that.
 pub fn Sheet.read(bytes: [u8]) -> Sheet {
   text = bytes.utf8() else fail Problem.not_utf8
   read_any_way(text) catch csv.ParseError(error) { fail Problem.malformed(error) }
 }
 
-// If no separator fits every row, it reports the fault that the likeliest one meets.
+// If the first line names a separator, returns that and the rest of the text. The rest keeps that
+// line's ending, so that the reader skips an empty line, and counts it.
+fn named_separator(text: Str) -> (csv.Separator, Str)? {
+  after = try text.trim_prefix("\u{feff}").strip_prefix("sep=")
+  named = after.cut('\n').0.trim_suffix("\r")
+  if named.char_count() != 1 { return none }
+  separator = separators.first_where(one => one == named[0]) else fail Problem.unknown_separator
+  (separator, after[named.size..])
+}
+
+// If none is named and no separator fits every row, it reports the fault that the likeliest meets.
 fn read_any_way(text: Str) -> Sheet {
+  if named_separator(text) is some((separator, rest)) { return read_rows(rest, separator) }
+
   possible = possible_separators(text)
   likeliest = possible.first() else return read_rows(text, ',')
   read_rows(text, likeliest) catch problem {
