@@ -49,12 +49,15 @@ fn Desk.open(table: Str) -> Desk {
   Desk { app: App.new(sheet, "people.csv", file), session: ui.Session.new((80, 24)) }
 }
 
+fn Desk.draw(edit self) -> tui.Frame {
+  edit app = @app
+  @session.render((edit provider) => with ui.View = edit provider { show(edit app) })
+}
+
 // Types the keys, and returns the text on the screen.
 fn Desk.press(edit self, keys: Str) -> Text {
   @session.send_keys(keys)
-  edit app = @app
-  frame = @session.render((edit provider) => with ui.View = edit provider { show(edit app) })
-  frame.text()
+  @draw().text()
 }
 
 // Returns the names that are listed in the lower panel that has this title.
@@ -479,6 +482,35 @@ test "the sentence says nothing of unknowns if there can be none" {
   screen = desk.press("n{down.repeat(6)}\r{down.repeat(8)}\r ")
   expect screen.starts_with("5 selected")
   expect words_on(screen) == "Select the records where email is blank."
+}
+
+const satisfied = "How satisfied were you with the service that you received at our"
+const survey = "name,{satisfied} shop,{satisfied} website\nAnn,good,bad\nBob,bad,good\n"
+
+// Makes and drops a test on each of the survey's questions.
+const survey_keys = "n{down}\r\rgood\r n{down.repeat(2)}\r\rbad\r "
+
+test "a long test goes on to further lines, under its own branch" {
+  var desk = Desk.new(all_of([]), survey)
+  screen = desk.press(survey_keys)
+  expect panel(screen, "Condition") == [
+    "  ALL of these",
+    "  ├─ How satisfied were you with the service",
+    "  │  that you received at our shop is \"good\"",
+    "  └─ How satisfied were you with the service",
+    "     that you received at our website is \"bad\"",
+  ]
+  expect screen.starts_with("1 selected") and screen.contains("✓ 1 Ann")
+}
+
+test "a long test is highlighted, passed and moved as one" {
+  var desk = Desk.new(all_of([]), survey)
+  _ = desk.press(survey_keys)
+  expect ui.highlighted_text(desk.draw()).lines().map(line => line.trim())
+    == ["└─ How satisfied were you with the service", "that you received at our website is \"bad\""]
+  expect desk.press(" {up} ").contains("Done: 0 gained, 0 lost.")
+  expect desk.app.bench.condition
+    == all_of([comparing(2, :equals, "bad"), comparing(1, :equals, "good")])
 }
 
 fn first_words(lines: [Text], count: Int) -> List<Text> {
