@@ -32,6 +32,8 @@ None.
 - A save is refused if the condition's name has become a link to the table, or if the file there isn't a saved condition, even an empty or a damaged one. It works again once that file is moved away.
 - After a save that found something else in the file's place, or that couldn't read or write it, the condition counts as not saved until a save succeeds, even if it's the one that was opened.
 - A new condition file can be read only by its owner. One that's already there keeps its permissions.
-- The table cuts a cell short at 40 characters, and the outline cuts a line at the panel's edge. Tests use the whole cell, and the sentence has the whole test.
+- The table cuts a cell short at 40 characters. Tests use the whole cell.
+- A test or a group's line that's too long for the Condition panel goes on to further lines, under its own branch. It's still passed and highlighted as one. The one that's highlighted or held is wholly in view, or from its start if it's taller than the panel.
+- Where a line is so deep that its branches would leave fewer than 12 columns for its words, a count such as +4 stands for the outermost ones.
 - Groups that are nested more than 255 deep can't be saved, since the JSON couldn't be read back. The program says so.
 - q and Ctrl-C ask about unsaved changes, and a second Ctrl-C quits anyway. If the program ends with unsaved changes, it prints their sentence to standard error.

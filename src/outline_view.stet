@@ -9,6 +9,12 @@ import ./sentence
 
 pub const name = "outline"
 
+const branch_width = 3
+const scrollbar_width = 1
+
+// However deep a line is, its branches leave this many columns for its words.
+const min_words_width = 12
+
 const muted = Style { dim: true }
 const held = Style { color: :yellow, bold: true }
 const doomed = Style { color: :red, strike: true }
@@ -34,45 +40,80 @@ pub fn show(edit app: App) {
     "Condition"
   }
 
-  ui.panel(title, width: :weighted(3), () => {
+  ui.panel(title, width: :weighted(3), () => ui.with_size((columns, _) => {
     root = app.outlined()
     places = outline.places(root)
     current = places.find(app.cursor) else panic("the cursor is always on a line")
     chosen = ui.list(name, places.size, current, line => {
-      ui.styled_text(line_runs(app, root, places[line], row), wraps: false)
+      show_line(app, root, places[line], row, columns - scrollbar_width)
     })
 
     app.highlight(places[chosen])
+  }))
+}
+
+// A line is one item of the list, however many rows its words wrap into.
+fn show_line(app: App, root: Condition, place: [Size], row: Size?, columns: Int) {
+  (sign, style) = emphasis(app, place)
+  part = outline.part_at(root, place)
+  words = line_words(part, app.bench.sheet.columns, style)
+  signs = [Run { text: sign, style: Style { ..style, strike: false } }]
+  var marks = List<Run>()
+  if row is some(at) {
+    marks.push(records_view.mark(part.result_for(app.bench.sheet.records[at])))
+  }
+
+  room = columns - tui.row_width(signs + marks) - min_words_width
+  joins = shortened(branches(root, place), room)
+  first = signs + joins + marks
+  further = signs + joins.map(run => Run { ..run, text: below(run.text) })
+  ui.row(() => {
+    ui.canvas(width: :fixed(tui.row_width(first)), height: :auto, (edit frame) => {
+      for at in 0..frame.rows {
+        frame.put_row(0, at, if at == 0 { first } else { further })
+      }
+    })
+
+    ui.styled_text(words, width: :fill)
   })
 }
 
-fn line_runs(app: App, root: Condition, place: [Size], row: Size?) -> List<Run> {
-  (sign, style) = emphasis(app, place)
-  var runs = [Run { text: sign, style: Style { ..style, strike: false } }] + branches(root, place)
-  part = outline.part_at(root, place)
-  if row is some(at) {
-    runs.push(records_view.mark(part.result_for(app.bench.sheet.records[at])))
-  }
-
+fn line_words(part: Condition, columns: [Text], style: Style) -> List<Run> {
   match part {
-    :test(test) => {
-      text = sentence.describe_test(test, app.bench.sheet.columns)
-      runs.push(Run { text, style })
-    }
+    :test(test) => [Run { text: sentence.describe_test(test, columns), style }]
     :group(kind, members) => {
       (word, color) = heading(kind)
-      runs.push(Run { text: word, style: Style { color, bold: true } })
-      runs.push(Run { text: " of these", style })
+      var runs: List<Run> = [
+        Run { text: word, style: Style { color, bold: true } },
+        Run { text: " of these", style },
+      ]
       if members.is_empty() {
         runs.push(Run {
           text: " (empty: {if kind == :any_of { "nobody" } else { "everyone" }} passes)",
           style: muted,
         })
       }
+
+      runs
     }
   }
+}
 
-  runs
+// Returns what's drawn under a branch, in the further rows of a line.
+fn below(branch: Str) -> Text {
+  match branch {
+    "├─ " => "│  "
+    "└─ " => "   "
+    else => branch
+  }
+}
+
+// If there's no room for all of the branches, a count such as "+4" stands for the outermost ones.
+fn shortened(take all: List<Run>, room: Int) -> List<Run> {
+  fitting = max(room / branch_width, 2)  // the count and the line's own branch, at the least
+  if all.size <= fitting { return all }
+  hidden = all.size - fitting + 1
+  [Run { text: "+{hidden}".pad_end(branch_width), style: muted }] + all[hidden..]
 }
 
 // Returns the sign and the style that pick out the lines that are about to change.

@@ -517,6 +517,34 @@ test "a long test is highlighted, passed and moved as one" {
     == all_of([comparing(2, :equals, "bad"), comparing(1, :equals, "good")])
 }
 
+// Returns the rows of the Condition panel, without its scrollbar.
+fn outline_rows(screen: Str) -> List<Text> {
+  panel(screen, "Condition").map(row => row.trim_suffix("┃").trim_end())
+}
+
+test "a long test stays in view when a record's marks make it taller" {
+  var desk = Desk.new(all_of(List.filled(4, comparing(1, :equals, "good"))), survey)
+  expect outline_rows(desk.press("\x1b[F\t\t")).last_items(3) == [
+    "  └─ ✓ How satisfied were you with the",
+    "       service that you received at our shop",
+    "       is \"good\"",
+  ]
+}
+
+test "a count stands for the outer branches of a line that's too deep for them" {
+  var condition = any_of([in_leeds, retired])
+  for _ in 0..11 { condition = all_of([condition]) }
+  var desk = Desk.new(condition)
+  expect outline_rows(desk.press("\x1b[F")).last_items(6) == [
+    "                             └─ ALL of these",
+    "  +2                         └─ ANY of these",
+    "  +3                         ├─ city is",
+    "  +3                         │  \"Leeds\"",
+    "  +3                         └─ age is at",
+    "  +3                            least 65",
+  ]
+}
+
 type Word = plain | unbroken | wide | accented | control
 
 table spelling(word: Word) -> Str {
