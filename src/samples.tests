@@ -35,6 +35,9 @@ pub fn none_of(take members: List<Condition>) -> Condition { :group(:none_of, me
 pub const about_blanks = " A blank counts as unknown, and undecided records are not selected."
 pub const about_order = " A blank, or a cell that can't be put in order, counts as unknown, and undecided records are not selected."
 
+// What follows either of them if there's an "is blank" or an "is filled in".
+pub const about_blank_tests = ` "Is blank" and "is filled in" are never unknown.`
+
 // The outline of a condition on `every_record`, for a test to generate.
 pub type Shape = on_a | on_b | on_c | c_is_blank | group(Kind, List<Shape>)
 

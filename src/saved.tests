@@ -8,7 +8,7 @@ test "the file has the sentence and the condition" {
     none_of([:test(Test { column: 1, question: :is_blank })]),
   ])
   expect json.parse(encode(condition, ["age", "email"])).root().json()
-    == `{"sentence":"Select the records where age is at least 65 and email is filled in. A blank, or a cell that can't be put in order, counts as unknown, and undecided records are not selected.","condition":{"all_of":[{"compare":{"column":"age","comparison":"at_least","value":"65"}},{"none_of":[{"is_blank":"email"}]}]}}`
+    == `{"sentence":"Select the records where age is at least 65 and email is filled in. A blank, or a cell that can't be put in order, counts as unknown, and undecided records are not selected. \"Is blank\" and \"is filled in\" are never unknown.","condition":{"all_of":[{"compare":{"column":"age","comparison":"at_least","value":"65"}},{"none_of":[{"is_blank":"email"}]}]}}`
 }
 
 test "what's saved reads back the same" (shapes: List<Shape>, comparison: Comparison, value: Text) {

@@ -23,7 +23,12 @@ pub fn describe(condition: Condition, columns: [Text]) -> Text {
     :group(:any_of, []) => "Select no records."
     else => {
       opening = "Select the records where {clause(condition, columns, :outermost)}."
-      if closing(unknowns(condition)) is some(words) { "{opening} {words}" } else { opening }
+      words = closing(unknowns(condition)) else return opening
+      if has_blank_test(condition) {
+        "{opening} {words} {blank_tests_are_known}"
+      } else {
+        "{opening} {words}"
+      }
     }
   }
 }
@@ -35,6 +40,16 @@ table closing(cells: Unknowns) -> Str? {
   :no_cells             => none
   :blanks               => "A blank counts as unknown, and undecided records are not selected."
   :blanks_and_unordered => "A blank, or a cell that can't be put in order, counts as unknown, and undecided records are not selected."
+}
+
+// Without this, the closing sentence would seem to be about these tests too.
+const blank_tests_are_known = `"Is blank" and "is filled in" are never unknown.`
+
+fn has_blank_test(condition: Condition) -> Bool {
+  match condition {
+    :test(test) => test.question is :is_blank | :is_filled_in
+    :group(_, members) => members.any(member => has_blank_test(member))
+  }
 }
 
 fn unknowns(condition: Condition) -> Unknowns {

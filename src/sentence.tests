@@ -1,12 +1,13 @@
 import ./samples {
-  Operand, Pieces, Rich, Shape, a, about_blanks, about_order, all_of, any_of, b, c, comparing,
-  every_record, none_of,
+  Operand, Pieces, Rich, Shape, a, about_blank_tests, about_blanks, about_order, all_of, any_of, b,
+  c, comparing, every_record, none_of,
 }
 import ./sheet { Sheet }
 
-// Returns the selection, and the closing sentence, which may be empty.
+// Returns the selection, and the closing sentences, which may be empty.
 fn split_closing(text: Str) -> (Text, Text) {
-  for ending in [about_blanks, about_order] {
+  for closing in [about_blanks, about_order] {
+    ending = closing + if text.ends_with(about_blank_tests) { about_blank_tests } else { "" }
     if text.strip_suffix(ending) is some(selection) { return (selection, ending) }
   }
 
@@ -38,7 +39,9 @@ test "the closing sentence follows from the tests, however they're grouped" (ric
     tests.any(test => test is :compare(_, :less_than | :at_most | :more_than | :at_least, _))
   has_other = tests.any(test => test is not :is_blank(_) | :is_filled_in(_))
   (selection, ending) = split_closing(describe(rich.condition("Leeds"), ["a", "b"]))
-  expect ending == if has_order { about_order } else if has_other { about_blanks } else { "" }
+  closing = if has_order { about_order } else if has_other { about_blanks } else { "" }
+  has_both = has_other and tests.any(test => test is :is_blank(_) | :is_filled_in(_))
+  expect ending == closing + if has_both { about_blank_tests } else { "" }
   expect not selection.contains("unknown")
 }
 
@@ -72,7 +75,10 @@ test "names and values can't pass for parts of the sentence" {
   // A survey may well have this heading. Without quotes it would seem to be about the other tests.
   expect describe(all_of([a, :test(Test { column: 1, question: :is_blank })]), [
     "a", "None of these",
-  ]) == `Select the records where a is 1 and "None of these" is blank.` + about_blanks
+  ])
+    == `Select the records where a is 1 and "None of these" is blank.`
+      + about_blanks
+      + about_blank_tests
 }
 
 test "the opposite of a comparison is worded as one that gives the opposite answers" {
@@ -226,7 +232,8 @@ fn expect_understood(condition: Condition, columns: [Text], records: [Record]) {
 
     // The reader has to be told of whatever leaves a record undecided.
     for column in condition.undecided_columns(record) {
-      expect ending == about_order or (ending == about_blanks and record[column] is none)
+      closing = ending.trim_suffix(about_blank_tests)
+      expect closing == about_order or (closing == about_blanks and record[column] is none)
     }
   }
 }

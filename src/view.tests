@@ -484,6 +484,15 @@ test "the sentence says nothing of unknowns if there can be none" {
   expect words_on(screen) == "Select the records where email is blank."
 }
 
+test "the sentence says that a test for blanks is never unknown, beside one that can be" {
+  var desk = Desk.new(all_of([]), customers)
+  screen = desk.press("n{down.repeat(6)}\r{down.repeat(8)}\r n{down}\r\rYork\r ")
+  expect screen.starts_with("2 selected")
+  expect screen.contains("✓  2 Bilal Shah") and screen.contains("✓  5 Edith Moss")
+  expect words_on(screen)
+    == `Select the records where email is blank and city is "York". A blank counts as unknown, and undecided records are not selected. "Is blank" and "is filled in" are never unknown.`
+}
+
 const satisfied = "How satisfied were you with the service that you received at our"
 const survey = "name,{satisfied} shop,{satisfied} website\nAnn,good,bad\nBob,bad,good\n"
 
