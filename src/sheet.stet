@@ -3,12 +3,28 @@ import csv
 import unicode
 import ./value { Value }
 
-const separators: List<csv.Separator> = [',', ';', '\t', '|']
+pub const separators: List<csv.Separator> = [',', ';', '\t', '|']
+pub const byte_order_mark = "\u{feff}"
 
 // A value for each column, or none where the cell is blank.
 pub type Record = List<Value?>
 
-pub type Sheet { pub readonly columns: List<Text>, pub readonly records: List<Record> }
+// How a table's file is written.
+pub data Layout {
+  has_mark: Bool,
+  has_sep_line: Bool,
+  separator: csv.Separator,
+  line_ending: csv.LineEnding,  // that of the headings
+}
+
+// The columns' names and the records have their spaces tidied. The headings and the source don't.
+pub type Sheet {
+  pub readonly columns: List<Text>,
+  pub readonly records: List<Record>,
+  pub readonly headings: List<Text>,
+  pub readonly layout: Layout,
+  pub readonly source: Text,
+}
 
 pub type Problem =
   | not_utf8
@@ -36,16 +52,26 @@ pub fn Sheet.read(bytes: [u8]) -> Sheet {
 // If the first line names a separator, returns that and the rest of the text. The rest keeps that
 // line's ending, so that the reader skips an empty line, and counts it.
 fn named_separator(text: Str) -> (csv.Separator, Str)? {
-  after = try text.trim_prefix("\u{feff}").strip_prefix("sep=")
+  after = try text.trim_prefix(byte_order_mark).strip_prefix("sep=")
   named = after.cut('\n').0.trim_suffix("\r")
   if named.char_count() != 1 { return none }
   separator = separators.first_where(one => one == named[0]) else fail Problem.unknown_separator
   (separator, after[named.size..])
 }
 
+// Returns true if the first line would be taken to name a separator, even one that's refused.
+pub fn has_sep_line(text: Str) -> Bool {
+  (named_separator(text) catch _ { return true }) is not none
+}
+
+// Returns the text from which the headings and the records are read.
+fn rows_text(text: Str) -> Str {
+  if named_separator(text) is some((_, rest)) { rest } else { text }
+}
+
 // If none is named and no separator fits every row, it reports the fault that the likeliest meets.
 fn read_any_way(text: Str) -> Sheet {
-  if named_separator(text) is some((separator, rest)) { return read_rows(rest, separator) }
+  if named_separator(text) is some((separator, _)) { return read_rows(text, separator) }
 
   possible = possible_separators(text)
   likeliest = possible.first() else return read_rows(text, ',')
@@ -58,25 +84,73 @@ fn read_any_way(text: Str) -> Sheet {
   }
 }
 
-fn read_rows(text: Str, separator: csv.Separator) -> Sheet {
-  var reader = csv.reader(text, separator)
-  if not reader.next() { fail Problem.no_headings }
-  columns = column_names(reader.row)
+// Returns true if `read_any_way` would choose this separator, for a text that it fits and that has
+// no sep= line.
+pub fn is_split_at(text: Str, separator: csv.Separator) -> Bool {
+  possible = possible_separators(text)
+  for one in possible {
+    if one == separator { return true }
+    _ = read_rows(text, one) catch _ { continue }
+    return false
+  }
 
-  var records = List<Record>(), last_row = reader.row_number
+  possible.is_empty()
+}
+
+fn read_rows(text: Str, separator: csv.Separator) -> Sheet {
+  var reader = csv.reader(rows_text(text), separator)
+  if not reader.next() { fail Problem.no_headings }
+  headings = copy reader.row
+  columns = column_names(headings)
+  last_heading_line = reader.line + headings.sum(heading => heading.count("\n"))
+  layout = Layout {
+    has_mark: text.starts_with(byte_order_mark),
+    has_sep_line: has_sep_line(text),
+    separator,
+    line_ending: ending_of_line(text, last_heading_line),
+  }
+
+  var records = List<Record>()
+  each_record(edit reader, cells => records.push(cells.map(cell => Value.read(cell))))
+  Sheet { columns, records, headings, layout, source: text }
+}
+
+// Lines are numbered from 1.
+fn ending_of_line(text: Str, number: Int) -> csv.LineEnding {
+  line = text.split('\n').get(number - 1) else panic("the reader was on this line")
+  if line.ends_with("\r") { :crlf } else { :lf }
+}
+
+// Passes on the cells of each record, from a reader that has just read the headings.
+fn each_record(edit reader: csv.Reader, handle: fn([Text])) {
+  width = reader.row.size
+  var last_row = reader.row_number
   while reader.next() {
     // A row of another length has often been split in the wrong place, so it isn't padded.
-    if reader.row.size != columns.size {
+    if reader.row.size != width {
       fail csv.ParseError { line: reader.line, kind: :wrong_cell_count }
     }
 
     // The reader skips empty lines, but with one column, that's how a blank is written.
-    if columns.size == 1 { records.grow_by(reader.row_number - last_row - 1, [none]) }
-    last_row = reader.row_number
-    records.push(reader.row.map(cell => Value.read(cell)))
-  }
+    if width == 1 {
+      for _ in last_row + 1..reader.row_number { handle([""]) }
+    }
 
-  Sheet { columns, records }
+    last_row = reader.row_number
+    handle(reader.row)
+  }
+}
+
+// Passes on each record's cells just as the table has them. They're read from the source again,
+// which takes far less memory than keeping each of them.
+pub fn Sheet.each_written_record(self, handle: fn([Text])) {
+  {
+    var reader = csv.reader(rows_text(@source), @layout.separator)
+    _ = reader.next()
+    each_record(edit reader, handle)
+  } catch _ {
+    panic("the source was read once already")
+  }
 }
 
 // Returns those that split the headings, with the likeliest first. The guess looks at just a few
