@@ -3,6 +3,7 @@ import unicode
 import extra/term_ui as ui
 import extra/tui { Run, Style }
 import ./column_test { Truth }
+import ./sentence
 import ./sheet { Sheet }
 import ./workbench { Workbench }
 
@@ -87,17 +88,10 @@ pub fn lost(bench: Workbench, edit position: Position) {
 pub fn undecided(bench: Workbench, edit position: Position) {
   listing("Undecided", :yellow, bench.preview.undecided, edit position.undecided, row => {
     sheet = bench.sheet.value
-    reasons = bench.proposal.undecided_columns(sheet.records[row]).map(column => {
-      if sheet.records[row][column] is none {
-        "no {sheet.columns[column]}"
-      } else {
-        "can't compare {sheet.columns[column]}"
-      }
-    })
-
+    reasons = sentence.reasons(bench.proposal, sheet.records[row], sheet.columns)
     [
       Run { text: "{numbered(sheet, "{row + 1}")} {sheet.text_at(row, 0)}" },
-      Run { text: ": {reasons.join(", ")}", style: Style { color: :yellow } },
+      Run { text: ": {reasons}", style: Style { color: :yellow } },
     ]
   })
 }

@@ -74,6 +74,15 @@ fn unknowns(condition: Condition) -> Unknowns {
   }
 }
 
+// Says why the condition leaves a record undecided, as in "no age, can't compare spent".
+pub fn reasons(condition: Condition, record: Record, columns: [Text]) -> Text {
+  condition.undecided_columns(record)
+    .map(
+      column => "{if record[column] is none { "no" } else { "can't compare" }} {columns[column]}"
+    )
+    .join(", ")
+}
+
 fn clause(condition: Condition, columns: [Text], level: Level) -> Text {
   match condition {
     :test(test) => describe_test(test, columns)
