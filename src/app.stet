@@ -3,6 +3,7 @@ import ./column_test { Test }
 import ./condition { Condition, Kind, tests_in }
 import ./condition_file { ConditionFile }
 import ./form { Form }
+import ./list_files { ListFiles }
 import ./outline { Place, copies, has_new_kind, is_put_in }
 import ./records_view { Position }
 import ./sheet { Sheet }
@@ -38,6 +39,7 @@ pub type App {
   pub readonly table_name: Text,
   pub readonly column_widths: List<Int>,
   pub readonly file: ConditionFile,
+  pub readonly lists: ListFiles,
   pub readonly mode: Mode = :browsing,
   // The highlighted line of the outline. That's where the held part is, if there is one.
   pub readonly cursor: Place = [],
@@ -68,11 +70,16 @@ pub type App {
       or @bench.earlier() == (old @bench).earlier() + [old @bench.condition]
   }
 
-pub fn App.new(take sheet: Sheet, table_name: Str, take file: ConditionFile) -> App {
+pub fn App.new(
+  take sheet: Sheet,
+  table_name: Str,
+  take file: ConditionFile,
+  take lists: ListFiles = ListFiles.unnamed(),
+) -> App {
   claim result.bench.condition == file.condition and result.mode is :browsing
 
   column_widths = records_view.column_widths(sheet)
-  App { bench: Workbench.new(sheet, file.condition), table_name, column_widths, file }
+  App { bench: Workbench.new(sheet, file.condition), table_name, column_widths, file, lists }
 }
 
 // During a change, the cursor is the change's own, and stays where it is.

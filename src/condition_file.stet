@@ -9,9 +9,9 @@ import ./saved
 const time_to_wait = 2s
 
 pub type ConditionFile {
-  path: Path,
+  pub readonly path: Path,
   // The table's file, which a link could make this path lead to at any time.
-  table: Path,
+  pub readonly table: Path,
   pub readonly name: Text,
   // What was last loaded or saved, or none if there was no file.
   contents: Frozen<List<u8>?>,

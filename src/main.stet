@@ -1,4 +1,4 @@
-// sieve TABLE CONDITION
+// sieve TABLE CONDITION [--selected FILE] [--undecided FILE]
 //
 // Builds a condition that selects records from a table.
 import cli
@@ -10,6 +10,7 @@ import terminal
 import extra/term_ui as ui
 import ./app { App }
 import ./condition_file { ConditionFile }
+import ./list_files { ListFile, ListFiles }
 import ./saved
 import ./sentence
 import ./sheet { Sheet }
@@ -22,9 +23,19 @@ claim never uses ConditionFile.save except [App.save]
 
 // Builds a condition that selects records from TABLE, a CSV file with a row of headings.
 // It's saved in CONDITION, a JSON file, which is opened first if it exists.
-data Options { table: cli.File, condition: cli.File }
+data Options {
+  table: cli.File,
+  condition: cli.File,
+  selected: cli.File?,   // where the key w writes the selected records
+  undecided: cli.File?,  // where it writes the undecided records, with the reasons
+}
 
-Options is cli.Cli { table as "TABLE", condition as "CONDITION" }
+Options is cli.Cli {
+  table as "TABLE",
+  condition as "CONDITION",
+  selected as "--selected FILE",
+  undecided as "--undecided FILE"
+}
 
 type Failure { message: Text }
 
@@ -62,10 +73,26 @@ fn open_condition(file: cli.File, table: cli.File, columns: [Text]) -> Condition
   }
 }
 
+fn open_lists(options: Options, condition: ConditionFile) -> ListFiles {
+  var files = List<ListFile>()
+  if options.selected is some(file) {
+    files.push(ListFile.new(:selected, file.path(), file.text()))
+  }
+
+  if options.undecided is some(file) {
+    files.push(ListFile.new(:undecided, file.path(), file.text()))
+  }
+
+  ListFiles.open(files, condition) catch refusal {
+    fail Failure { message: "can't write a list: {refusal.message()}" }
+  }
+}
+
 fn run(options: Options) -> ui.Ending {
   sheet = load_sheet(options.table)
   file = open_condition(options.condition, options.table, sheet.columns)
-  var app = App.new(sheet, options.table.text(), file)
+  lists = open_lists(options, file)
+  var app = App.new(sheet, options.table.text(), file, lists)
   ending = run_on_screen(edit app) catch e {
     fail Failure { message: "can't use the terminal: {e}" }
   }

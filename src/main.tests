@@ -131,3 +131,35 @@ test "a long unsaved sentence is printed to its end" {
   expect main() == 0
   expect Log.lines.has("Not saved: Select the records where {heading} is \"Ann\".{about_blanks}")
 }
+
+test "the start is refused if a list's name leads to the table, the condition or the other list" {
+  run_as_written()
+  file_details.make_symlink("people.csv", "soft.csv")
+  file_details.make_hard_link("people.csv", "hard.csv")
+  file_details.make_symlink("mailing.json", "condition.csv")
+  file_details.make_symlink("other.csv", "near.csv")
+  file_details.make_symlink("near.csv", "far.csv")
+  file_details.make_symlink(".", "here")
+  if each(true, false) {
+    io.save("mailing.json", saved.encode(:group(:all_of, []), []))
+    io.save("other.csv", "a letter")
+  }
+
+  (name, reason) = each(
+    ("people.csv", "the table"),
+    ("soft.csv", "the table"),
+    ("hard.csv", "the table"),
+    ("mailing.json", "the condition's file"),
+    ("condition.csv", "the condition's file"),
+    ("other.csv", "the other list"),
+    ("./other.csv", "the other list"),
+    ("here/other.csv", "the other list"),
+    ("far.csv", "the other list"),
+  )
+  (one, other) = each(("--selected", "--undecided"), ("--undecided", "--selected"))
+  Env.arguments = ["people.csv", "mailing.json", one, name, other, "other.csv"]
+  before = copy Fs.files
+  Stdin.after(1s, "wosq")
+  expect main() == 1 and Fs.files == before
+  expect Log.lines.any(line => line.contains("leads to {reason}"))
+}
