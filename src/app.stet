@@ -327,6 +327,21 @@ pub fn App.save(edit self, overwrites: Bool = false) -> Bool {
   true
 }
 
+pub fn App.write_lists(edit self) {
+  // What's written is what the screen shows, since nothing is being previewed.
+  proved require @mode is :browsing
+
+  if @lists.files.is_empty() {
+    return @say("To write the lists, start with --selected FILE, --undecided FILE or both.")
+  }
+
+  outcomes = @lists.write(@bench.sheet.value, @bench.condition, @file) catch refusal {
+    return @say(@lists.report_refusal(refusal))
+  }
+
+  @say(@lists.report(outcomes))
+}
+
 // Returns true if the program can end now, and otherwise asks about the unsaved changes.
 pub fn App.request_quit(edit self) -> Bool {
   claim result == @file.holds(@bench.condition)

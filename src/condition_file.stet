@@ -6,7 +6,7 @@ import ./condition { Condition }
 import ./saved
 
 // How long a save waits for another copy of the program that's saving the same file.
-const time_to_wait = 2s
+pub const time_to_wait = 2s
 
 pub type ConditionFile {
   pub readonly path: Path,
@@ -14,7 +14,7 @@ pub type ConditionFile {
   pub readonly table: Path,
   pub readonly name: Text,
   // What was last loaded or saved, or none if there was no file.
-  contents: Frozen<List<u8>?>,
+  pub readonly contents: Frozen<List<u8>?>,
   // Someone else's condition, if that's what the latest look at the file found.
   conflict: Frozen<List<u8>?> = Frozen.of(none),
   // The condition that was last loaded or saved. With no file, that's an empty group.

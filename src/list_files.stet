@@ -1,10 +1,24 @@
 // The files that the lists are written to.
+import file_changes { Snapshot }
 import file_details
 import io
-import ./condition_file { ConditionFile }
-import ./mailing_list { ListKind }
+import tasks
+import ./condition { Condition }
+import ./condition_file { ConditionFile, time_to_wait }
+import ./mailing_list { ListKind, MailingList }
+import ./sheet { Sheet }
 
-pub type ListFile { pub readonly kind: ListKind, path: Path, pub readonly name: Text }
+const owner_only = 0o600
+
+data Written { list: MailingList, bytes: List<u8> }
+
+pub type ListFile {
+  pub readonly kind: ListKind,
+  path: Path,
+  pub readonly name: Text,
+  // What this run last wrote there.
+  written: Frozen<Written?> = Frozen.of(none),
+}
 
 pub fn ListFile.new(kind: ListKind, take path: Path, name: Str) -> ListFile {
   ListFile { kind, path, name }
@@ -21,12 +35,13 @@ pub table Reserved | words: Str {
 }
 
 // Why no list can be written.
-pub type Refusal = leads_to(name: Text, Reserved) | disk(io.Error)
+pub type Refusal = leads_to(name: Text, Reserved) | in_the_way(names: List<Text>) | disk(io.Error)
 
 pub fn Refusal.message(self) -> Text {
   match self {
     :leads_to(name, reserved) =>
       "{name} leads to {reserved.words}, and a list needs a file of its own."
+    :in_the_way(names) => "something else is in {names.join(" and ")}."
     :disk(error) => "{error}"
   }
 }
@@ -38,6 +53,95 @@ pub fn ListFiles.open(take files: List<ListFile>, saved: ConditionFile) -> ListF
 
   for at in 0..files.size { check_name(files, at, saved) }
   ListFiles { files }
+}
+
+// How many records went into a list, or why it wasn't written.
+pub type Outcome = wrote(count: Size) | failed(io.Error)
+
+// A list that's ready to be written, and what its file holds now.
+data Draft { next: Written, seen: Snapshot }
+
+// Returns an outcome for each list. If it fails, nothing was written.
+pub fn ListFiles.write(
+  edit self,
+  table: Sheet,
+  condition: Condition,
+  saved: ConditionFile,
+) -> List<Outcome> {
+  var drafts = List<Draft>(), in_the_way = List<Text>()
+  for at, file in @files {
+    check_name(@files, at, saved)
+    draft = file.draft(table, condition, saved) catch io.Error(error) { fail Refusal.disk(error) }
+    if not file.may_replace(draft) { in_the_way.push(file.name) }
+    drafts.push(draft)
+  }
+
+  if not in_the_way.is_empty() { fail Refusal.in_the_way(in_the_way) }
+
+  var outcomes = List<Outcome>()
+  for at, draft in take drafts { outcomes.push(@files[at].write(draft)) }
+  outcomes
+}
+
+pub fn ListFiles.report(self, outcomes: [Outcome]) -> Text {
+  var sentences = List<Text>()
+  for at, file in @files {
+    sentences.push(match outcomes[at] {
+      :wrote(count) => "Wrote {count.with_noun("{file.kind.name} record")} to {file.name}."
+      :failed(error) => "The {file.kind.name} list wasn't written: {error}."
+    })
+  }
+
+  sentences.join(" ")
+}
+
+pub fn ListFiles.report_refusal(self, refusal: Refusal) -> Text {
+  unwritten = if @files is [only] { "The {only.kind.name} list wasn't" } else { "Neither list was" }
+  "{unwritten} written: {refusal.message()}"
+}
+
+fn ListFile.draft(self, table: Sheet, condition: Condition, saved: ConditionFile) -> Draft {
+  // Reading a pipe could wait forever.
+  if io.stat(@path) is some(stat) and stat.kind is not :file | :folder {
+    fail io.error(@path, :not_file)
+  }
+
+  seen = file_changes.snapshot(@path)
+
+  // These two have no name left to be known by once they've been renamed.
+  if seen.bytes is some(bytes) and not @last_wrote(bytes) {
+    if bytes == table.source.bytes and not io.exists(saved.table) {
+      fail Refusal.leads_to(@name, :table)
+    }
+
+    if seen.bytes == saved.contents.value and not io.exists(saved.path) {
+      fail Refusal.leads_to(@name, :condition)
+    }
+  }
+
+  list = MailingList.of(@kind, table, condition)
+  Draft { next: Written { bytes: list.text(table).into_bytes(), list }, seen }
+}
+
+fn ListFile.last_wrote(self, bytes: [u8]) -> Bool {
+  @written.value is some(last) and last.bytes == bytes
+}
+
+fn ListFile.may_replace(self, draft: Draft) -> Bool {
+  found = draft.seen.bytes else return true
+  @last_wrote(found) or found == draft.next.bytes
+}
+
+fn ListFile.write(edit self, take draft: Draft) -> Outcome {
+  tasks.limit_waits(time_to_wait, () => {
+    draft.seen.replace_if_unchanged(@path, draft.next.bytes, mode: owner_only)
+  }) catch error {
+    return :failed(error)
+  }
+
+  count = draft.next.list.rows.size
+  @written = Frozen.of(take draft.next)
+  :wrote(count)
 }
 
 fn check_name(files: [ListFile], at: Size, saved: ConditionFile) {

@@ -16,10 +16,11 @@ import ./sentence
 import ./sheet { Sheet }
 import ./view
 
-// A save is the only way that any file is changed.
+// Saving the condition and writing the lists are the only ways that any file is changed.
 claim never uses files except [files.read, Snapshot.replace_if_unchanged]
-claim never uses Snapshot.replace_if_unchanged except [ConditionFile.save]
+claim never uses Snapshot.replace_if_unchanged except [ConditionFile.save, ListFiles.write]
 claim never uses ConditionFile.save except [App.save]
+claim never uses ListFiles.write except [App.write_lists]
 
 // Builds a condition that selects records from TABLE, a CSV file with a row of headings.
 // It's saved in CONDITION, a JSON file, which is opened first if it exists.

@@ -106,16 +106,17 @@ fn key_bar(mode: Mode) {
         ("space", "pick up"),
         ("e", "edit"),
         ("x", "remove"),
-        ("g", "put in a group"),
+        ("g", "group"),
         ("k", "all/any/none"),
+        ("t", "tidy"),
       ])
       keys([
-        ("t", "tidy"),
         ("u", "undo"),
         ("r", "redo"),
         ("s", "save"),
+        ("w", "write lists"),
         ("q", "quit"),
-        ("tab", "next panel"),
+        ("tab", "panels"),
         ("←→", "scroll the table"),
       ])
     }
@@ -174,6 +175,7 @@ fn browsing_keys(edit app: App) {
   if ui.is_pressed(:char('u')) { return app.undo() }
   if ui.is_pressed(:char('r')) { return app.redo() }
   if ui.is_pressed(:char('s')) { _ = app.save() }
+  if ui.is_pressed(:char('w')) { return app.write_lists() }
 
   // This has its own key, since a second s could have been typed before the warning was drawn.
   if app.file.has_conflict() and ui.is_pressed(:char('o')) { _ = app.save(overwrites: true) }

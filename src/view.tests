@@ -5,6 +5,8 @@ import system { FakeDisk }
 import ./condition { Condition, Kind }
 import ./condition_file { ConditionFile }
 import ./flat_model as flat { Check, Token }
+import ./list_files { ListFile, ListFiles }
+import ./mailing_list { ListKind }
 import ./outline
 import ./samples { Shape, about_blanks, about_order, all_of, any_of, comparing, none_of }
 import ./saved
@@ -94,7 +96,22 @@ test "the table scrolls sideways from any panel, as the list of keys says" {
 }
 
 test "each listed key does the same whichever panel has the focus" {
-  key = each("n", " ", "e", "x", "g", "k", "t", "u", "r", "s", "q", right, "{right}{right}\x1b[D")
+  key = each(
+    "n",
+    " ",
+    "e",
+    "x",
+    "g",
+    "k",
+    "t",
+    "u",
+    "r",
+    "s",
+    "w",
+    "q",
+    right,
+    "{right}{right}\x1b[D",
+  )
   var here = Desk.new(mailing), there = Desk.new(mailing)
   _ = here.press("{down.repeat(2)}{key}")
   _ = there.press("{down.repeat(2)}{"\t".repeat(each(1..4))}{key}")
@@ -396,6 +413,7 @@ test "every key is listed at 80 columns, and the panels keep their size" {
   var desk = Desk.new(mailing)
   browsing = desk.press(down)
   expect browsing.contains("k all/any/none") and browsing.contains("scroll the table")
+  expect browsing.contains("t tidy") and browsing.contains("w write lists")
   changing = desk.press(each(" ", "k", "x", "n"))
   expect changing.lines()[20].starts_with("╰") and browsing.lines()[20].starts_with("╰")
 }
@@ -649,6 +667,104 @@ test "a long test stays in view, whatever is pressed or clicked" (picks: List<u8
   }
 }
 
+fn list_path(kind: ListKind) -> Path {
+  if kind == :selected { "out/selected.csv" } else { "chase/undecided.csv" }
+}
+
+// Starts with this table and condition on the disk, and a file named for each of these lists.
+fn Desk.with_lists(
+  condition: Condition,
+  table: Str = people,
+  kinds: [ListKind] = ListKind.all,
+) -> Desk {
+  io.save("people.csv", table)
+  io.make_folders("out")
+  io.make_folders("chase")
+  desk = Desk.new(condition, table)
+  files = kinds.map(kind => ListFile.new(kind, list_path(kind), "{kind.name}.csv"))
+  lists = ListFiles.open(files, desk.app.file)
+  Desk {
+    app: App.new(Sheet.read(table), "people.csv", desk.app.file, lists),
+    session: ui.Session.new((80, 24)),
+  }
+}
+
+fn list_text(kind: ListKind) -> Text? {
+  Fs.files.get(list_path(kind).display()).map(bytes => bytes.utf8_lossy())
+}
+
+// Returns the screen's words on one line, since a message may wrap.
+fn unwrapped(screen: Str) -> Text { screen.words().list().join(" ") }
+
+const customer_headings = "name,city,age,member,spent,last order,email"
+const ines = "Ines Costa,Leeds,70,no,205,2026-06-17,ines@example.org\n"
+const lena = "Lena Müller,Leeds,52,yes,770,2025-05-23,lena@example.org\n"
+const cara = "Cara Doyle,Leeds,,yes,1250,2026-12-19,cara@example.org,no age\n"
+const grace = "Grace Lin,,58,yes,640,2026-10-21,grace@example.org,no city\n"
+
+// Makes and drops `city is Leeds` and `age is at least 50`.
+const leeds_from_50 = "n{down}\r\rLeeds\r {new_retired.replace("65", "50")} "
+
+test "w writes both lists and counts them, but doesn't save and isn't a step to undo" {
+  var desk = Desk.with_lists(all_of([]), customers)
+  screen = unwrapped(desk.press("{leeds_from_50}w"))
+  expect screen.contains(
+    "Wrote 2 selected records to selected.csv. Wrote 2 undecided records to undecided.csv."
+  )
+  expect screen.contains("(not saved)") and in_file() == all_of([])
+  expect list_text(:selected) == "{customer_headings}\n{ines}{lena}"
+  expect list_text(:undecided) == "{customer_headings},why undecided\n{cara}{grace}"
+  _ = desk.press("u")
+  expect desk.app.bench.condition == all_of([in_leeds])
+}
+
+test "the lists are in the table's style, and as it was when it was opened" {
+  start = "\u{feff}sep=;\r\nid;;note\r\n007; Ann  Lee ;\"tea;cake\"\r\n008;Bob;=1+1\r\n"
+  var desk = Desk.with_lists(all_of([]), "{start}009;Cy;\r\n")
+  if each(true, false) { io.save("people.csv", people) } else { io.remove("people.csv") }
+  _ = desk.press("n{down.repeat(2)}\r{down.repeat(9)}\r w")
+  expect list_text(:selected) == start
+  expect list_text(:undecided) == "\u{feff}sep=;\r\nid;;note;why undecided\r\n"
+}
+
+test "only the list that was named is written" {
+  table = "name,age,spent,Why undecided\nAnn,70,90,\nBob,,£90,asked\nCy,40,,\n"
+  condition = all_of([comparing(1, :at_least, "65"), comparing(2, :at_least, "50")])
+  var desk = Desk.with_lists(condition, table, [:undecided])
+  expect desk.press("w").contains("Wrote 1 undecided record to undecided.csv.")
+  expect list_text(:selected) is none
+  expect list_text(:undecided)
+    == "name,age,spent,Why undecided,why undecided 2\nBob,,£90,asked,\"no age, can't compare spent\"\n"
+}
+
+test "a list of blank records opens as a table, and w says how to name one" {
+  table = "email\na@example.org\n\"\"\nb@example.org\n\"\"\n"
+  var desk = Desk.with_lists(all_of([]), table), unnamed = Desk.new(all_of([]), table)
+  keys = "n\r{down.repeat(8)}\r w"
+  before = copy Fs.files
+  expect unnamed.press(keys).contains("--selected FILE, --undecided FILE") and Fs.files == before
+  _ = desk.press(keys)
+  expect Sheet.read(io.read("out/selected.csv")).records == [[none], [none]]
+}
+
+test "w writes nothing during a preview, or as an answer to a question" {
+  var desk = Desk.with_lists(mailing)
+  _ = desk.press("{down}{each(" ", "k", "x", "n", "gq")}w")
+  expect list_text(:selected) is none and list_text(:undecided) is none
+}
+
+test "if a list can't be written, the message says which was and which wasn't" {
+  var desk = Desk.with_lists(mailing)
+  Fs.denied = ["out/selected.csv"]
+  expect desk.press("w").contains("Neither list was written: ")
+  Fs.denied = []
+  _ = desk.press("w")
+  file_details.chmod("out/selected.csv", 0o400)
+  screen = unwrapped(desk.press("w"))
+  expect screen.contains("The selected list wasn't written: ")
+    and screen.contains("Wrote 1 undecided record")
+}
+
 fn first_words(lines: [Text], count: Int) -> List<Text> {
   lines.map(line => line.words().list().first_items(count).join(" ").trim_suffix(","))
 }
@@ -765,7 +881,7 @@ type Action =
 // Each action is taken on a line of the outline.
 type Actions = List<(u8, Action)> where it.size <= 8
 
-const stray_keys = "nexsgturq"
+const stray_keys = "nexsgturqwo"
 
 fn Pair.finish(edit self, take shown: List<Token>, ending: Ending) {
   _ = @desk.press(match ending {

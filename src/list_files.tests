@@ -1,0 +1,129 @@
+import sim
+import system { FakeDisk }
+import ./samples { a, all_of, b, c }
+
+with Fs, Disk, FileInfo, FileControl = FakeDisk.new()
+
+const source = "a,b,c\n1,0,\n0,1,1\n,,0\n"
+
+type Office { table: Sheet, saved: ConditionFile, lists: ListFiles }
+
+fn Office.new() -> Office {
+  io.save("people.csv", source)
+  table = Sheet.read(source)
+  var saved = ConditionFile.open("mailing.json", "mailing.json", "people.csv", table.columns)
+  saved.save(all_of([]), table.columns)
+  files = [
+    ListFile.new(:selected, "yes.csv", "yes.csv"),
+    ListFile.new(:undecided, "maybe.csv", "maybe.csv"),
+  ]
+  Office { lists: ListFiles.open(files, saved), table, saved }
+}
+
+fn Office.write(edit self, condition: Condition) -> List<Outcome> {
+  @lists.write(@table, condition, @saved)
+}
+
+// Returns whether each list was written.
+fn Office.try_writing(edit self, condition: Condition) -> List<Bool> {
+  outcomes = @write(condition) catch _ { return [false, false] }
+  outcomes.map(outcome => outcome is :wrote(_))
+}
+
+fn on_disk() -> List<Text> { [io.read_text("yes.csv"), io.read_text("maybe.csv")] }
+
+const for_a: List<Text> = ["a,b,c\n1,0,\n", "a,b,c,why undecided\n,,0,no a\n"]
+const for_b: List<Text> = ["a,b,c\n0,1,1\n", "a,b,c,why undecided\n,,0,no b\n"]
+const for_c: List<Text> = ["a,b,c\n0,1,1\n", "a,b,c,why undecided\n1,0,,no c\n"]
+
+test "a list replaces what this run wrote, or the same bytes, and nothing else" {
+  var office = Office.new(), later = Office.new()
+  _ = office.write(a)
+  _ = office.write(b)
+  expect on_disk() == for_b
+  expect later.write(a) fails :in_the_way(["yes.csv", "maybe.csv"])
+  expect later.write(c) fails :in_the_way(["maybe.csv"])
+  expect later.try_writing(b) == [true, true] and on_disk() == for_b
+
+  // This run wrote that too, but not last.
+  io.save("maybe.csv", each(for_a[1], ""))
+  expect office.write(c) fails :in_the_way(["maybe.csv"])
+}
+
+fn mode_of(path: Path) -> Int {
+  (file_details.metadata(path, true) else panic("it's missing")).mode & 0o777
+}
+
+test "a new list can be read only by its owner, and an old one keeps its permissions" {
+  var office = Office.new()
+  _ = office.write(a)
+  expect mode_of("yes.csv") == 0o600 and mode_of("maybe.csv") == 0o600
+  file_details.chmod("yes.csv", 0o664)
+  _ = office.write(b)
+  expect mode_of("yes.csv") == 0o664 and on_disk() == for_b
+}
+
+test "nothing is written once a list's name leads to another of the files" {
+  var office = Office.new()
+  (target, reserved): (Path, Reserved) =
+    each(("people.csv", :table), ("mailing.json", :condition), ("yes.csv", :other_list))
+  if each(true, false) {
+    file_details.make_symlink(target, "maybe.csv")
+  } else if reserved == :other_list {
+    io.save(target, for_a[0])
+    file_details.make_hard_link(target, "maybe.csv")
+  } else if each(true, false) {
+    file_details.make_hard_link(target, "maybe.csv")
+  } else {
+    io.rename(target, "maybe.csv")
+  }
+
+  before = copy Fs.files
+  expect office.write(a) fails :leads_to("maybe.csv", found) and found == reserved
+  expect Fs.files == before
+}
+
+test "a list with every record isn't taken for the table once that has gone" {
+  var office = Office.new()
+  _ = office.write(all_of([]))
+  io.remove("people.csv")
+  expect office.try_writing(a) == [true, true] and on_disk() == for_a
+}
+
+test "a folder or a pipe in a list's place stops both lists" {
+  var office = Office.new()
+  if each(true, false) {
+    io.make_folders("maybe.csv")
+  } else {
+    file_details.make_pipe("maybe.csv", 0o600)
+  }
+
+  expect office.write(a) fails :disk(io.Error { reason: :is_folder | :not_file, .. })
+  expect not io.exists("yes.csv")
+}
+
+test "whatever fails, each list is the old one or the new, and the new if it was written" {
+  var office = Office.new()
+  _ = office.write(a)
+  was_written = simulate(() => office.try_writing(b))
+  Disk.restart(Sim.below(9))
+  for at, text in on_disk() {
+    expect text == for_b[at] or (not was_written[at] and text == for_a[at])
+  }
+
+  expect io.read_text("people.csv") == source
+}
+
+test "of several copies that write at once, none replaces another's list" {
+  start = Office.new()
+  conditions = [a, b]
+  results = simulate(only: [], () => tasks.map(conditions, condition => {
+    var office = copy start
+    office.try_writing(condition)
+  }))
+
+  for at, text in on_disk() {
+    expect results[0][at] != results[1][at]
+    expect text == if results[0][at] { for_a[at] } else { for_b[at] }
+  }
+}
