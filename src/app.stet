@@ -33,6 +33,9 @@ pub type Mode =
   | removing
   | asking_to_save
 
+// Whose file something else was found in.
+pub type Warning = condition | lists
+
 // The views can change only the notice and the scrolling, except through the methods below.
 pub type App {
   pub readonly bench: Workbench,
@@ -45,6 +48,8 @@ pub type App {
   pub readonly cursor: Place = [],
   // Where the cursor goes back to if a change is called off.
   home: Place = [],
+  // The warning that's on the screen, which is the only one that can be answered.
+  pub readonly warning: Warning? = none,
   // What the last key did, or why it didn't.
   pub notice: Text = "",
   pub records_at: Position = Position {},
@@ -307,6 +312,7 @@ pub fn App.has_unsaved_changes(self) -> Bool { not @file.holds(@bench.condition)
 pub fn App.save(edit self, overwrites: Bool = false) -> Bool {
   // What's saved is what the screen shows, since nothing is being previewed.
   proved require @mode is :browsing | :asking_to_save
+  proved require not overwrites or @warning == :condition
 
   claim before ConditionFile.save(_, condition, columns, may_overwrite) {
     condition == old @bench.proposal
@@ -319,27 +325,53 @@ pub fn App.save(edit self, overwrites: Bool = false) -> Bool {
   claim if result { ConditionFile.save returned _ and not @has_unsaved_changes() }
 
   @file.save(@bench.condition, @bench.sheet.columns, overwrites) catch problem {
-    @say("Not saved: {problem.message()}")
+    if problem is not :changed_elsewhere { @say("Not saved: {problem.message()}") }
+    @set_warning(:condition, @file.has_conflict())
     return false
   }
 
+  @set_warning(:condition, false)
   @say("Saved the condition and its sentence in {@file.name}.")
   true
 }
 
-pub fn App.write_lists(edit self) {
+pub fn App.write_lists(edit self, overwrites: Bool = false) {
   // What's written is what the screen shows, since nothing is being previewed.
   proved require @mode is :browsing
+  proved require not overwrites or @warning == :lists
 
   if @lists.files.is_empty() {
     return @say("To write the lists, start with --selected FILE, --undecided FILE or both.")
   }
 
-  outcomes = @lists.write(@bench.sheet.value, @bench.condition, @file) catch refusal {
-    return @say(@lists.report_refusal(refusal))
+  outcomes = @lists.write(@bench.sheet.value, @bench.condition, @file, overwrites) catch refusal {
+    if refusal is not :in_the_way(_) { @say(@lists.report_refusal(refusal)) }
+    return @set_warning(:lists, refusal is :in_the_way(_))
   }
 
+  @set_warning(:lists, false)
   @say(@lists.report(outcomes))
+}
+
+pub fn App.answer_warning(edit self) {
+  proved require @mode is :browsing
+
+  warning = @warning else return
+  match warning {
+    :condition => _ = @save(overwrites: true)
+    :lists => @write_lists(overwrites: true)
+  }
+}
+
+fn App.set_warning(edit self, warning: Warning, applies: Bool) {
+  if applies { @warning = warning } else if @warning == warning { @warning = none }
+}
+
+// Brings back a warning whose place was taken by a later one, once that has been settled.
+pub fn App.recall_warning(edit self) {
+  if @warning is not none { return }
+  if @file.has_conflict() { @warning = :condition }
+  if not @lists.conflicts().is_empty() { @warning = :lists }
 }
 
 // Returns true if the program can end now, and otherwise asks about the unsaved changes.

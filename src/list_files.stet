@@ -18,6 +18,8 @@ pub type ListFile {
   pub readonly name: Text,
   // What this run last wrote there.
   written: Frozen<Written?> = Frozen.of(none),
+  // Someone else's file, if the latest write stopped at one here.
+  conflict: Frozen<List<u8>?> = Frozen.of(none),
 }
 
 pub fn ListFile.new(kind: ListKind, take path: Path, name: Str) -> ListFile {
@@ -41,7 +43,7 @@ pub fn Refusal.message(self) -> Text {
   match self {
     :leads_to(name, reserved) =>
       "{name} leads to {reserved.words}, and a list needs a file of its own."
-    :in_the_way(names) => "something else is in {names.join(" and ")}."
+    :in_the_way(names) => "something else is in {names.join(" and ")}. Press o to overwrite {if names.size == 1 { "it" } else { "them" }}."
     :disk(error) => "{error}"
   }
 }
@@ -61,26 +63,46 @@ pub type Outcome = wrote(count: Size) | failed(io.Error)
 // A list that's ready to be written, and what its file holds now.
 data Draft { next: Written, seen: Snapshot }
 
-// Returns an outcome for each list. If it fails, nothing was written.
+// Returns an outcome for each list. If it fails, nothing was written. With `overwrites`, it may
+// also replace what the write before it stopped at.
 pub fn ListFiles.write(
   edit self,
   table: Sheet,
   condition: Condition,
   saved: ConditionFile,
+  overwrites: Bool = false,
 ) -> List<Outcome> {
-  var drafts = List<Draft>(), in_the_way = List<Text>()
-  for at, file in @files {
-    check_name(@files, at, saved)
+  before = copy @files
+  for edit file in @files { file.conflict = Frozen.of(none) }
+
+  var drafts = List<Draft>(), is_blocked = false
+  for at, file in before {
+    check_name(before, at, saved)
     draft = file.draft(table, condition, saved) catch io.Error(error) { fail Refusal.disk(error) }
-    if not file.may_replace(draft) { in_the_way.push(file.name) }
+    if not file.is_free_for(draft)
+        and not (overwrites and draft.seen.bytes == file.conflict.value) {
+      is_blocked = true
+    }
+
     drafts.push(draft)
   }
 
-  if not in_the_way.is_empty() { fail Refusal.in_the_way(in_the_way) }
+  if is_blocked {
+    for at, draft in drafts {
+      if not before[at].is_free_for(draft) { @files[at].conflict = Frozen.of(draft.seen.bytes) }
+    }
+
+    fail Refusal.in_the_way(@conflicts())
+  }
 
   var outcomes = List<Outcome>()
   for at, draft in take drafts { outcomes.push(@files[at].write(draft)) }
   outcomes
+}
+
+// Returns the names of the files that the latest write stopped at.
+pub fn ListFiles.conflicts(self) -> List<Text> {
+  @files.filter(file => file.conflict.value is not none).map(file => file.name)
 }
 
 pub fn ListFiles.report(self, outcomes: [Outcome]) -> Text {
@@ -127,7 +149,8 @@ fn ListFile.last_wrote(self, bytes: [u8]) -> Bool {
   @written.value is some(last) and last.bytes == bytes
 }
 
-fn ListFile.may_replace(self, draft: Draft) -> Bool {
+// Returns true if nothing but our own work would be lost by writing the draft.
+fn ListFile.is_free_for(self, draft: Draft) -> Bool {
   found = draft.seen.bytes else return true
   @last_wrote(found) or found == draft.next.bytes
 }

@@ -20,8 +20,8 @@ fn Office.new() -> Office {
   Office { lists: ListFiles.open(files, saved), table, saved }
 }
 
-fn Office.write(edit self, condition: Condition) -> List<Outcome> {
-  @lists.write(@table, condition, @saved)
+fn Office.write(edit self, condition: Condition, overwrites: Bool = false) -> List<Outcome> {
+  @lists.write(@table, condition, @saved, overwrites)
 }
 
 // Returns whether each list was written.
@@ -48,6 +48,22 @@ test "a list replaces what this run wrote, or the same bytes, and nothing else" 
   // This run wrote that too, but not last.
   io.save("maybe.csv", each(for_a[1], ""))
   expect office.write(c) fails :in_the_way(["maybe.csv"])
+}
+
+test "an overwrite replaces only what the write before it stopped at" {
+  var office = Office.new()
+  io.save("yes.csv", "a letter")
+  expect office.write(a, overwrites: each(true, false)) fails :in_the_way(["yes.csv"])
+  io.save("yes.csv", "a longer letter")
+  expect office.write(a, overwrites: true) fails :in_the_way(["yes.csv"])
+  io.save("maybe.csv", "a longer letter")
+  expect office.write(a, overwrites: true) fails :in_the_way(["yes.csv", "maybe.csv"])
+  expect on_disk() == ["a longer letter", "a longer letter"]
+
+  _ = office.write(a, overwrites: true)
+  expect on_disk() == for_a and office.lists.conflicts().is_empty()
+  io.save("yes.csv", "a longer letter")
+  expect office.write(a, overwrites: true) fails :in_the_way(["yes.csv"])
 }
 
 fn mode_of(path: Path) -> Int {
@@ -79,7 +95,10 @@ test "nothing is written once a list's name leads to another of the files" {
   }
 
   before = copy Fs.files
-  expect office.write(a) fails :leads_to("maybe.csv", found) and found == reserved
+  for overwrites in [false, true] {
+    expect office.write(a, overwrites) fails :leads_to("maybe.csv", found) and found == reserved
+  }
+
   expect Fs.files == before
 }
 

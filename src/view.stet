@@ -2,7 +2,7 @@
 import unicode
 import extra/term_ui as ui
 import extra/tui { Run, Style }
-import ./app { App, Mode, Step }
+import ./app { App, Mode, Step, Warning }
 import ./condition_file { SaveProblem }
 import ./form_view
 import ./outline_view
@@ -16,6 +16,9 @@ const max_file_label = 32
 pub fn show(edit app: App) {
   ui.intercept_keys(event => {
     app.notice.clear()  // A notice lasts until the next key.
+
+    // A double press of o mustn't answer two warnings.
+    if event is not :key(:char('o'), _) { app.recall_warning() }
 
     // Ctrl-C asks about unsaved changes once. Otherwise it's left to end the program.
     event is :key(:char('c'), :ctrl) and app.mode is not :asking_to_save and not app.request_quit()
@@ -39,6 +42,10 @@ pub fn show(edit app: App) {
   })
 
   ui.text(status(app), style: Style { bold: not app.notice.is_empty() })
+  if app.warning is some(warning) {
+    ui.text(warning_text(app, warning), style: Style { color: :yellow, bold: true })
+  }
+
   key_bar(app.mode)
 
   match app.mode {
@@ -87,13 +94,19 @@ fn in_words(bench: Workbench) {
 fn status(app: App) -> Text {
   if not app.notice.is_empty() { return app.notice }
   match app.mode {
-    :browsing if app.file.has_conflict() => "Not saved: {SaveProblem.changed_elsewhere.message()}"
     :browsing if app.bench.condition is :group(_, []) => "Press n to make your first test."
     :browsing => "✓ selected, ? undecided, · left out. Tab to a record to see why."
     :filling_in(_) | :asking_to_save => " "
     :holding(_) => "This is what dropping it here would do. Nothing has changed yet."
     :changing_kind => "This is what that kind of group would do."
     :removing => "This is what removing it would do."
+  }
+}
+
+fn warning_text(app: App, warning: Warning) -> Text {
+  match warning {
+    :condition => "Not saved: {SaveProblem.changed_elsewhere.message()}"
+    :lists => app.lists.report_refusal(:in_the_way(app.lists.conflicts()))
   }
 }
 
@@ -177,8 +190,8 @@ fn browsing_keys(edit app: App) {
   if ui.is_pressed(:char('s')) { _ = app.save() }
   if ui.is_pressed(:char('w')) { return app.write_lists() }
 
-  // This has its own key, since a second s could have been typed before the warning was drawn.
-  if app.file.has_conflict() and ui.is_pressed(:char('o')) { _ = app.save(overwrites: true) }
+  // This has its own key, since a second s or w could have been typed before the warning was drawn.
+  if ui.is_pressed(:char('o')) { return app.answer_warning() }
   if ui.is_pressed(:char('q')) and app.request_quit() { ui.quit() }
 }
 

@@ -765,6 +765,56 @@ test "if a list can't be written, the message says which was and which wasn't" {
     and screen.contains("Wrote 1 undecided record")
 }
 
+const about_lists = "Neither list was written: something else is in"
+const about_condition = "Not saved: something else has changed the file."
+
+test "w only warns of a file in the way, the warning stays, and o writes both lists" {
+  var desk = Desk.with_lists(mailing)
+  io.save("out/selected.csv", "a letter")
+  for keys in ["ow", "www", "t", "s", "g", down, " ", "o", "\r"] {
+    expect unwrapped(desk.press(keys))
+      .contains("{about_lists} selected.csv. Press o to overwrite it.")
+    expect list_text(:selected) == "a letter" and list_text(:undecided) is none
+  }
+
+  expect not desk.press("o").contains(about_lists)
+  expect list_text(:selected) == "name,city,age\nBob,York,67\nEve,Leeds,70\n"
+  expect list_text(:undecided) == "name,city,age,why undecided\nCara,Leeds,,no age\n"
+}
+
+test "o answers only the warning that's showing, even if it's pressed again" {
+  var desk = Desk.with_lists(mailing)
+  _ = desk.press("w")
+  io.save("chase/undecided.csv", "my notes")
+  _ = Desk.new(all_of([retired]))
+  (keys, shown, hidden) =
+    each(("ws", about_condition, about_lists), ("sw", about_lists, about_condition))
+  warned = desk.press(keys)
+  expect warned.contains(shown) and not warned.contains(hidden)
+
+  answered = desk.press("ooo")
+  expect not answered.contains(shown) and not answered.contains(hidden)
+  expect (in_file() == mailing) == (shown == about_condition)
+  expect (list_text(:undecided) == "my notes") == (shown == about_condition)
+
+  expect desk.press(down).contains(hidden)
+  _ = desk.press("o")
+  expect in_file() == mailing and list_text(:undecided) != "my notes"
+}
+
+test "neither w nor o changes the table once a list's name has become a link to it" {
+  var desk = Desk.with_lists(mailing)
+  if each(true, false) {
+    io.save("out/selected.csv", people)  // The warning is then about the same bytes.
+    _ = desk.press("w")
+    io.remove("out/selected.csv")
+  }
+
+  file_details.make_symlink("../people.csv", "out/selected.csv")
+  expect desk.press("owow").contains("selected.csv leads to the table")
+  expect not desk.press("o").contains("Press o") and io.read_text("people.csv") == people
+}
+
 fn first_words(lines: [Text], count: Int) -> List<Text> {
   lines.map(line => line.words().list().first_items(count).join(" ").trim_suffix(","))
 }
