@@ -49,5 +49,5 @@
 - w replaces only a file that holds what this run last wrote there, or what it's about to write. If any other is in the way, it writes neither list, and a warning that names each such file stays on the screen. Then o writes the lists, unless a file has changed again. A folder, a pipe or a file that can't be read stops both lists too, and o can't replace it.
 - One warning shows at a time, the latest, and o answers only that one. Once it's settled, an earlier one comes back at the next key other than o, so that a double press can't answer both.
 - A list is replaced whole or not at all. If one can't be written, the other still is, and the message says which was which. A new list can be read only by its owner, and an old one keeps its permissions.
-- Once a list has been written, the screen says "lists up to date" if every named list was last written with just what w would write now, and otherwise "lists out of date". It also says that after a w that's refused or fails, until the lists are written. A preview doesn't count, and the files aren't looked at again. This is wholly visible at 80 by 24.
+- Once a list has been written, the screen says "lists up to date" if every named list was last written with just what w would write now, and otherwise "lists out of date". It also says that after a w that's refused or fails, until the lists are written. A preview doesn't count, and the files aren't looked at again. This is wholly visible at 80 by 24, unless a very long heading makes a dialog fill the screen.
 - q and Ctrl-C ask about unsaved changes and about lists that are out of date. No answer writes a list, and a second Ctrl-C quits anyway. If the program ends with unsaved changes, it prints their sentence to standard error.

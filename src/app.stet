@@ -3,7 +3,7 @@ import ./column_test { Test }
 import ./condition { Condition, Kind, tests_in }
 import ./condition_file { ConditionFile }
 import ./form { Form }
-import ./list_files { ListFiles }
+import ./list_files { Freshness, ListFiles }
 import ./outline { Place, copies, has_new_kind, is_put_in }
 import ./records_view { Position }
 import ./sheet { Sheet }
@@ -43,6 +43,8 @@ pub type App {
   pub readonly column_widths: List<Int>,
   pub readonly file: ConditionFile,
   pub readonly lists: ListFiles,
+  // This takes a look at every record, so it's kept and not worked out for each frame.
+  pub readonly freshness: Freshness,
   pub readonly mode: Mode = :browsing,
   // The highlighted line of the outline. That's where the held part is, if there is one.
   pub readonly cursor: Place = [],
@@ -65,6 +67,8 @@ pub type App {
     }
     :removing => any part: Condition { is_put_in(@bench.condition, @bench.proposal, part, @cursor) }
   }
+  // What the screen says of the lists is always about the condition as it is now.
+  claim @freshness == @lists.freshness(@bench.sheet.value, @bench.condition)
   // Nothing else changes the condition, so it stays as it was until what's held is dropped.
   claim every method except [confirm, add_group, tidy, rearrange, undo, redo] {
     @bench.condition == old @bench.condition and @bench.has_history_of(old @bench)
@@ -84,7 +88,14 @@ pub fn App.new(
   claim result.bench.condition == file.condition and result.mode is :browsing
 
   column_widths = records_view.column_widths(sheet)
-  App { bench: Workbench.new(sheet, file.condition), table_name, column_widths, file, lists }
+  bench = Workbench.new(sheet, file.condition)
+  freshness = freshness_of(lists, bench)
+  App { bench, table_name, column_widths, file, lists, freshness }
+}
+
+// A preview doesn't count.
+fn freshness_of(lists: ListFiles, bench: Workbench) -> Freshness {
+  lists.freshness(bench.sheet.value, bench.condition)
 }
 
 // During a change, the cursor is the change's own, and stays where it is.
@@ -249,6 +260,7 @@ fn App.rearrange(edit self, take condition: Condition) {
 
   @bench.propose(condition)
   @bench.accept()
+  @freshness = freshness_of(@lists, @bench)
 }
 
 // Makes the change that's being previewed.
@@ -269,6 +281,7 @@ pub fn App.confirm(edit self) {
 
   @say("Done: {@bench.preview.gained.size} gained, {@bench.preview.lost.size} lost.")
   @bench.accept()
+  @freshness = freshness_of(@lists, @bench)
   @cursor = outline.nearest_place(@bench.condition, @cursor)
   @mode = :browsing
 }
@@ -290,7 +303,9 @@ pub fn App.undo(edit self) {
     is_one_step_before(@bench, old @bench)
   }
 
-  @say(if @bench.undo() { "Undone. Press r to redo it." } else { "There's nothing to undo." })
+  is_undone = @bench.undo()
+  @freshness = freshness_of(@lists, @bench)
+  @say(if is_undone { "Undone. Press r to redo it." } else { "There's nothing to undo." })
   @cursor = outline.nearest_place(@bench.condition, @cursor)
 }
 
@@ -302,7 +317,9 @@ pub fn App.redo(edit self) {
     is_one_step_before(old @bench, @bench)
   }
 
-  @say(if @bench.redo() { "Redone." } else { "There's nothing to redo." })
+  is_redone = @bench.redo()
+  @freshness = freshness_of(@lists, @bench)
+  @say(if is_redone { "Redone." } else { "There's nothing to redo." })
   @cursor = outline.nearest_place(@bench.condition, @cursor)
 }
 
@@ -345,10 +362,12 @@ pub fn App.write_lists(edit self, overwrites: Bool = false) {
   }
 
   outcomes = @lists.write(@bench.sheet.value, @bench.condition, @file, overwrites) catch refusal {
+    @freshness = freshness_of(@lists, @bench)
     if refusal is not :in_the_way(_) { @say(@lists.report_refusal(refusal)) }
     return @set_warning(:lists, refusal is :in_the_way(_))
   }
 
+  @freshness = freshness_of(@lists, @bench)
   @set_warning(:lists, false)
   @say(@lists.report(outcomes))
 }

@@ -27,7 +27,24 @@ pub fn ListFile.new(kind: ListKind, take path: Path, name: Str) -> ListFile {
 }
 
 // The lists that were named, which may be none.
-pub type ListFiles { pub readonly files: List<ListFile> = [] }
+pub type ListFiles {
+  pub readonly files: List<ListFile> = [],
+  // Whether the latest write was refused, or left a list unwritten.
+  is_in_doubt: Bool = false,
+}
+
+pub type Freshness = not_asked_for | up_to_date | out_of_date
+
+// This goes by what was written, and doesn't look at the files.
+pub fn ListFiles.freshness(self, table: Sheet, condition: Condition) -> Freshness {
+  if @is_in_doubt { return :out_of_date }
+  if @files.all(file => file.written.value is none) { return :not_asked_for }
+  is_current = @files.all(file => {
+    file.written.value is some(last) and last.list == MailingList.of(file.kind, table, condition)
+  })
+
+  if is_current { :up_to_date } else { :out_of_date }
+}
 
 // What a list may never be written over.
 pub table Reserved | words: Str {
@@ -72,6 +89,7 @@ pub fn ListFiles.write(
   saved: ConditionFile,
   overwrites: Bool = false,
 ) -> List<Outcome> {
+  @is_in_doubt = true
   before = copy @files
   for edit file in @files { file.conflict = Frozen.of(none) }
 
@@ -97,6 +115,7 @@ pub fn ListFiles.write(
 
   var outcomes = List<Outcome>()
   for at, draft in take drafts { outcomes.push(@files[at].write(draft)) }
+  @is_in_doubt = outcomes.any(outcome => outcome is :failed(_))
   outcomes
 }
 

@@ -131,6 +131,8 @@ test "whatever fails, each list is the old one or the new, and the new if it was
   }
 
   expect io.read_text("people.csv") == source
+  expect office.lists.freshness(office.table, a) == :out_of_date
+  expect (office.lists.freshness(office.table, b) == :up_to_date) == (was_written == [true, true])
 }
 
 test "of several copies that write at once, none replaces another's list" {

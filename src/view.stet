@@ -83,6 +83,14 @@ fn header(app: App) {
     ui.label(app.table_name, style: Style { dim: true }, width: :fill)
     ui.label(unicode.truncate_start("{app.file.name} ({state})", max_file_label))
   })
+
+  // This has a row of its own, since the one above can be full.
+  match app.freshness {
+    :not_asked_for => {}
+    :up_to_date => ui.label("lists up to date", style: Style { color: :green }, align: :right)
+    :out_of_date =>
+      ui.label("lists out of date", style: Style { color: :yellow, bold: true }, align: :right)
+  }
 }
 
 fn in_words(bench: Workbench) {

@@ -794,6 +794,7 @@ test "o answers only the warning that's showing, even if it's pressed again" {
 
   answered = desk.press("ooo")
   expect not answered.contains(shown) and not answered.contains(hidden)
+  expect answered.contains(out_of_date) == (shown == about_condition)
   expect (in_file() == mailing) == (shown == about_condition)
   expect (list_text(:undecided) == "my notes") == (shown == about_condition)
 
@@ -813,6 +814,58 @@ test "neither w nor o changes the table once a list's name has become a link to 
   file_details.make_symlink("../people.csv", "out/selected.csv")
   expect desk.press("owow").contains("selected.csv leads to the table")
   expect not desk.press("o").contains("Press o") and io.read_text("people.csv") == people
+}
+
+const up_to_date = "lists up to date"
+const out_of_date = "lists out of date"
+
+test "the lists are up to date just while w would write the same" {
+  var desk = Desk.with_lists(all_of([]), customers)
+  expect not desk.press(leeds_from_50).contains(" date")
+  for keys in ["w", "g", "t", "\x1b[Fe\x7f1\r "] { expect desk.press(keys).contains(up_to_date) }
+
+  before = copy Fs.files
+  expect desk.press("e\x7f\x7f60\rw").contains(up_to_date) and Fs.files == before
+  expect desk.press(" ").contains(out_of_date)
+  expect desk.press("u").contains(up_to_date)
+  expect desk.press("r").contains(out_of_date)
+
+  screen = desk.press("w")
+  expect screen.contains(up_to_date) and not screen.contains("Press o")
+  expect list_text(:selected) == "{customer_headings}\n{ines}"
+  expect list_text(:undecided) == "{customer_headings},why undecided\n{cara}"
+
+  io.remove("out/selected.csv")
+  expect desk.press("g").contains(up_to_date)
+}
+
+test "other reasons put the undecided list out of date, and a list that isn't named doesn't count" {
+  kind = each(ListKind.all)
+  var desk = Desk.with_lists(all_of([in_leeds, retired]), "name,city,age\nAnn,,\n", [kind])
+  screen = desk.press("w{down} {down} ")
+  expect screen.contains(if kind == :undecided { out_of_date } else { up_to_date })
+}
+
+test "the lists are out of date from a failed write until they're written" {
+  var desk = Desk.with_lists(mailing)
+  if each(true, false) { _ = desk.press("w") }
+  io.remove_tree("chase")
+  screen = unwrapped(desk.press("w"))
+  expect screen.contains("Wrote 2 selected")
+    and screen.contains("The undecided list wasn't written")
+  expect screen.contains(out_of_date) and desk.press("gu").contains(out_of_date)
+  io.make_folders("chase")
+  expect desk.press("w").contains(up_to_date)
+}
+
+test "whether the lists are up to date is wholly visible, beside long names, warnings and dialogs" {
+  long = "a long name ".repeat(each(1, 9, 60))
+  table = "{long.first_bytes(200)},b,c,d,e,f,g,h,i,j,k,l\n"
+  var desk = Desk.with_lists(all_of([]), table)
+  lists = ListFiles.open([ListFile.new(:selected, "people.csv.bak", long)], desk.app.file)
+  desk.app = App.new(Sheet.read(table), long, desk.app.file, lists)
+  io.save("people.csv.bak", "a letter")
+  expect desk.press("w{each("", "k", "n", "n\r", "gq", "\t\t")}").contains(out_of_date)
 }
 
 fn first_words(lines: [Text], count: Int) -> List<Text> {
