@@ -393,13 +393,13 @@ pub fn App.recall_warning(edit self) {
   if not @lists.conflicts().is_empty() { @warning = :lists }
 }
 
-// Returns true if the program can end now, and otherwise asks about the unsaved changes.
+// Returns true if the program can end now, and otherwise asks about what hasn't been written.
 pub fn App.request_quit(edit self) -> Bool {
-  claim result == @file.holds(@bench.condition)
+  claim result == (@file.holds(@bench.condition) and @freshness != :out_of_date)
   claim if result { @file.condition == @bench.condition }
 
   if @is_previewing() { @call_off() }
-  if not @has_unsaved_changes() { return true }
+  if not @has_unsaved_changes() and @freshness != :out_of_date { return true }
   @mode = :asking_to_save
   false
 }

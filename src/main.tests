@@ -163,3 +163,14 @@ test "the start is refused if a list's name leads to the table, the condition or
   expect main() == 1 and Fs.files == before
   expect Log.lines.any(line => line.contains("leads to {reason}"))
 }
+
+test "the lists go to the files that the options name" {
+  run_as_written()
+  Env.arguments = [
+    "--undecided", "maybe.csv", "people.csv", "mailing.json", "--selected", "yes.csv",
+  ]
+  Stdin.after(1s, "n\x1b[B\r\r34\r\rwsq")
+  expect main() == 0
+  expect Fs.files["yes.csv"] == "name,age\nAnn,34\n".bytes
+  expect Fs.files["maybe.csv"] == "name,age,why undecided\nBob,,no age\n".bytes
+}

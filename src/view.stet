@@ -20,7 +20,7 @@ pub fn show(edit app: App) {
     // A double press of o mustn't answer two warnings.
     if event is not :key(:char('o'), _) { app.recall_warning() }
 
-    // Ctrl-C asks about unsaved changes once. Otherwise it's left to end the program.
+    // Ctrl-C asks about unwritten work once. Otherwise it's left to end the program.
     event is :key(:char('c'), :ctrl) and app.mode is not :asking_to_save and not app.request_quit()
   })
 
@@ -207,7 +207,19 @@ fn save_question(edit app: App) {
   proved require app.mode is :asking_to_save
 
   ui.dialog("save", "Save before you quit?", () => {
-    ui.text("Your latest changes aren't in {app.file.name}.")
+    ui.text(
+      if app.has_unsaved_changes() {
+        "Your latest changes aren't in {app.file.name}."
+      } else {
+        "The condition is already saved."
+      }
+    )
+    if app.freshness == :out_of_date {
+      ui.text(
+        "The lists are out of date, and saving won't write them. To do that, go back and press w."
+      )
+    }
+
     if ui.is_pressed(:char('y'), help: "save and quit") {
       if app.save() { ui.quit() } else { app.put_off_quitting() }
     }

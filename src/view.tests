@@ -830,13 +830,17 @@ test "the lists are up to date just while w would write the same" {
   expect desk.press("u").contains(up_to_date)
   expect desk.press("r").contains(out_of_date)
 
+  expect desk.press("sq").contains("The lists are out of date") and not desk.session.has_quit()
+  _ = desk.press(escape)
   screen = desk.press("w")
   expect screen.contains(up_to_date) and not screen.contains("Press o")
   expect list_text(:selected) == "{customer_headings}\n{ines}"
   expect list_text(:undecided) == "{customer_headings},why undecided\n{cara}"
 
   io.remove("out/selected.csv")
-  expect desk.press("g").contains(up_to_date)
+  expect desk.press("gu").contains(up_to_date)
+  _ = desk.press("q")
+  expect desk.session.has_quit()
 }
 
 test "other reasons put the undecided list out of date, and a list that isn't named doesn't count" {
@@ -866,6 +870,27 @@ test "whether the lists are up to date is wholly visible, beside long names, war
   desk.app = App.new(Sheet.read(table), long, desk.app.file, lists)
   io.save("people.csv.bak", "a letter")
   expect desk.press("w{each("", "k", "n", "n\r", "gq", "\t\t")}").contains(out_of_date)
+}
+
+test "quitting asks about lists that are out of date, and no answer writes them" {
+  var desk = Desk.with_lists(mailing)
+  is_saved = each(true, false)
+  _ = desk.press("wk {if is_saved { "s" } else { "" }}")
+  before = ListKind.all.map(kind => list_text(kind))
+  screen = desk.press(each("q", "\x03"))
+  expect screen.contains("The lists are out of date")
+    and screen.contains("changes aren't in") != is_saved
+
+  answer = each("y", "n", escape, "w", "o")
+  _ = desk.press(answer)
+  expect desk.session.has_quit() == (answer is "y" | "n")
+  expect ListKind.all.map(kind => list_text(kind)) == before
+}
+
+test "quitting doesn't speak of lists that are up to date, or were never asked for" {
+  var desk = Desk.with_lists(mailing)
+  screen = desk.press("{each("", "w")}gq")
+  expect screen.contains("Save before you quit?") and not screen.contains("out of date")
 }
 
 fn first_words(lines: [Text], count: Int) -> List<Text> {
