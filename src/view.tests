@@ -900,20 +900,41 @@ fn first_words(lines: [Text], count: Int) -> List<Text> {
 const names: List<Text> = ["1 Ann", "2 Bob", "3 Cara", "4 Dev", "5 Eve"]
 const everyone: List<Int> = [0, 1, 2, 3, 4]
 
-// The program beside the model, which has the condition, its history and what's in the file.
+// The program beside the model, which has the condition, its history and what's in the files.
 type Pair {
   desk: Desk,
   tokens: List<Token>,
   in_file: List<Token>,
   earlier: List<List<Token>> = [],
   later: List<List<Token>> = [],
+  lists: List<Text?> = [none, none],
 }
+
+// Returns what w should write: the selected list, and then the undecided.
+fn lists_for(tokens: [Token]) -> List<Text?> {
+  var selected = "name,city,age\n", undecided = "name,city,age,why undecided\n"
+  for person, line in people.lines()[1..] {
+    why = flat.reasons(tokens, person).join(", ")
+    match flat.result(tokens, person) {
+      :yes => selected.add("{line}\n")
+      :unknown => undecided.add(if why.has(',') { "{line},\"{why}\"\n" } else { "{line},{why}\n" })
+      :no => {}
+    }
+  }
+
+  [selected, undecided]
+}
+
+fn Pair.has_old_lists(self) -> Bool { @lists[0] is not none and @lists != lists_for(@tokens) }
 
 // Checks what every screen has, where `shown` is the condition or the one that's being previewed.
 fn Pair.expect_common(self, screen: Str, shown: [Token]) {
   expect @desk.app.bench.condition == flat.as_condition(@tokens)
   expect in_file() == flat.as_condition(@in_file)
   expect screen.contains(if @tokens == @in_file { "(saved)" } else { "(not saved)" })
+  expect ListKind.all.map(kind => list_text(kind)) == @lists
+  expect screen.contains(up_to_date) == (@lists == lists_for(@tokens))
+  expect screen.contains(out_of_date) == @has_old_lists()
   expect panel(screen, "In words").join(" ")
     == sentence.describe(flat.as_condition(shown), ["name", "city", "age"])
 
@@ -1005,6 +1026,7 @@ type Action =
   | undo
   | redo
   | save
+  | write
 
 // Each action is taken on a line of the outline.
 type Actions = List<(u8, Action)> where it.size <= 8
@@ -1022,8 +1044,8 @@ fn Pair.finish(edit self, take shown: List<Token>, ending: Ending) {
   if ending is :space | :enter { return @change_to(shown) }
   if ending is :escape { return }
 
-  // Ctrl-C calls the change off too, and ends the program unless there's work to save.
-  expect @desk.session.has_quit() == (@tokens == @in_file)
+  // Ctrl-C calls the change off too, and ends the program unless there's work to write.
+  expect @desk.session.has_quit() == (@tokens == @in_file and not @has_old_lists())
   if not @desk.session.has_quit() {
     expect @desk.press("").contains("Save before you quit?")
     _ = @desk.press(escape)
@@ -1146,20 +1168,28 @@ fn Pair.take(edit self, line: Int, action: Action) {
       _ = @desk.press("s")
       @in_file = tokens
     }
+    :write => {
+      _ = @desk.press("w")
+      @lists = lists_for(tokens)
+    }
   }
 }
 
-test "every screen, and the file, agree with a plain model" (actions: Actions) {
+test "every screen, and the files, agree with a plain model" (
+  actions: Actions,
+  writes_first: Bool,
+) {
   set_time_limit(120s)
   start = all_of([any_of([in_leeds, in_york]), none_of([]), retired])
   var pair = Pair {
-    desk: Desk.new(start),
+    desk: Desk.with_lists(start),
     tokens: flat.as_tokens(start),
     in_file: flat.as_tokens(start),
   }
 
   pair.desk.session.resize((180, 44))
   pair.expect_browsing()
+  if writes_first { pair.take(0, :write) }
   for (line, action) in actions {
     pair.take(line % flat.line_starts(pair.tokens).size, action)
     pair.expect_browsing()

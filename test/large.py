@@ -1,6 +1,6 @@
 #!/usr/bin/env python3
 """Types into the built program, $PROGRAM, with a long table and then a wide one, and checks its
-counts against SQLite, which also treats a blank (NULL) as unknown."""
+counts and lists against SQLite, which also treats a blank (NULL) as unknown."""
 import csv
 import fcntl
 import json
@@ -8,6 +8,7 @@ import os
 import pty
 import random
 import select
+import shutil
 import sqlite3
 import struct
 import subprocess
@@ -76,7 +77,8 @@ def check(record_count, extra_columns):
     leeds, retired, member = "city = 'Leeds'", "age >= 65", "member = 'yes'"
     both, either = f"{leeds} and {retired}", f"{leeds} and ({retired} or {member})"
     name = f"{record_count}.json"
-    program = Program("people.csv", name)
+    selected, undecided = f"{record_count} selected.csv", f"{record_count} undecided.csv"
+    program = Program("people.csv", name, "--selected", selected, "--undecided", undecided)
     program.press("", count("1") + "selected")
     program.press(f"n{DOWN}\r\rLeeds\r", *preview("1", leeds))
     program.press(f" n{DOWN * 2}\r{DOWN * 7}\r65\r", *preview(leeds, both))
@@ -84,7 +86,26 @@ def check(record_count, extra_columns):
     program.press(DOWN, *preview(both, f"{both} and {member}"))
     program.press(f"{UP} k", *preview(either, f"{leeds} and not ({retired} or {member})"))
     program.press("kk t", count(either) + "selected", "Records")
+    program.press("w", "lists up to date")
+    program.press("k ", "lists out of date")
+    program.press("u", "lists up to date")
     program.save_and_quit()
+
+    def records(where):
+        found = database.execute(f"select rowid from people where {where} order by rowid")
+        return [["" if cell is None else str(cell) for cell in rows[n - 1]] for (n,) in found]
+
+    def reasons(record):
+        blanks = [column for column in (1, 2, 3) if not record[column]]
+        is_settled = record[3] == "yes" or int(record[2] or 0) >= 65
+        return ", ".join(f"no {headings[at]}" for at in blanks if at == 1 or not is_settled)
+
+    with open(selected, newline="") as file:
+        assert list(csv.reader(file)) == [headings] + records(either)
+    with open(undecided, newline="") as file:
+        assert list(csv.reader(file)) == [headings + ["why undecided"]] + [
+            record + [reasons(record)] for record in records(f"({either}) is null")
+        ]
     with open(name) as file:
         assert json.load(file)["sentence"] == (
             'Select the records where city is "Leeds", '
@@ -94,5 +115,37 @@ def check(record_count, extra_columns):
         )
 
 
+def check_links():
+    """The limits in package.stet only apply on a real disk, and they have rules about links."""
+    table = "name\nAnn\n"
+    with open("small.csv", "w") as file:
+        file.write(table)
+    os.mkdir("out")
+    os.mkdir("chase")
+    os.symlink("out/yes.csv", "yes.csv")
+    for name, other in [("small.csv", "b.csv"), ("small.json", "b.csv"), ("yes.csv", "out/yes.csv")]:
+        options = ["--selected", name, "--undecided", other]
+        command = [os.environ["PROGRAM"], "small.csv", "small.json", *options]
+        assert b"leads to" in subprocess.run(command, capture_output=True).stderr
+
+    program = Program("--selected", "yes.csv", "--undecided=chase/maybe.csv", "small.csv", "small.json")
+    program.press("", "1 selected")
+    program.press("w", "lists up to date")
+    assert os.path.islink("yes.csv") and os.stat("out/yes.csv").st_mode & 0o777 == 0o600
+    shutil.rmtree("chase")
+    program.press("w", "lists out of date")
+    os.mkdir("chase")
+    program.press("w", "lists up to date")
+    os.remove("yes.csv")
+    os.symlink("small.csv", "yes.csv")
+    program.press("wow", "lists out of date")
+    os.remove("yes.csv")
+    program.press("w", "lists up to date")
+    program.save_and_quit()
+    with open("small.csv") as file:
+        assert file.read() == table
+
+
+check_links()
 check(record_count=100_000, extra_columns=6)
 check(record_count=200, extra_columns=1_000)
