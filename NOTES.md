@@ -46,7 +46,7 @@
 - A cell is quoted only if it has the separator, a quote or a line break, or is empty and alone in its row. One heading is also quoted if the list would otherwise open with another separator, or seem to start with a `sep=` line or a byte order mark.
 - The undecided list's last column, "why undecided", has the screen's reasons in full. If that heading is taken, whatever its capitals and spaces, it's "why undecided 2", or the next free number.
 - A list's name may not lead to the table, the condition's file or the other list, even by a link, and even if that file doesn't exist yet. That's refused at the start and at every write. A write is also refused if the table or the condition's file has been renamed to a list's name.
-- w replaces only a file that holds what this run last wrote there, or what it's about to write. If any other is in the way, it writes neither list, and a warning that names each such file stays on the screen. Then o writes the lists, unless a file has changed again. A folder, a pipe or a file that can't be read stops both lists too, and o can't replace it.
+- w replaces only a file that holds what this run last wrote there, or what it's about to write. If any other is in the way, it writes neither list, and a warning that names each such file stays on the screen. Then o writes the lists, unless a file has changed again. A folder, a pipe or a name that can't be read stops both lists too, and o can't replace it.
 - One warning shows at a time, the latest, and o answers only that one. Once it's settled, an earlier one comes back at the next key other than o, so that a double press can't answer both.
 - A list is replaced whole or not at all. If one can't be written, the other still is, and the message says which was which. A new list can be read only by its owner, and an old one keeps its permissions.
 - Once a list has been written, the screen says "lists up to date" if every named list was last written with just what w would write now, and otherwise "lists out of date". It also says that after a w that's refused or fails, until the lists are written. A preview doesn't count, and the files aren't looked at again. This is wholly visible at 80 by 24, unless a very long heading makes a dialog fill the screen.

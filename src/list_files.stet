@@ -29,6 +29,8 @@ pub fn ListFile.new(kind: ListKind, take path: Path, name: Str) -> ListFile {
 // The lists that were named, which may be none.
 pub type ListFiles {
   pub readonly files: List<ListFile> = [],
+  // The table's file as it was at the start, by which it's known even once it has been renamed.
+  table_stat: io.Stat? = none,
   // Whether the latest write was refused, or left a list unwritten.
   is_in_doubt: Bool = false,
 }
@@ -71,7 +73,7 @@ pub fn ListFiles.open(take files: List<ListFile>, saved: ConditionFile) -> ListF
   claim never uses files except [files.read]
 
   for at in 0..files.size { check_name(files, at, saved) }
-  ListFiles { files }
+  ListFiles { files, table_stat: io.stat(saved.table) catch error { fail Refusal.disk(error) } }
 }
 
 // How many records went into a list, or why it wasn't written.
@@ -96,7 +98,9 @@ pub fn ListFiles.write(
   var drafts = List<Draft>(), is_blocked = false
   for at, file in before {
     check_name(before, at, saved)
-    draft = file.draft(table, condition, saved) catch io.Error(error) { fail Refusal.disk(error) }
+    seen = file.look(@table_stat, saved) catch io.Error(error) { fail Refusal.disk(error) }
+    list = MailingList.of(file.kind, table, condition)
+    draft = Draft { next: Written { bytes: list.text(table).into_bytes(), list }, seen }
     if not file.is_free_for(draft)
         and not (overwrites and draft.seen.bytes == file.conflict.value) {
       is_blocked = true
@@ -141,37 +145,27 @@ pub fn ListFiles.report_refusal(self, refusal: Refusal) -> Text {
   "{unwritten} written: {refusal.message()}"
 }
 
-fn ListFile.draft(self, table: Sheet, condition: Condition, saved: ConditionFile) -> Draft {
-  // Reading a pipe could wait forever.
-  if io.stat(@path) is some(stat) and stat.kind is not :file | :folder {
-    fail io.error(@path, :not_file)
+// Returns what the file holds. It fails if that's the table or the condition's file, renamed.
+fn ListFile.look(self, table_stat: io.Stat?, saved: ConditionFile) -> Snapshot {
+  if io.stat(@path) is some(stat) {
+    if stat == table_stat { fail Refusal.leads_to(@name, :table) }
+
+    // Reading a pipe could wait forever.
+    if stat.kind is not :file | :folder { fail io.error(@path, :not_file) }
   }
 
   seen = file_changes.snapshot(@path)
-
-  // These two have no name left to be known by once they've been renamed.
-  if seen.bytes is some(bytes) and not @last_wrote(bytes) {
-    if bytes == table.source.bytes and not io.exists(saved.table) {
-      fail Refusal.leads_to(@name, :table)
-    }
-
-    if seen.bytes == saved.contents.value and not io.exists(saved.path) {
-      fail Refusal.leads_to(@name, :condition)
-    }
+  if saved.exists() and seen.bytes == saved.contents.value and not io.exists(saved.path) {
+    fail Refusal.leads_to(@name, :condition)
   }
 
-  list = MailingList.of(@kind, table, condition)
-  Draft { next: Written { bytes: list.text(table).into_bytes(), list }, seen }
-}
-
-fn ListFile.last_wrote(self, bytes: [u8]) -> Bool {
-  @written.value is some(last) and last.bytes == bytes
+  seen
 }
 
 // Returns true if nothing but our own work would be lost by writing the draft.
 fn ListFile.is_free_for(self, draft: Draft) -> Bool {
   found = draft.seen.bytes else return true
-  @last_wrote(found) or found == draft.next.bytes
+  found == draft.next.bytes or (@written.value is some(last) and found == last.bytes)
 }
 
 fn ListFile.write(edit self, take draft: Draft) -> Outcome {

@@ -102,6 +102,15 @@ test "nothing is written once a list's name leads to another of the files" {
   expect Fs.files == before
 }
 
+test "a renamed table is left alone, even if it's just like a list that this run wrote" {
+  var office = Office.new()
+  _ = office.write(all_of([]))
+  io.rename("people.csv", "yes.csv")
+  if each(true, false) { io.save("people.csv", "a newer export") }
+  expect office.write(a) fails :leads_to("yes.csv", :table)
+  expect io.read_text("yes.csv") == source
+}
+
 test "a list with every record isn't taken for the table once that has gone" {
   var office = Office.new()
   _ = office.write(all_of([]))

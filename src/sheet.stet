@@ -23,7 +23,7 @@ pub type Sheet {
   pub readonly records: List<Record>,
   pub readonly headings: List<Text>,
   pub readonly layout: Layout,
-  pub readonly source: Text,
+  source: Text,
 }
 
 pub type Problem =
