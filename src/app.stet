@@ -357,6 +357,19 @@ pub fn App.write_lists(edit self, overwrites: Bool = false) {
   proved require @mode is :browsing
   proved require not overwrites or @warning == :lists
 
+  claim before ListFiles.write(_, table, condition, saved, may_overwrite) {
+    identical(table, old @bench.sheet.value)
+      and condition == old @bench.proposal
+      and identical(saved, old @file)
+      and may_overwrite == overwrites
+  }
+
+  // A second try could overwrite a conflict that nobody was told of.
+  claim ListFiles.write.calls.size <= 1
+
+  // It doesn't save the condition.
+  claim ConditionFile.save never called and identical(@file, old @file)
+
   if @lists.files.is_empty() {
     return @say("To write the lists, start with --selected FILE, --undecided FILE or both.")
   }

@@ -35,10 +35,20 @@ pub type ListFiles {
   is_in_doubt: Bool = false,
 }
 
+// Says that the list that's remembered for this file is the condition's.
+spec fn ListFile.last_had(self, table: Sheet, condition: Condition) -> Bool {
+  @written.value is some(last) and last.list == MailingList.of(@kind, table, condition)
+}
+
 pub type Freshness = not_asked_for | up_to_date | out_of_date
 
 // This goes by what was written, and doesn't look at the files.
 pub fn ListFiles.freshness(self, table: Sheet, condition: Condition) -> Freshness {
+  claim (result == :up_to_date)
+    == (not @is_in_doubt
+      and not @files.is_empty()
+      and every file in @files { file.last_had(table, condition) })
+
   if @is_in_doubt { return :out_of_date }
   if @files.all(file => file.written.value is none) { return :not_asked_for }
   is_current = @files.all(file => {
@@ -91,12 +101,49 @@ pub fn ListFiles.write(
   saved: ConditionFile,
   overwrites: Bool = false,
 ) -> List<Outcome> {
+  // What's written is this condition's list, to the file that was named for it.
+  claim before Snapshot.replace_if_unchanged(_, path, bytes) {
+    any file in old @files {
+      path == file.path and bytes == MailingList.of(file.kind, table, condition).text(table).bytes
+    }
+  }
+
+  // That isn't the table or the condition's file. It's checked shortly before the write.
+  claim before Snapshot.replace_if_unchanged(_, path, _) {
+    io.is_same_file(path, saved.table) returned false
+      and io.is_same_file(path, saved.path) returned false
+  }
+
+  // All that's ever written over is what this run last wrote there, the same bytes, or else a
+  // conflict that the caller chose to overwrite.
+  claim before Snapshot.replace_if_unchanged(seen, path, bytes) {
+    any file in old @files {
+      path == file.path
+        and (seen.bytes is none
+          or seen.bytes == bytes
+          or (file.written.value is some(last) and seen.bytes == last.bytes)
+          or (overwrites and seen.bytes == file.conflict.value))
+    }
+  }
+
+  claim if fails { Snapshot.replace_if_unchanged never called and @is_in_doubt }
+
+  // The lists aren't trusted unless each of them was written.
+  claim @is_in_doubt or Snapshot.replace_if_unchanged never failed
+  claim @is_in_doubt or Snapshot.replace_if_unchanged.calls.size == @files.size
+  claim @is_in_doubt or every file in @files { file.last_had(table, condition) }
+
   @is_in_doubt = true
   before = copy @files
-  for edit file in @files { file.conflict = Frozen.of(none) }
+  @files = before.map(file => ListFile { ..file, conflict: Frozen.of(none) })
 
   var drafts = List<Draft>(), is_blocked = false
   for at, file in before {
+    invariant drafts.size == at
+    invariant every i in 0..at {
+      drafts[i].next.list == MailingList.of(before[i].kind, table, condition)
+    }
+
     check_name(before, at, saved)
     seen = file.look(@table_stat, saved) catch io.Error(error) { fail Refusal.disk(error) }
     list = MailingList.of(file.kind, table, condition)
@@ -117,9 +164,19 @@ pub fn ListFiles.write(
     fail Refusal.in_the_way(@conflicts())
   }
 
-  var outcomes = List<Outcome>()
-  for at, draft in take drafts { outcomes.push(@files[at].write(draft)) }
-  @is_in_doubt = outcomes.any(outcome => outcome is :failed(_))
+  var outcomes = List<Outcome>(), has_failed = false
+  for at, draft in take drafts {
+    invariant Snapshot.replace_if_unchanged.calls.size == at
+    invariant has_failed or Snapshot.replace_if_unchanged never failed
+    invariant every i in 0..@files.size { @files[i].kind == before[i].kind }
+    invariant has_failed or every i in 0..at { @files[i].last_had(table, condition) }
+
+    outcome = @files[at].write(draft)
+    if outcome is :failed(_) { has_failed = true }
+    outcomes.push(outcome)
+  }
+
+  @is_in_doubt = has_failed
   outcomes
 }
 
@@ -169,6 +226,15 @@ fn ListFile.is_free_for(self, draft: Draft) -> Bool {
 }
 
 fn ListFile.write(edit self, take draft: Draft) -> Outcome {
+  // What's remembered is what was written, and only if that succeeded.
+  claim if result is :wrote(count) {
+    Snapshot.replace_if_unchanged(_, old @path, (old draft).next.bytes) returned _
+      and @written.value == (old draft).next
+      and count == (old draft).next.list.rows.size
+  } else {
+    @written.value == old @written.value
+  }
+
   tasks.limit_waits(time_to_wait, () => {
     draft.seen.replace_if_unchanged(@path, draft.next.bytes, mode: owner_only)
   }) catch error {
