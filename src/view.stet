@@ -211,7 +211,7 @@ fn save_question(edit app: App) {
       if app.has_unsaved_changes() {
         "Your latest changes aren't in {app.file.name}."
       } else {
-        "The condition is already saved."
+        "The condition has no unsaved changes."
       }
     )
     if app.freshness == :out_of_date {
