@@ -1,13 +1,12 @@
 # Notes
 
 ## Open questions
-- Should a w that's refused before any list has been written say "lists out of date"? It does, and so quitting then asks.
-- Should a cell such as =1+1 be made safe for a spreadsheet? It isn't, since nothing may be added, so a spreadsheet that opens a list may run it as a formula.
+- Should t remove a needless test even if that could move a record between undecided and left out, or in a NONE between undecided and selected? It doesn't, because of rule 3. So `age is at least 65` and `age is filled in` both stay: for a blank age the first is unknown, and the second is no.
 
 ## Rules that must always hold
 1. The people shown as gained and lost are exactly those who enter and leave my selection when I drop what I'm holding.
 2. A blank is never guessed at. A record that it leaves undecided isn't selected, and is listed separately.
-3. Tidying never changes any record's result, and never throws away a test.
+3. Tidying never changes any record's result. It removes no test but a needless one, and those that stay are unchanged and in their order.
 4. Moving a test never loses or copies one, and until I drop it my condition stays as it was.
 5. The sentence says what the condition does, blanks included, with no doubt about what is grouped with what.
 6. What I saved opens again as the same condition. My table is never written over, and nor is anything else without a warning.
@@ -15,6 +14,8 @@
 8. The selected list holds exactly the records that my condition selects, each once and unaltered, and the undecided list exactly those that it leaves undecided.
 9. Writing a list never changes my table or my condition's file, nor anything else without a warning.
 10. The screen never calls the lists up to date when my condition would now write different ones.
+11. One u brings back everything that t removed.
+12. Straight after t, another t finds nothing to tidy.
 
 ## Other rules
 - Only a record whose result is yes is selected. So one that goes from selected to undecided is lost, and appears in both lists, with a ? among the lost. One that goes from undecided to left out is neither gained nor lost.
@@ -26,6 +27,10 @@
 - Only plain numbers (-1200.50) and dates (2026-12-31) have an order. A test can't be made with any other value for "is less than" and the like, and a cell such as £90 or 01/02/2026 leaves such a test unknown.
 - A new test starts below the highlighted test, or at the end of the highlighted group. A new group is ANY inside an ALL, and otherwise ALL.
 - A group is needless if it's an ALL or ANY with one member, an ALL in an ALL, an ANY in an ANY or a NONE, or a NONE that holds only a NONE. An empty group goes only where it changes nothing. There's always an outermost group.
+- Of two tests on the same column, directly in the same group, one is stricter if every cell that passes it also passes the other. That goes by any cell there could be: there's always a number between two others, but no date between one day and the next, or outside the years 0000 to 9999. In an ALL the looser test is needless, and in an ANY or a NONE the stricter. If just the same cells pass both, the second is.
+- A "contains" or "starts with" test is compared only with repeats of itself, ignoring capitals and extra spaces. So `contains 85` doesn't repeat `contains 85.0`. A test that only several others together make needless stays.
+- A needless test stays if, for some cell, the two tests together have another result than the one that would be left. That happens where the stricter is unknown and the looser is no: `is filled in` beside any comparison, or `is not n/a` beside `is at least 65`.
+- One t removes needless tests and groups until none is left. Its message says how many tests went, if any did.
 - In the sentence, a column's name is in quotes if it has a word such as "and", "none" or "is", or a comma, colon, semicolon, round bracket or quote.
 - A closing sentence follows after one space, on the screen, in the file and in the "Not saved" line. It depends on the condition alone. If any test needs an order, as "is less than" and "is before" do, it's `A blank, or a cell that can't be put in order, counts as unknown, and undecided records are not selected.` Otherwise, if there's any test besides "is blank" and "is filled in", it's `A blank counts as unknown, and undecided records are not selected.` Otherwise there's none.
 - Where there's a closing sentence, and also an "is blank" or "is filled in" test, one space and `"Is blank" and "is filled in" are never unknown.` follow it.
@@ -42,12 +47,12 @@
 - Where a line is so deep that its branches would leave fewer than 12 columns for its words, a count such as +4 stands for the outermost ones.
 - Groups that are nested more than 255 deep can't be saved, since the JSON couldn't be read back. The program says so.
 - w writes the lists that `--selected` and `--undecided` name, and says how many records went to each. With neither, it says how to name them. It does nothing during a preview, doesn't save the condition, and isn't a step to undo.
-- A list has the table's headings and then its own records, in the table's order, with every cell as it was when the table was opened. It keeps the table's separator (a comma if it shows none), byte order mark and `sep=` line. Every row, and that line, ends as the table's headings do, or else with a line feed.
+- A list has the table's headings and then its own records, in the table's order, with every cell as it was when the table was opened, even one such as =1+1. It keeps the table's separator (a comma if it shows none), byte order mark and `sep=` line. Every row, and that line, ends as the table's headings do, or else with a line feed.
 - A cell is quoted only if it has the separator, a quote or a line break, or is empty and alone in its row. One heading is also quoted if the list would otherwise open with another separator, or seem to start with a `sep=` line or a byte order mark.
 - The undecided list's last column, "why undecided", has the screen's reasons in full. If that heading is taken, whatever its capitals and spaces, it's "why undecided 2", or the next free number.
 - A list's name may not lead to the table, the condition's file or the other list, even by a link, and even if that file doesn't exist yet. That's refused at the start and at every write. A write is also refused if the table or the condition's file has been renamed to a list's name.
 - w replaces only a file that holds what this run last wrote there, or what it's about to write. If any other is in the way, it writes neither list, and a warning that names each such file stays on the screen. Then o writes the lists, unless a file has changed again. A folder, a pipe or a name that can't be read stops both lists too, and o can't replace it.
 - One warning shows at a time, the latest, and o answers only that one. Once it's settled, an earlier one comes back at the next key other than o, so that a double press can't answer both.
 - A list is replaced whole or not at all. If one can't be written, the other still is, and the message says which was which. A new list can be read only by its owner, and an old one keeps its permissions.
-- Once a list has been written, the screen says "lists up to date" if every named list was last written with just what w would write now, and otherwise "lists out of date". It also says that after a w that's refused or fails, until the lists are written. A preview doesn't count, and the files aren't looked at again. This is wholly visible at 80 by 24, unless a very long heading makes a dialog fill the screen.
+- Once a list has been written, the screen says "lists up to date" if every named list was last written with just what w would write now, and otherwise "lists out of date". It also says that after a w that's refused or fails, even the first, until the lists are written. A preview doesn't count, and the files aren't looked at again. This is wholly visible at 80 by 24, unless a very long heading makes a dialog fill the screen.
 - q and Ctrl-C ask about unsaved changes and about lists that are out of date. No answer writes a list, and a second Ctrl-C quits anyway. If the program ends with unsaved changes, it prints their sentence to standard error.
