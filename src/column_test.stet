@@ -1,6 +1,6 @@
 // A simple test on one column, and its answer for a record.
 import ./sheet { Record }
-import ./value { Order, Value }
+import ./value { Order, Standing, Value, possible_standings }
 
 pub type Truth = yes | no | unknown
 
@@ -71,11 +71,7 @@ pub fn Test.answer(self, record: Record) -> Truth {
       :is_filled_in => :yes
     }
   } else {
-    match @question {
-      :compare(_, _) => :unknown
-      :is_blank => :yes
-      :is_filled_in => :no
-    }
+    answer_for_blank(@question)
   }
 }
 
@@ -95,4 +91,52 @@ fn compare(cell: Value, comparison: Comparison, value: Value) -> Truth {
 // A cell such as "n/a" is neither above nor below a number.
 fn in_order(cell: Value, value: Value, accepts: fn(Order) -> Bool) -> Truth {
   if cell.compare(value) is some(order) { Truth.of(accepts(order)) } else { :unknown }
+}
+
+// Returns each pair of answers that the two tests could give for one record, in any table. Returns
+// none for tests that aren't compared with each other.
+pub fn possible_answers(a: Test, b: Test) -> List<(Truth, Truth)>? {
+  if a.column != b.column { return none }
+  if searches_text(a.question) or searches_text(b.question) {
+    if not is_repeat(a.question, b.question) { return none }
+    return [(:yes, :yes), (:no, :no), (:unknown, :unknown)]
+  }
+
+  // A question with no value gives one answer for every standing, so any value will do for it.
+  standings: List<(Standing, Standing)> = match (a.question, b.question) {
+    (:compare(_, first), :compare(_, second)) => possible_standings(first, second)
+    (:compare(_, only), _) | (_, :compare(_, only)) => possible_standings(only, only)
+    else => [(:unrelated, :unrelated)]
+  }
+
+  standings.map(((to_a, to_b)) => (answer_for(a.question, to_a), answer_for(b.question, to_b)))
+    + [(answer_for_blank(a.question), answer_for_blank(b.question))]
+}
+
+fn searches_text(question: Question) -> Bool { question is :compare(:contains | :starts_with, _) }
+
+fn is_repeat(a: Question, b: Question) -> Bool {
+  :compare(comparison, value) = a else return false
+  b is :compare(other, other_value) and other == comparison and other_value.is_spelled_as(value)
+}
+
+// Returns the answer for any filled cell that stands like this beside the question's value.
+fn answer_for(question: Question, standing: Standing) -> Truth {
+  :compare(comparison, _) = question else return Truth.of(question is :is_filled_in)
+  if comparison.needs_order and standing is :same_text | :unrelated { return :unknown }
+  Truth.of(match comparison {
+    :equals => standing is :level | :same_text
+    :differs => standing is :below | :above | :unrelated
+    :less_than => standing is :below
+    :at_most => standing is :below | :level
+    :more_than => standing is :above
+    :at_least => standing is :above | :level
+    :contains | :starts_with => panic("a standing doesn't say what's in the text")
+  })
+}
+
+table answer_for_blank(question: Question) -> Truth {
+  :compare(_, _) => :unknown
+  :is_blank      => :yes
+  :is_filled_in  => :no
 }

@@ -1,3 +1,5 @@
+import ./samples { close_tests, telling_cells }
+
 fn answer(cell: Str, comparison: Comparison, value: Str) -> Truth {
   Test { column: 0, question: Question.comparing(comparison, value) }.answer([Value.read(cell)])
 }
@@ -34,4 +36,29 @@ test "a cell that isn't a number has no order, but does differ from one" {
 test "a value that can't be compared is refused" {
   expect Question.comparing(each(Comparison.all), " ") fails :blank
   expect Question.comparing(:at_least, each("£90", "01/02/2026")) fails :has_no_order
+}
+
+test "two tests' possible answers are just those that some cell gets" {
+  records = telling_cells.map(cell => [Value.read(cell)])
+  tests = close_tests().filter(test => test.question is not :compare(:contains | :starts_with, _))
+  for a in tests {
+    for b in tests {
+      possible = possible_answers(a, b) else panic("they weren't compared")
+      expect Set.of(possible) == Set.of(records.map(record => (a.answer(record), b.answer(record))))
+      expect possible_answers(a, Test { ..b, column: 1 }) is none
+    }
+  }
+}
+
+test "a search in the text is compared only with repeats of itself" {
+  comparison: Comparison = each(:contains, :starts_with)
+  (value, repeats): (Str, List<Text>) =
+    each((" leeds ", ["Leeds", "LEEDS"]), ("65", ["65"]), ("Lee", []))
+  search = Test { column: 0, question: Question.comparing(comparison, value) }
+  for other in close_tests() {
+    is_compared =
+      other.question is :compare(own, compared) and own == comparison and repeats.has(compared.text)
+    expect (possible_answers(search, other) is not none) == is_compared
+    expect (possible_answers(other, search) is not none) == is_compared
+  }
 }

@@ -133,3 +133,28 @@ pub fn Rich.condition(self, text: Str) -> Condition {
     :group(kind, members) => :group(kind, members.map(member => member.condition(text)))
   }
 }
+
+// Values that tie, that are neighbors, and that are at the ends of the calendar.
+pub const close_values: List<Text> = [
+  "-1", "0", "64", "65", "65.0", "Leeds", "LEEDS", "n/a", "0000-01-01", "0000-01-02", "2024-02-28",
+  "2024-03-01", "2025-12-31", "2026-01-01", "9999-12-30", "9999-12-31",
+]
+
+// These stand for every cell there could be: one at each of `close_values`, one in each gap around
+// them, another text and a blank.
+pub const telling_cells: List<Text> = close_values + [
+  "-2", "-0.5", "1", "64.5", "66", "1999-01-01", "2024-02-29", "2025-01-01", "2027-01-01", "York",
+  "",
+]
+
+// Every test of the first column that can be made with `close_values`.
+pub fn close_tests() -> List<Test> {
+  var questions: List<Question> = [:is_blank, :is_filled_in]
+  for value in close_values {
+    for comparison in Comparison.all {
+      questions.push(Question.comparing(comparison, value) catch :has_no_order { continue })
+    }
+  }
+
+  questions.map(question => Test { column: 0, question })
+}

@@ -45,8 +45,12 @@ pub fn Value.is_date(self) -> Bool { @quantity is some(:date(_)) }
 
 // Capitals don't matter, and nor does the way that a number is written.
 pub fn Value.is_same_as(self, other: Value) -> Bool {
-  @key == other.key or @compare(other) == :equal
+  if @quantity is none and other.quantity is none { return @key == other.key }
+  @compare(other) == :equal
 }
+
+// Capitals don't matter here either, but 85.0 isn't 85.
+pub fn Value.is_spelled_as(self, other: Value) -> Bool { @key == other.key }
 
 pub fn Value.contains(self, part: Value) -> Bool { @key.contains(part.key) }
 
@@ -79,4 +83,58 @@ fn compare_numbers(a: Number, b: Number) -> Order {
 fn is_nearer_zero(a: Number, b: Number) -> Bool {
   if a.whole.size != b.whole.size { return a.whole.size < b.whole.size }
   if a.whole != b.whole { a.whole < b.whole } else { a.fraction < b.fraction }
+}
+
+// How a cell stands beside a value. The first three are for two numbers, or two dates.
+pub type Standing = below | level | above | same_text | unrelated
+
+const first_day = time.Date { year: 0, month: 1, day: 1 }
+const last_day = time.Date { year: 9999, month: 12, day: 31 }
+
+// Returns each way that one cell could stand beside `a` and beside `b`, in any table.
+pub fn possible_standings(a: Value, b: Value) -> List<(Standing, Standing)> {
+  match a.compare(b) {
+    some(:less) => standings_beside_rising(a, b)
+    some(:greater) => standings_beside_rising(b, a).map(((to_b, to_a)) => (to_a, to_b))
+    _ if a.is_same_as(b) => standings_beside(a).map(to_both => (to_both, to_both))
+    else => standings_beside(a).map(to_a => (to_a, Standing.unrelated))
+      + standings_beside(b).map(to_b => (Standing.unrelated, to_b))
+  }
+}
+
+fn standings_beside(value: Value) -> List<Standing> {
+  if value.quantity is none { return [:unrelated, :same_text] }
+  var found: List<Standing> = [:unrelated, :level]
+  if has_room_below(value) { found.push(:below) }
+  if has_room_above(value) { found.push(:above) }
+  found
+}
+
+fn standings_beside_rising(low: Value, high: Value) -> List<(Standing, Standing)> {
+  var found: List<(Standing, Standing)> = [
+    (:unrelated, :unrelated),
+    (:level, :below),
+    (:above, :level),
+  ]
+  if has_room_below(low) { found.push((:below, :below)) }
+  if has_room_between(low, high) { found.push((:above, :below)) }
+  if has_room_above(high) { found.push((:above, :above)) }
+  found
+}
+
+// Numbers can have any length, so it's only dates that run out.
+fn has_room_below(value: Value) -> Bool {
+  some(:date(date)) = value.quantity else return true
+  first_day < date
+}
+
+fn has_room_above(value: Value) -> Bool {
+  some(:date(date)) = value.quantity else return true
+  date < last_day
+}
+
+fn has_room_between(low: Value, high: Value) -> Bool {
+  some(:date(earlier)) = low.quantity else return true
+  some(:date(later)) = high.quantity else return true
+  earlier.day_number() + 1 < later.day_number()
 }

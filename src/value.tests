@@ -35,3 +35,12 @@ test "dates are in order, and nothing else is" {
   expect order("2026-02-01", each("2026", "2026-02-30", "01/02/2026")) is none
   expect order(each("n/a", "-", ".", "--1", "-+1", "1.2.3", "1,200", "1e3", "£5"), "5") is none
 }
+
+// This is why `is_same_as` needn't look at the spelling of a number or a date.
+test "ignoring capitals never turns other text into a number or a date" {
+  for code in 0..=0x10ffff {
+    character = Char.of(u32(code)) else continue
+    if character.is_space() or character is '0'..='9' | '+' | '-' | '.' { continue }
+    expect not unicode.name_key("{character}").bytes.all(byte => "0123456789+-.".has(byte))
+  }
+}
