@@ -240,13 +240,16 @@ pub fn App.add_group(edit self) {
 
 pub fn App.tidy(edit self) {
   proved require @mode is :browsing
-  claim is_rearranged(@bench.condition, old @bench.condition)
+  claim tidy.is_equivalent(@bench.condition, old @bench.condition)
+  claim tidy.is_subsequence(tests_in(@bench.condition), tests_in(old @bench.condition))
 
   tidied = tidy.tidy(@bench.condition)
   if tidied == @bench.condition { return @say("There's nothing to tidy.") }
+  removed = @bench.condition.test_count() - tidied.test_count()
   @rearrange(tidied)
   @cursor = []
-  @say("Tidied. Every record has the same result as before.")
+  about_tests = if removed > 0 { ", and removed {removed.with_noun("test", "tests")}" } else { "" }
+  @say("Tidied{about_tests}. Every record has the same result as before.")
 }
 
 // Says that the two have the same tests, and the same result for every record.
@@ -256,7 +259,8 @@ spec fn is_rearranged(after: Condition, before: Condition) -> Bool {
 
 // Makes a change that needs no preview.
 fn App.rearrange(edit self, take condition: Condition) {
-  proved require @mode is :browsing and is_rearranged(condition, @bench.condition)
+  proved require @mode is :browsing and tidy.is_equivalent(condition, @bench.condition)
+  proved require tidy.is_subsequence(tests_in(condition), tests_in(@bench.condition))
 
   @bench.propose(condition)
   @bench.accept()

@@ -177,3 +177,12 @@ pub spec fn tests_in(condition: Condition) -> [Test] {
     :group(_, members) => members.flat_map(member => tests_in(member))
   }
 }
+
+pub fn Condition.test_count(self) -> Int {
+  claim result == tests_in(self).size
+
+  match self {
+    :test(_) => 1
+    :group(_, members) => members.sum(member => member.test_count())
+  }
+}

@@ -1,5 +1,7 @@
-// Takes away the groups that make no difference.
+// Takes away the groups and tests that make no difference.
+import ./column_test { Test }
 import ./condition { Condition, Kind, meaning, tests_in }
+import ./needless { without_needless_tests }
 import ./sheet { Record }
 
 // Says that the inner group's members could just as well be in the outer one.
@@ -13,20 +15,29 @@ pub spec fn is_equivalent(a: Condition, b: Condition) -> Bool {
   every record: Record { meaning(a, record) == meaning(b, record) }
 }
 
+// Says that `kept` is `all` with none or more of its tests left out.
+pub spec fn is_subsequence(kept: [Test], all: [Test]) -> Bool {
+  last = kept.last() else return true
+  if all.is_empty() { return false }
+  is_subsequence(if all.last() == last { kept[..kept.size - 1] } else { kept }, all[..all.size - 1])
+}
+
 // The outermost group stays, even around one test, since new tests need somewhere to go.
 pub fn tidy(root: Condition) -> Condition {
   claim is_equivalent(result, root)
-  claim tests_in(result) == tests_in(root)
+  claim is_subsequence(tests_in(result), tests_in(root))
   claim result is :group(_, _)
 
-  tidied = without_needless_groups(root)
+  tidied = without_needless_parts(root)
   if tidied is :group(_, _) { return tidied }
   :group(if root is :group(:any_of, _) { :any_of } else { :all_of }, [tidied])
 }
 
-fn without_needless_groups(condition: Condition) -> Condition {
+// One pass is enough, since a group's tests are compared after its inner groups have been merged
+// into it, and before it's judged by how many members it has left.
+fn without_needless_parts(condition: Condition) -> Condition {
   claim is_equivalent(result, condition)
-  claim tests_in(result) == tests_in(condition)
+  claim is_subsequence(tests_in(result), tests_in(condition))
 
   :group(kind, members) = condition else return condition
   var kept = List<Condition>()
@@ -35,13 +46,15 @@ fn without_needless_groups(condition: Condition) -> Condition {
       meaning(:group(kind, kept), record) == meaning(:group(kind, members[..at]), record)
     }
 
-    invariant kept.flat_map(each => tests_in(each))
-      == members[..at].flat_map(each => tests_in(each))
+    invariant is_subsequence(
+      kept.flat_map(each => tests_in(each)),
+      members[..at].flat_map(each => tests_in(each)),
+    )
 
-    kept.append(as_members_of(kind, without_needless_groups(member)))
+    kept.append(as_members_of(kind, without_needless_parts(member)))
   }
 
-  simplest(kind, kept)
+  simplest(kind, without_needless_tests(kind, kept))
 }
 
 fn as_members_of(kind: Kind, take member: Condition) -> List<Condition> {

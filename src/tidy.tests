@@ -1,4 +1,7 @@
-import ./samples { Shape, a, all_of, any_of, b, c, every_record, none_of }
+import ./samples {
+  Shape, a, all_of, any_of, b, c, close_tests, every_record, none_of, telling_cells,
+}
+import ./value { Value }
 
 test "needless groups go" {
   expect tidy(all_of([a, all_of([b, any_of([c])])])) == all_of([a, b, c])
@@ -47,4 +50,32 @@ fn has_needless_group(condition: Condition, around: Kind?) -> Bool {
 
 test "no needless group is left" (shape: Shape) {
   expect not has_needless_group(tidy(shape.condition()), none)
+}
+
+test "a removed test can leave a needless group, whose removal brings more tests together" {
+  expect tidy(all_of([a, any_of([b, all_of([b, b])]), b])) == all_of([a, b])
+  expect tidy(none_of([a, none_of([none_of([b, a])]), b])) == none_of([a, b])
+  expect tidy(none_of([none_of([a, a])])) == all_of([a])
+  expect tidy(any_of([a, a])) == any_of([a])
+}
+
+// A condition made of `close_tests`, for a test to generate.
+type Close = test(u8) | group(Kind, List<Close>)
+
+fn Close.condition(self, tests: [Test]) -> Condition {
+  match self {
+    :test(pick) => :test(tests[pick % tests.size])
+    :group(kind, members) => :group(kind, members.map(member => member.condition(tests)))
+  }
+}
+
+test "nested tests on one column are tidied in one go, and every cell keeps its result" (
+  close: Close,
+) {
+  before = close.condition(close_tests())
+  tidied = tidy(before)
+  expect tidy(tidied) == tidied and not has_needless_group(tidied, none)
+  for cell in telling_cells {
+    expect tidied.result_for([Value.read(cell)]) == before.result_for([Value.read(cell)])
+  }
 }

@@ -2,6 +2,7 @@
 import file_details
 import io
 import system { FakeDisk }
+import ./column_test { Test }
 import ./condition { Condition, Kind }
 import ./condition_file { ConditionFile }
 import ./flat_model as flat { Check, Token }
@@ -509,6 +510,68 @@ test "the sentence says that a test for blanks is never unknown, beside one that
   expect screen.contains("✓  2 Bilal Shah") and screen.contains("✓  5 Edith Moss")
   expect words_on(screen)
     == `Select the records where email is blank and city is "York". A blank counts as unknown, and undecided records are not selected. "Is blank" and "is filled in" are never unknown.`
+}
+
+const from_50 = comparing(2, :at_least, "50")
+const from_60 = comparing(2, :at_least, "60")
+const is_member = comparing(3, :equals, "yes")
+const nothing_to_tidy = "There's nothing to tidy."
+
+fn Desk.selected(self) -> List<Text> {
+  @app.bench.preview.selected.map(row => @app.bench.sheet.text_at(row, 0))
+}
+
+test "t removes a needless test, which u brings back and r removes again" {
+  before = all_of([from_50, in_leeds, retired])
+  var desk = Desk.new(before, customers)
+  screen = desk.press("{down.repeat(each(0..4))}t")
+  expect desk.app.bench.condition == all_of([in_leeds, retired])
+    and desk.selected() == ["Ines Costa"]
+  expect screen.contains("Tidied, and removed 1 test. Every record has the same result as before.")
+  expect words_on(screen)
+    .starts_with(`Select the records where city is "Leeds" and age is at least 65.`)
+  expect desk.press("u").contains("Undone") and desk.app.bench.condition == before
+  expect desk.press("r").contains("Redone")
+    and desk.app.bench.condition == all_of([in_leeds, retired])
+}
+
+test "t keeps the looser test in an ANY or a NONE" {
+  var desk = Desk.new(any_of([retired, is_member, from_50]), customers)
+  expect desk.press("t").starts_with("10 selected")
+  expect desk.app.bench.condition == any_of([is_member, from_50])
+
+  desk = Desk.new(none_of([retired, is_member, from_50]), customers)
+  _ = desk.press("t")
+  expect desk.app.bench.condition == none_of([is_member, from_50])
+  expect desk.selected() == ["Dev Patel", "Femi Okoro", "Kofi Mensah", "Pia Novak"]
+}
+
+test "one t removes tests and groups together, and one u brings them all back" {
+  before = all_of([any_of([from_50, retired]), from_60, in_york])
+  var desk = Desk.new(before, customers)
+  expect desk.press("t").contains("removed 2 tests.")
+  expect desk.app.bench.condition == all_of([from_60, in_york])
+  expect desk.selected() == ["Bilal Shah", "Edith Moss"]
+  expect desk.press("t").contains(nothing_to_tidy)
+  expect desk.press("u").contains("Undone") and desk.app.bench.condition == before
+}
+
+test "t finds nothing to tidy where every test is needed" {
+  needed = each(
+    all_of([comparing(2, :at_least, "30"), comparing(2, :at_most, "60")]),
+    all_of([from_50, comparing(4, :at_least, "65")]),
+    all_of([comparing(2, :at_least, "80"), comparing(2, :differs, "90")]),
+    all_of([comparing(0, :starts_with, "A"), comparing(0, :starts_with, "Ann")]),
+    all_of([retired, any_of([from_50, is_member])]),
+    all_of([retired, :test(Test { column: 2, question: :is_filled_in })]),
+  )
+  var desk = Desk.new(needed, customers)
+  expect desk.press("t").contains(nothing_to_tidy) and desk.app.bench.condition == needed
+}
+
+test "t doesn't speak of tests if only groups went" {
+  var desk = Desk.new(any_of([mailing]))
+  expect desk.press("t").contains("Tidied. Every record has the same result as before.")
 }
 
 const satisfied = "How satisfied were you with the service that you received at our"
@@ -1153,8 +1216,10 @@ fn Pair.take(edit self, line: Int, action: Action) {
       @change_to(flat.spliced(tokens, at, end, [opening] + tokens[at..end] + [Token.close]))
     }
     :tidy => {
-      _ = @desk.press("t")
+      screen = @desk.press("t")
       @change_to(flat.as_tokens(tidy.tidy(flat.as_condition(tokens))))
+      removed = tokens.count(token => token is :test(_)) - @tokens.count(token => token is :test(_))
+      expect screen.contains("removed {removed} test") == (removed > 0)
     }
     :undo => {
       _ = @desk.press("u")
