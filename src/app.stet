@@ -7,6 +7,7 @@ import ./list_files { Freshness, ListFiles }
 import ./outline { Place, copies, has_new_kind, is_put_in }
 import ./records_view { Position }
 import ./sheet { Sheet }
+import ./subsequence { is_subsequence }
 import ./tidy
 import ./workbench { Workbench, is_one_step_before }
 
@@ -241,7 +242,7 @@ pub fn App.add_group(edit self) {
 pub fn App.tidy(edit self) {
   proved require @mode is :browsing
   claim tidy.is_equivalent(@bench.condition, old @bench.condition)
-  claim tidy.is_subsequence(tests_in(@bench.condition), tests_in(old @bench.condition))
+  claim is_subsequence(tests_in(@bench.condition), tests_in(old @bench.condition))
 
   tidied = tidy.tidy(@bench.condition)
   if tidied == @bench.condition { return @say("There's nothing to tidy.") }
@@ -260,7 +261,7 @@ spec fn is_rearranged(after: Condition, before: Condition) -> Bool {
 // Makes a change that needs no preview.
 fn App.rearrange(edit self, take condition: Condition) {
   proved require @mode is :browsing and tidy.is_equivalent(condition, @bench.condition)
-  proved require tidy.is_subsequence(tests_in(condition), tests_in(@bench.condition))
+  proved require is_subsequence(tests_in(condition), tests_in(@bench.condition))
 
   @bench.propose(condition)
   @bench.accept()

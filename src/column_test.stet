@@ -96,6 +96,11 @@ fn in_order(cell: Value, value: Value, accepts: fn(Order) -> Bool) -> Truth {
 // Returns each pair of answers that the two tests could give for one record, in any table. Returns
 // none for tests that aren't compared with each other.
 pub fn possible_answers(a: Test, b: Test) -> List<(Truth, Truth)>? {
+  claim if result is some(answers) {
+    a.column == b.column
+      and every record: Record { answers.has((a.answer(record), b.answer(record))) }
+  }
+
   if a.column != b.column { return none }
   if searches_text(a.question) or searches_text(b.question) {
     if not is_repeat(a.question, b.question) { return none }

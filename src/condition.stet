@@ -181,8 +181,13 @@ pub spec fn tests_in(condition: Condition) -> [Test] {
 pub fn Condition.test_count(self) -> Int {
   claim result == tests_in(self).size
 
-  match self {
-    :test(_) => 1
-    :group(_, members) => members.sum(member => member.test_count())
+  :group(_, members) = self else return 1
+  var count = 0
+  for at, member in members {
+    invariant count == members[..at].flat_map(each => tests_in(each)).size
+
+    count += member.test_count()
   }
+
+  count
 }

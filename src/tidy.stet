@@ -1,8 +1,8 @@
 // Takes away the groups and tests that make no difference.
-import ./column_test { Test }
 import ./condition { Condition, Kind, meaning, tests_in }
 import ./needless { without_needless_tests }
 import ./sheet { Record }
+import ./subsequence { is_subsequence }
 
 // Says that the inner group's members could just as well be in the outer one.
 table merges(outer: Kind, inner: Kind) -> Bool {
@@ -13,13 +13,6 @@ table merges(outer: Kind, inner: Kind) -> Bool {
 
 pub spec fn is_equivalent(a: Condition, b: Condition) -> Bool {
   every record: Record { meaning(a, record) == meaning(b, record) }
-}
-
-// Says that `kept` is `all` with none or more of its tests left out.
-pub spec fn is_subsequence(kept: [Test], all: [Test]) -> Bool {
-  last = kept.last() else return true
-  if all.is_empty() { return false }
-  is_subsequence(if all.last() == last { kept[..kept.size - 1] } else { kept }, all[..all.size - 1])
 }
 
 // The outermost group stays, even around one test, since new tests need somewhere to go.
@@ -51,10 +44,23 @@ fn without_needless_parts(condition: Condition) -> Condition {
       members[..at].flat_map(each => tests_in(each)),
     )
 
-    kept.append(as_members_of(kind, without_needless_parts(member)))
+    tidied = without_needless_parts(member)
+    proof subsequence.survives_joining(
+      kept.flat_map(each => tests_in(each)),
+      members[..at].flat_map(each => tests_in(each)),
+      tests_in(tidied),
+      tests_in(member),
+    )
+    kept.append(as_members_of(kind, tidied))
   }
 
-  simplest(kind, without_needless_tests(kind, kept))
+  needed = without_needless_tests(kind, kept)
+  proof subsequence.is_transitive(
+    needed.flat_map(each => tests_in(each)),
+    kept.flat_map(each => tests_in(each)),
+    tests_in(condition),
+  )
+  simplest(kind, needed)
 }
 
 fn as_members_of(kind: Kind, take member: Condition) -> List<Condition> {

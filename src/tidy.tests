@@ -1,3 +1,4 @@
+import ./column_test { Test }
 import ./samples {
   Shape, a, all_of, any_of, b, c, close_tests, every_record, none_of, telling_cells,
 }

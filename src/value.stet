@@ -88,11 +88,23 @@ fn is_nearer_zero(a: Number, b: Number) -> Bool {
 // How a cell stands beside a value. The first three are for two numbers, or two dates.
 pub type Standing = below | level | above | same_text | unrelated
 
+pub spec fn standing_of(cell: Value, value: Value) -> Standing {
+  match cell.compare(value) {
+    some(:less) => :below
+    some(:equal) => :level
+    some(:greater) => :above
+    none => if cell.is_same_as(value) { :same_text } else { :unrelated }
+  }
+}
+
 const first_day = time.Date { year: 0, month: 1, day: 1 }
 const last_day = time.Date { year: 9999, month: 12, day: 31 }
 
 // Returns each way that one cell could stand beside `a` and beside `b`, in any table.
 pub fn possible_standings(a: Value, b: Value) -> List<(Standing, Standing)> {
+  // That some cell does stand in each of these ways is only tested.
+  claim every cell: Value { result.has((standing_of(cell, a), standing_of(cell, b))) }
+
   match a.compare(b) {
     some(:less) => standings_beside_rising(a, b)
     some(:greater) => standings_beside_rising(b, a).map(((to_b, to_a)) => (to_a, to_b))
