@@ -243,6 +243,7 @@ pub fn App.tidy(edit self) {
   proved require @mode is :browsing
   claim tidy.is_equivalent(@bench.condition, old @bench.condition)
   claim is_subsequence(tests_in(@bench.condition), tests_in(old @bench.condition))
+  claim tidy.has_nothing_to_tidy(@bench.condition)
 
   tidied = tidy.tidy(@bench.condition)
   if tidied == @bench.condition { return @say("There's nothing to tidy.") }

@@ -1,6 +1,6 @@
 // Takes away the groups and tests that make no difference.
 import ./condition { Condition, Kind, meaning, tests_in }
-import ./needless { without_needless_tests }
+import ./needless { has_no_needless_test, without_needless_tests }
 import ./sheet { Record }
 import ./subsequence { is_subsequence }
 
@@ -15,22 +15,51 @@ pub spec fn is_equivalent(a: Condition, b: Condition) -> Bool {
   every record: Record { meaning(a, record) == meaning(b, record) }
 }
 
+spec fn is_tidy(condition: Condition) -> Bool {
+  :group(kind, members) = condition else return true
+  is_simplest(kind, members)
+    and has_no_needless_test(kind, members)
+    and every member in members { is_tidy(member) and stays_apart(kind, member) }
+}
+
+spec fn is_simplest(kind: Kind, members: [Condition]) -> Bool {
+  match kind {
+    :all_of | :any_of => members.size != 1
+    :none_of => members is not [] | [:group(:none_of, _)] | [:group(:all_of, [])]
+  }
+}
+
+spec fn stays_apart(kind: Kind, member: Condition) -> Bool {
+  not (member is :group(inner, _) and merges(kind, inner))
+}
+
+pub spec fn has_nothing_to_tidy(root: Condition) -> Bool {
+  root is :group(:all_of | :any_of, [:test(_)]) or (root is :group(_, _) and is_tidy(root))
+}
+
 // The outermost group stays, even around one test, since new tests need somewhere to go.
 pub fn tidy(root: Condition) -> Condition {
   claim is_equivalent(result, root)
   claim is_subsequence(tests_in(result), tests_in(root))
   claim result is :group(_, _)
+  claim has_nothing_to_tidy(result)
+  claim if has_nothing_to_tidy(root) { result == root }
 
   tidied = without_needless_parts(root)
   if tidied is :group(_, _) { return tidied }
   :group(if root is :group(:any_of, _) { :any_of } else { :all_of }, [tidied])
 }
 
+pub proof fn once_is_enough(root: Condition) { claim tidy(tidy(root)) == tidy(root) }
+
 // One pass is enough, since a group's tests are compared after its inner groups have been merged
 // into it, and before it's judged by how many members it has left.
 fn without_needless_parts(condition: Condition) -> Condition {
   claim is_equivalent(result, condition)
   claim is_subsequence(tests_in(result), tests_in(condition))
+  claim is_tidy(result)
+  claim if is_tidy(condition) { result == condition }
+  claim if condition is :group(:all_of | :any_of, [:test(only)]) { result == :test(only) }
 
   :group(kind, members) = condition else return condition
   var kept = List<Condition>()
@@ -43,6 +72,11 @@ fn without_needless_parts(condition: Condition) -> Condition {
       kept.flat_map(each => tests_in(each)),
       members[..at].flat_map(each => tests_in(each)),
     )
+
+    invariant every each in kept { is_tidy(each) and stays_apart(kind, each) }
+    invariant if every each in members { is_tidy(each) and stays_apart(kind, each) } {
+      kept == members[..at]
+    }
 
     tidied = without_needless_parts(member)
     proof subsequence.survives_joining(
@@ -69,6 +103,9 @@ fn as_members_of(kind: Kind, take member: Condition) -> List<Condition> {
   }
 
   claim result.flat_map(each => tests_in(each)) == tests_in(member)
+  claim if is_tidy(member) {
+    every each in result { is_tidy(each) and stays_apart(kind, each) }
+  }
 
   if member is :group(inner, members) and merges(kind, inner) { members } else { [member] }
 }
@@ -79,6 +116,10 @@ fn simplest(kind: Kind, take members: List<Condition>) -> Condition {
   }
 
   claim tests_in(result) == members.flat_map(each => tests_in(each))
+  claim if has_no_needless_test(kind, members)
+      and every each in members { is_tidy(each) and stays_apart(kind, each) } {
+    is_tidy(result)
+  }
 
   match (kind, members) {
     (:all_of | :any_of, [only]) => only
