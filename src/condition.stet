@@ -178,13 +178,17 @@ pub spec fn tests_in(condition: Condition) -> [Test] {
   }
 }
 
+pub spec fn tests_among(members: [Condition]) -> [Test] {
+  members.flat_map(member => tests_in(member))
+}
+
 pub fn Condition.test_count(self) -> Int {
   claim result == tests_in(self).size
 
   :group(_, members) = self else return 1
   var count = 0
   for at, member in members {
-    invariant count == members[..at].flat_map(each => tests_in(each)).size
+    invariant count == tests_among(members[..at]).size
 
     count += member.test_count()
   }

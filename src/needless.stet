@@ -1,9 +1,10 @@
 // Takes away the tests that another test in the same group makes needless.
 import ./column_test { Test, Truth, possible_answers }
-import ./condition { Condition, Kind, meaning, tests_in }
+import ./condition { Condition, Kind, meaning, tests_among, tests_in }
 import ./sheet { Record }
 import ./subsequence { is_subsequence }
 
+// Says that every cell that passes `a` also passes `b`.
 spec fn is_as_strict(a: Test, b: Test) -> Bool {
   a.column == b.column
     and every record: Record { a.answer(record) != :yes or b.answer(record) == :yes }
@@ -15,6 +16,7 @@ spec fn makes_needless(kind: Kind, kept: Condition, removed: Condition) -> Bool 
   if kind == :all_of { is_as_strict(a, b) } else { is_as_strict(b, a) }
 }
 
+// Says too that no record's result depends on the removed test.
 spec fn stands_in_for(kind: Kind, kept: Condition, removed: Condition) -> Bool {
   makes_needless(kind, kept, removed) and every record: Record {
     is_enough(kind, meaning(kept, record), meaning(removed, record))
@@ -38,10 +40,7 @@ pub fn without_needless_tests(kind: Kind, members: [Condition]) -> List<Conditio
   }
 
   claim every member in result { members.has(member) }
-  claim is_subsequence(
-    result.flat_map(each => tests_in(each)),
-    members.flat_map(each => tests_in(each)),
-  )
+  claim is_subsequence(tests_among(result), tests_among(members))
   claim has_no_needless_test(kind, result)
   claim if has_no_needless_test(kind, members) { result == members }
 
@@ -52,19 +51,15 @@ pub fn without_needless_tests(kind: Kind, members: [Condition]) -> List<Conditio
     }
 
     invariant every other in kept { members.has(other) }
-    invariant is_subsequence(
-      kept.flat_map(each => tests_in(each)),
-      members[..at].flat_map(each => tests_in(each)),
-    )
+    invariant is_subsequence(tests_among(kept), tests_among(members[..at]))
     invariant has_no_needless_test(kind, kept)
     invariant if has_no_needless_test(kind, members) { kept == members[..at] }
 
+    // The tests stay in order, whether or not this member is kept.
     proof {
-      spec so_far = members[..at].flat_map(each => tests_in(each))
-      spec before = kept.flat_map(each => tests_in(each))
-      spec left = kept
-        .filter(earlier => which_goes(kind, earlier, member) != :first)
-        .flat_map(each => tests_in(each))
+      spec so_far = tests_among(members[..at])
+      spec before = tests_among(kept)
+      spec left = tests_among(spared_by(kind, kept, member))
       subsequence.survives_joining(before, so_far, [], tests_in(member))
       retaining_keeps_order(kind, kept, member)
       subsequence.is_transitive(left, before, so_far)
@@ -129,23 +124,20 @@ proof fn stand_ins_keep_results(kind: Kind, kept: [Condition], members: [Conditi
   }
 }
 
+spec fn spared_by(kind: Kind, kept: [Condition], member: Condition) -> [Condition] {
+  kept.filter(earlier => which_goes(kind, earlier, member) != :first)
+}
+
 proof fn retaining_keeps_order(kind: Kind, kept: [Condition], member: Condition) {
-  claim is_subsequence(
-    kept
-      .filter(earlier => which_goes(kind, earlier, member) != :first)
-      .flat_map(each => tests_in(each)),
-    kept.flat_map(each => tests_in(each)),
-  )
+  claim is_subsequence(tests_among(spared_by(kind, kept, member)), tests_among(kept))
 
   last = kept.last() else return
   rest = kept[..kept.size - 1]
   retaining_keeps_order(kind, rest, member)
   subsequence.is_reflexive(tests_in(last))
   subsequence.survives_joining(
-    rest
-      .filter(earlier => which_goes(kind, earlier, member) != :first)
-      .flat_map(each => tests_in(each)),
-    rest.flat_map(each => tests_in(each)),
+    tests_among(spared_by(kind, rest, member)),
+    tests_among(rest),
     if which_goes(kind, last, member) != :first { tests_in(last) } else { [] },
     tests_in(last),
   )

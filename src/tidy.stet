@@ -1,5 +1,5 @@
 // Takes away the groups and tests that make no difference.
-import ./condition { Condition, Kind, meaning, tests_in }
+import ./condition { Condition, Kind, meaning, tests_among, tests_in }
 import ./needless { has_no_needless_test, without_needless_tests }
 import ./sheet { Record }
 import ./subsequence { is_subsequence }
@@ -33,6 +33,11 @@ spec fn stays_apart(kind: Kind, member: Condition) -> Bool {
   not (member is :group(inner, _) and merges(kind, inner))
 }
 
+spec fn are_tidy_in(kind: Kind, members: [Condition]) -> Bool {
+  every member in members { is_tidy(member) and stays_apart(kind, member) }
+}
+
+// Only the outermost group may be an ALL or an ANY around one test.
 pub spec fn has_nothing_to_tidy(root: Condition) -> Bool {
   root is :group(:all_of | :any_of, [:test(_)]) or (root is :group(_, _) and is_tidy(root))
 }
@@ -68,20 +73,15 @@ fn without_needless_parts(condition: Condition) -> Condition {
       meaning(:group(kind, kept), record) == meaning(:group(kind, members[..at]), record)
     }
 
-    invariant is_subsequence(
-      kept.flat_map(each => tests_in(each)),
-      members[..at].flat_map(each => tests_in(each)),
-    )
+    invariant is_subsequence(tests_among(kept), tests_among(members[..at]))
 
-    invariant every each in kept { is_tidy(each) and stays_apart(kind, each) }
-    invariant if every each in members { is_tidy(each) and stays_apart(kind, each) } {
-      kept == members[..at]
-    }
+    invariant are_tidy_in(kind, kept)
+    invariant if are_tidy_in(kind, members) { kept == members[..at] }
 
     tidied = without_needless_parts(member)
     proof subsequence.survives_joining(
-      kept.flat_map(each => tests_in(each)),
-      members[..at].flat_map(each => tests_in(each)),
+      tests_among(kept),
+      tests_among(members[..at]),
       tests_in(tidied),
       tests_in(member),
     )
@@ -89,11 +89,7 @@ fn without_needless_parts(condition: Condition) -> Condition {
   }
 
   needed = without_needless_tests(kind, kept)
-  proof subsequence.is_transitive(
-    needed.flat_map(each => tests_in(each)),
-    kept.flat_map(each => tests_in(each)),
-    tests_in(condition),
-  )
+  proof subsequence.is_transitive(tests_among(needed), tests_among(kept), tests_in(condition))
   simplest(kind, needed)
 }
 
@@ -102,10 +98,8 @@ fn as_members_of(kind: Kind, take member: Condition) -> List<Condition> {
     meaning(:group(kind, result), record) == meaning(:group(kind, [member]), record)
   }
 
-  claim result.flat_map(each => tests_in(each)) == tests_in(member)
-  claim if is_tidy(member) {
-    every each in result { is_tidy(each) and stays_apart(kind, each) }
-  }
+  claim tests_among(result) == tests_in(member)
+  claim if is_tidy(member) { are_tidy_in(kind, result) }
 
   if member is :group(inner, members) and merges(kind, inner) { members } else { [member] }
 }
@@ -115,11 +109,8 @@ fn simplest(kind: Kind, take members: List<Condition>) -> Condition {
     meaning(result, record) == meaning(:group(kind, members), record)
   }
 
-  claim tests_in(result) == members.flat_map(each => tests_in(each))
-  claim if has_no_needless_test(kind, members)
-      and every each in members { is_tidy(each) and stays_apart(kind, each) } {
-    is_tidy(result)
-  }
+  claim tests_in(result) == tests_among(members)
+  claim if has_no_needless_test(kind, members) and are_tidy_in(kind, members) { is_tidy(result) }
 
   match (kind, members) {
     (:all_of | :any_of, [only]) => only
