@@ -1,5 +1,46 @@
 # Reviews
 
+## 2027-01-07, of 61b545d
+
+The bug in the review below is still there.
+
+### Bug: a double tap on o replaces a file that no warning has named
+Copy sample/customers.csv to t.csv, run `echo old > s.csv`, and then `tmp/main t.csv c.json --selected s.csv --undecided u.csv`.
+
+1. Press w. The warning says "something else is in s.csv. Press o to overwrite it."
+2. In another shell, run `echo 'my notes' > u.csv`.
+3. Press o twice, so that the keys arrive together, as they can over a slow connection or while the program is busy.
+
+**The right answer:** nothing is written, and the warning now names both files, as it does after a single o. NOTES.md says that "o writes the lists, unless a file has changed again", and its rules 6 and 9 say that nothing is written over without a warning. A double tap on s was treated as a bug for the same reason, in 20860d0.
+
+**What it did:** it replaced the notes in u.csv, and said "lists up to date". No warning about u.csv was ever drawn. With the presses a tenth of a second apart, one shows for just that long, and the notes are lost too.
+
+A colleague's saved condition can be lost like that. Open c.json in two copies of the program, and save a change in the second. Press s in the first, which warns. Save another change in the second. In the first, a double o now replaces that newer save. A single o rightly refuses, but leaves the screen exactly as it was, so it looks like a missed key and invites a second.
+
+### For the owner to decide
+Each of these was seen, and none is counted as a bug.
+
+- **o can be typed ahead of the first warning too.** With someone's file in s.csv, the letters `two`, arriving together outside a dialog, replace it with no warning drawn. Should an o count only once its warning has been shown?
+- **Two ditto marks swallow the records between them.** Under `name,city,age`, the rows `Bob,",2`, `Cy,York,3` and `Di,",4` are one record, as CSV's quoting says. So `city is not York` selects it, and Cy's line is in the selected list.
+- **A damaged table can open with the wrong separator, instead of being refused.** `Name, Vorname;Ort;Alter` above `Meier, Hans;Ulm;40` and the short row `Koch, Eva;Bonn` is split at its commas. With that row whole, it's split at its semicolons.
+- **A spreadsheet's empty rows count as people.** Two lines of `,,,,,,` after the sample make `email is blank` select 7 and not 5, and both go into the list.
+- **A pipe that's put in the condition's place freezes s.** Even Ctrl-C does nothing then. SIGTERM ends the program, and prints the unsaved sentence.
+
+These gaps are named in NOTES.md, and behave as described.
+
+- Someone who is taken out of the table while the program runs is still written by the next w, which says "lists up to date". Nothing says that the table has changed.
+- Lists from an earlier run are never called out of date. Reopen, change the condition, save and quit: q doesn't ask, and the old list is still there for the mail merge.
+- A space at the end of a value is dropped, so `starts with "Mr "` selects Mrs Lee.
+
+### What else was tried
+All of it was typed into the built program on a pseudo-terminal, and showed no other bug.
+
+- **Ending:** SIGTERM, SIGHUP, SIGINT, SIGQUIT, closing the terminal while it's busy, and Ctrl-Z while holding a test. An unsaved sentence of 4,000 tests is printed whole.
+- **Keys:** 60,000 random keys, clicks, pastes and resizes, with no panic. Also focus and scrolling from one preview to the next, 10,000 steps of undo, and picking and editing values with control characters.
+- **Files:** names of 255 bytes, with line breaks or that aren't UTF-8, `..` through a linked folder, hard links, a renamed working folder, a write that runs out of room, and permissions under three umasks.
+- **Tables:** CR line endings, UTF-16, stray quotes, title rows, and one column with blanks and line breaks.
+- **Size:** cells of 2 MB, or of 200,000 accents, took under 2 s a step. With 500,000 records of 25 columns and 61 tests, it used 2.5 GB, a move took about 1 s, and w, g and u took 4 to 6 s. Pressing g 1,000 times took 77 s in all, and 300 times took 1 s.
+
 ## 2027-01-06, of 2d98065
 
 ### Bug: a table that's changed and then renamed to a list's name is written over
