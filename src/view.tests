@@ -63,6 +63,19 @@ fn Desk.press(edit self, keys: Str) -> Text {
   @draw().text()
 }
 
+// Lets time pass, with each timer firing when it's due, and returns the text on the screen.
+fn Desk.wait(edit self, time: Duration = 1010ms) -> Text {
+  var left = time
+  while left > 0s {
+    _ = @draw()
+    step = min(@session.next_timeout() else left, left)
+    @session.advance(step)
+    left -= step
+  }
+
+  @draw().text()
+}
+
 // Returns the names that are listed in the lower panel that has this title.
 fn names_in(screen: Str, title: Str) -> List<Str> {
   lines = screen.lines()
@@ -877,6 +890,42 @@ test "neither w nor o changes the table once a list's name has become a link to 
   file_details.make_symlink("../people.csv", "out/selected.csv")
   expect desk.press("owow").contains("selected.csv leads to the table")
   expect not desk.press("o").contains("Press o") and io.read_text("people.csv") == people
+}
+
+const new_in_leeds = "n{down}\r\rLeeds\r "
+
+// Expects that w gives this reason and doesn't offer o, and that neither key changes any file.
+fn Desk.expect_no_lists(edit self, reason: Str) {
+  before = copy Fs.files
+  screen = unwrapped(@press("w"))
+  expect screen.contains("Neither list was written: selected.csv leads to {reason}")
+  expect not screen.contains("Press o")
+  _ = (@wait(), @press("o"))
+  expect Fs.files == before
+}
+
+test "a table that was changed in place and then renamed to a list's name is left alone" {
+  var desk = Desk.with_lists(all_of([]), customers)
+  if each(true, false) {
+    io.append_lines("people.csv", "Zed,Hull,1,no,1,,\n")
+  } else {
+    later = system.FileTime.from_seconds(1_900_000_000)
+    file_details.set_times("people.csv", later, later)
+  }
+
+  io.rename("people.csv", "out/selected.csv")
+  desk.expect_no_lists("the table")
+  _ = desk.press(new_in_leeds)
+  desk.expect_no_lists("the table")
+}
+
+test "a condition that a colleague saved is left alone once it's renamed to a list's name" {
+  var desk = Desk.with_lists(all_of([]))
+  _ = desk.press("{new_in_leeds}s")
+  var other = Desk.open(people)
+  _ = other.press("gs")
+  io.rename("mailing.json", "out/selected.csv")
+  desk.expect_no_lists("a saved condition")
 }
 
 const up_to_date = "lists up to date"
