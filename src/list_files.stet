@@ -6,6 +6,7 @@ import tasks
 import ./condition { Condition }
 import ./condition_file { ConditionFile, time_to_wait }
 import ./mailing_list { ListKind, MailingList }
+import ./saved { is_condition }
 import ./sheet { Sheet }
 
 const owner_only = 0o600
@@ -92,6 +93,12 @@ pub type Outcome = wrote(count: Size) | failed(io.Error)
 // A list that's ready to be written, and what its file holds now.
 data Draft { next: Written, seen: Snapshot }
 
+// A file keeps its device and its inode when it's changed or renamed.
+spec fn is_table(found: io.Stat?, opened: io.Stat?) -> Bool {
+  (some(file), some(table)) = (found, opened) else return false
+  file.device == table.device and file.inode == table.inode
+}
+
 // Returns an outcome for each list. If it fails, nothing was written. With `overwrites`, it may
 // also replace what the write before it stopped at.
 pub fn ListFiles.write(
@@ -112,6 +119,16 @@ pub fn ListFiles.write(
   claim before Snapshot.replace_if_unchanged(_, path, _) {
     io.is_same_file(path, saved.table) returned false
       and io.is_same_file(path, saved.path) returned false
+  }
+
+  // Nor is it the file that was opened as the table, whatever has been done to that since.
+  claim before Snapshot.replace_if_unchanged(_, path, _) {
+    any io.stat(at) returned found { at == path and not is_table(found, old @table_stat) }
+  }
+
+  // Nor is it anyone's saved condition.
+  claim before Snapshot.replace_if_unchanged(seen, _, _) {
+    if seen.bytes is some(bytes) { not is_condition(bytes) }
   }
 
   // All that's ever written over is what this run last wrote there, the same bytes, or else a

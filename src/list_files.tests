@@ -118,6 +118,70 @@ test "a list with every record isn't taken for the table once that has gone" {
   expect office.try_writing(a) == [true, true] and on_disk() == for_a
 }
 
+type Name = table | condition | selected | undecided
+
+table path_of(name: Name) -> Path {
+  :table     => "people.csv"
+  :condition => "mailing.json"
+  :selected  => "yes.csv"
+  :undecided => "maybe.csv"
+}
+
+// What someone else does to a file. A swap puts a new file in its place, as many editors do.
+type Meddling = touch | append | swap | save_condition | remove | rename(Name) | link(Name)
+type Meddlings = List<(Name, Meddling)> where it.size <= 4
+type Rounds = List<Meddlings> where it.size <= 4
+
+// This may be for another table's columns.
+fn colleagues_save() -> Text { saved.encode(all_of([b]), ["x", "y"]) }
+
+fn meddle(path: Path, meddling: Meddling) {
+  later = system.FileTime.from_seconds(1_900_000_000)
+  match meddling {
+    :touch => file_details.set_times(path, later, later)
+    :append => io.append_lines(path, "\n")
+    :swap => io.save(path, "a newer export")
+    :save_condition => io.save(path, colleagues_save())
+    :remove => io.remove(path)
+    :rename(to) => io.rename(path, path_of(to))
+    :link(at) => file_details.make_hard_link(path, path_of(at))
+  }
+}
+
+test "whatever is done to the files, a list replaces anything but the table or a condition" (
+  rounds: Rounds,
+) {
+  var office = Office.new()
+  conditions = [io.read_text("mailing.json"), colleagues_save()]
+  file_details.make_hard_link("people.csv", "opened.csv")  // This follows the table anywhere.
+  for meddlings in rounds {
+    for (name, meddling) in meddlings {
+      meddle(path_of(name), meddling) catch io.Error { reason: :missing | :exists, .. } {}
+    }
+
+    var is_reserved = io.is_same_file("yes.csv", "maybe.csv")
+    for path in [path_of(:selected), path_of(:undecided)] {
+      text = io.read_text(path) catch io.Error { reason: :missing, .. } { continue }
+      if conditions.any(one => one.trim() == text.trim())
+          or io.is_same_file(path, "opened.csv")
+          or io.is_same_file(path, "people.csv")
+          or io.is_same_file(path, "mailing.json") {
+        is_reserved = true
+      }
+    }
+
+    before = copy Fs.files
+    _ = office.try_writing(a)
+    if is_reserved {
+      expect office.write(a, overwrites: true) fails :leads_to(_, _)
+      expect Fs.files == before
+    } else {
+      _ = office.write(a, overwrites: true)
+      expect on_disk() == for_a
+    }
+  }
+}
+
 test "a folder or a pipe in a list's place stops both lists" {
   var office = Office.new()
   if each(true, false) {
