@@ -12,7 +12,7 @@
 6. What I saved opens again as the same condition. My table is never written over, and nor is anything else without a warning.
 7. The way that a test is drawn never changes where it lands, or who is gained and lost.
 8. The selected list holds exactly the records that my condition selects, each once and unaltered, and the undecided list exactly those that it leaves undecided.
-9. Writing a list never changes my table or my condition's file, nor anything else without a warning.
+9. No list replaces a saved condition, or the file that I opened as my table, nor anything else without a warning.
 10. The screen never calls the lists up to date when my condition would now write different ones.
 11. One u brings back everything that t removed.
 12. Straight after t, another t finds nothing to tidy.
@@ -50,7 +50,7 @@
 - A list has the table's headings and then its own records, in the table's order, with every cell as it was when the table was opened, even one such as =1+1. It keeps the table's separator (a comma if it shows none), byte order mark and `sep=` line. Every row, and that line, ends as the table's headings do, or else with a line feed.
 - A cell is quoted only if it has the separator, a quote or a line break, or is empty and alone in its row. One heading is also quoted if the list would otherwise open with another separator, or seem to start with a `sep=` line or a byte order mark.
 - The undecided list's last column, "why undecided", has the screen's reasons in full. If that heading is taken, whatever its capitals and spaces, it's "why undecided 2", or the next free number.
-- A list's name may not lead to the table, the condition's file or the other list, even by a link, and even if that file doesn't exist yet. That's refused at the start and at every write. A write is also refused if the table or the condition's file has been renamed to a list's name.
+- A list's name may not lead to the table, the condition's file or the other list, even by a link, and even if that file doesn't exist yet. That's refused at the start and at every write. A write is also refused if the file that was opened as the table has been renamed to a list's name, even after a change in place, or if the file there is any saved condition, even one for another table. Neither offers o.
 - w replaces only a file that holds what this run last wrote there, or what it's about to write. If any other is in the way, it writes neither list, and a warning that names each such file stays on the screen. Then o writes the lists, unless a file has changed again. A folder, a pipe or a name that can't be read stops both lists too, and o can't replace it.
 - One warning shows at a time, the latest, and o answers only that one. Once it's settled, an earlier one comes back at the next key other than o, so that a double press can't answer both.
 - A list is replaced whole or not at all. If one can't be written, the other still is, and the message says which was which. A new list can be read only by its owner, and an old one keeps its permissions.

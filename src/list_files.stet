@@ -30,7 +30,7 @@ pub fn ListFile.new(kind: ListKind, take path: Path, name: Str) -> ListFile {
 // The lists that were named, which may be none.
 pub type ListFiles {
   pub readonly files: List<ListFile> = [],
-  // The table's file as it was at the start, by which it's known even once it has been renamed.
+  // The file that was opened as the table, which is known even once it's been changed or renamed.
   table_stat: io.Stat? = none,
   // Whether the latest write was refused, or left a list unwritten.
   is_in_doubt: Bool = false,
@@ -64,6 +64,7 @@ pub table Reserved | words: Str {
   table            | "the table"
   condition        | "the condition's file"
   other_list       | "the other list"
+  any_condition    | "a saved condition"
 }
 
 // Why no list can be written.
@@ -80,11 +81,17 @@ pub fn Refusal.message(self) -> Text {
 
 pub fn ListFiles.unnamed() -> ListFiles { ListFiles {} }
 
-pub fn ListFiles.open(take files: List<ListFile>, saved: ConditionFile) -> ListFiles {
+// The table has to stay open for as long as lists are written. Otherwise, if it were removed, a new
+// list could be given its inode and be taken for it.
+pub fn ListFiles.open(
+  take files: List<ListFile>,
+  table: io.File,
+  saved: ConditionFile,
+) -> ListFiles {
   claim never uses files except [files.read]
 
   for at in 0..files.size { check_name(files, at, saved) }
-  ListFiles { files, table_stat: io.stat(saved.table) catch error { fail Refusal.disk(error) } }
+  ListFiles { files, table_stat: table.stat() catch error { fail Refusal.disk(error) } }
 }
 
 // How many records went into a list, or why it wasn't written.
@@ -219,10 +226,12 @@ pub fn ListFiles.report_refusal(self, refusal: Refusal) -> Text {
   "{unwritten} written: {refusal.message()}"
 }
 
-// Returns what the file holds. It fails if that's the table or the condition's file, renamed.
+// Returns what the file holds. It fails if that's the table, renamed, or any saved condition.
 fn ListFile.look(self, table_stat: io.Stat?, saved: ConditionFile) -> Snapshot {
   if io.stat(@path) is some(stat) {
-    if stat == table_stat { fail Refusal.leads_to(@name, :table) }
+    if table_stat is some(table) and stat.is_same_file(table) {
+      fail Refusal.leads_to(@name, :table)
+    }
 
     // Reading a pipe could wait forever.
     if stat.kind is not :file | :folder { fail io.error(@path, :not_file) }
@@ -231,6 +240,10 @@ fn ListFile.look(self, table_stat: io.Stat?, saved: ConditionFile) -> Snapshot {
   seen = file_changes.snapshot(@path)
   if saved.exists() and seen.bytes == saved.contents.value and not io.exists(saved.path) {
     fail Refusal.leads_to(@name, :condition)
+  }
+
+  if seen.bytes is some(bytes) and is_condition(bytes) {
+    fail Refusal.leads_to(@name, :any_condition)
   }
 
   seen

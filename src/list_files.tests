@@ -17,7 +17,7 @@ fn Office.new() -> Office {
     ListFile.new(:selected, "yes.csv", "yes.csv"),
     ListFile.new(:undecided, "maybe.csv", "maybe.csv"),
   ]
-  Office { lists: ListFiles.open(files, saved), table, saved }
+  Office { lists: ListFiles.open(files, io.open("people.csv"), saved), table, saved }
 }
 
 fn Office.write(edit self, condition: Condition, overwrites: Bool = false) -> List<Outcome> {

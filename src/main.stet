@@ -56,10 +56,18 @@ fn run_on_screen(edit app: App) -> ui.Ending {
   ending
 }
 
-fn load_sheet(file: cli.File) -> Sheet {
-  bytes = io.read(file.path()) catch e { fail Failure { message: "can't read the table: {e}" } }
-  Sheet.read(bytes) catch problem {
-    fail Failure { message: "can't use {file.text()}: {problem.message()}" }
+fn open_table(file: cli.File) -> (io.File, Sheet) {
+  {
+    opened = io.open(file.path())
+    sheet = Sheet.read(opened.read_all())
+    (opened, sheet)
+  } catch e {
+    fail Failure {
+      message: match e {
+        io.Error(error) => "can't read the table: {error}"
+        sheet.Problem(problem) => "can't use {file.text()}: {problem.message()}"
+      },
+    }
   }
 }
 
@@ -74,7 +82,7 @@ fn open_condition(file: cli.File, table: cli.File, columns: [Text]) -> Condition
   }
 }
 
-fn open_lists(options: Options, condition: ConditionFile) -> ListFiles {
+fn open_lists(options: Options, table: io.File, condition: ConditionFile) -> ListFiles {
   var files = List<ListFile>()
   if options.selected is some(file) {
     files.push(ListFile.new(:selected, file.path(), file.text()))
@@ -84,15 +92,15 @@ fn open_lists(options: Options, condition: ConditionFile) -> ListFiles {
     files.push(ListFile.new(:undecided, file.path(), file.text()))
   }
 
-  ListFiles.open(files, condition) catch refusal {
+  ListFiles.open(files, table, condition) catch refusal {
     fail Failure { message: "can't write a list: {refusal.message()}" }
   }
 }
 
 fn run(options: Options) -> ui.Ending {
-  sheet = load_sheet(options.table)
+  (table, sheet) = open_table(options.table)  // It stays open, as the lists need.
   file = open_condition(options.condition, options.table, sheet.columns)
-  lists = open_lists(options, file)
+  lists = open_lists(options, table, file)
   var app = App.new(sheet, options.table.text(), file, lists)
   ending = run_on_screen(edit app) catch e {
     fail Failure { message: "can't use the terminal: {e}" }

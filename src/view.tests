@@ -758,7 +758,7 @@ fn Desk.with_lists(
   io.make_folders("chase")
   desk = Desk.new(condition, table)
   files = kinds.map(kind => ListFile.new(kind, list_path(kind), "{kind.name}.csv"))
-  lists = ListFiles.open(files, desk.app.file)
+  lists = ListFiles.open(files, io.open("people.csv"), desk.app.file)
   Desk {
     app: App.new(Sheet.read(table), "people.csv", desk.app.file, lists),
     session: ui.Session.new((80, 24)),
@@ -978,7 +978,11 @@ test "whether the lists are up to date is wholly visible, beside long names, war
   long = "a long name ".repeat(each(1, 9, 60))
   table = "{long.first_bytes(200)},b,c,d,e,f,g,h,i,j,k,l\n"
   var desk = Desk.with_lists(all_of([]), table)
-  lists = ListFiles.open([ListFile.new(:selected, "people.csv.bak", long)], desk.app.file)
+  lists = ListFiles.open(
+    [ListFile.new(:selected, "people.csv.bak", long)],
+    io.open("people.csv"),
+    desk.app.file,
+  )
   desk.app = App.new(Sheet.read(table), long, desk.app.file, lists)
   io.save("people.csv.bak", "a letter")
   expect desk.press("w{each("", "k", "n", "n\r", "gq", "\t\t")}").contains(out_of_date)

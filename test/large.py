@@ -38,8 +38,8 @@ class Program:
             output += os.read(self.keyboard, 1 << 16)
         print(f"{time.monotonic() - start:.2f} s: {expected}")
 
-    def save_and_quit(self):
-        os.write(self.keyboard, b"sq")
+    def quit(self, keys):
+        os.write(self.keyboard, keys.encode())
         try:
             while os.read(self.keyboard, 1 << 16):
                 pass
@@ -89,7 +89,7 @@ def check(record_count, extra_columns):
     program.press("w", "lists up to date")
     program.press("k ", "lists out of date")
     program.press("u", "lists up to date")
-    program.save_and_quit()
+    program.quit("sq")
 
     def records(where):
         found = database.execute(f"select rowid from people where {where} order by rowid")
@@ -141,9 +141,36 @@ def check_links():
     program.press("wow", "lists out of date")
     os.remove("yes.csv")
     program.press("w", "lists up to date")
-    program.save_and_quit()
+    program.quit("sq")
     with open("small.csv") as file:
         assert file.read() == table
+
+
+def check_table_identity():
+    """A real disk gives a removed file's inode to the next new file, which could be a list."""
+    for name in ["gone.csv", "moved.csv"]:
+        with open(name, "w") as file:
+            file.write("name\nAnn\n")
+
+    program = Program("gone.csv", "gone.json", "--selected", "after.csv")
+    program.press("", "1 selected")
+    os.remove("gone.csv")
+    program.press("w", "lists up to date")
+    program.press("n\r\rBob\r ", "lists out of date")
+    program.press("w", "lists up to date")
+    program.quit("sq")
+
+    program = Program("moved.csv", "moved.json", "--selected", "only.csv")
+    program.press("", "1 selected")
+    with open("moved.csv", "a") as file:
+        file.write("Zed\n")
+    os.rename("moved.csv", "only.csv")
+    program.press("w", "lists out of date")
+    time.sleep(1.2)
+    program.press("o", "lists out of date")
+    program.quit("qn")
+    with open("only.csv") as file:
+        assert file.read() == "name\nAnn\nZed\n"
 
 
 def check_tidying(test_count):
@@ -161,12 +188,13 @@ def check_tidying(test_count):
     program = Program("towns.csv", "towns.json")
     program.press("", "1 selected")
     program.press("t", "1 selected", "(not", "saved)")  # The space may be a cursor move.
-    program.save_and_quit()
+    program.quit("sq")
     with open("towns.json") as file:
         assert json.load(file)["condition"] == {"any_of": towns("Town")}
 
 
 check_links()
+check_table_identity()
 check_tidying(test_count=1_000)
 check(record_count=100_000, extra_columns=6)
 check(record_count=200, extra_columns=1_000)
