@@ -879,6 +879,68 @@ test "o answers only the warning that's showing, even if it's pressed again" {
   expect in_file() == mailing and list_text(:undecided) != "my notes"
 }
 
+test "a double tap on o doesn't replace a file that has appeared since the warning" {
+  var desk = Desk.with_lists(mailing)
+  io.save("out/selected.csv", "old")
+  _ = (desk.press("w"), desk.wait())
+  io.save("chase/undecided.csv", "my notes")
+  _ = (desk.press("o"), desk.wait(each(0s, 100ms, 999ms)), desk.press("o"))
+  screen = unwrapped(desk.wait())
+  expect list_text(:selected) == "old" and list_text(:undecided) == "my notes"
+  expect screen.contains("{about_lists} selected.csv and undecided.csv.")
+    and screen.contains("Something has changed again.")
+  expect desk.press("o").contains(up_to_date)
+}
+
+test "a double tap on o doesn't replace a colleague's newer save" {
+  var desk = Desk.new(mailing), other = Desk.new(mailing)
+  _ = other.press("gs")
+  _ = desk.press("s")
+  for news in ["The file has changed again.", "The file has changed again (2 times)."] {
+    _ = (other.press("gs"), desk.wait())
+    screen = desk.press(each("oo", "so"))
+    expect in_file() == other.app.bench.condition and screen.contains(news)
+  }
+
+  expect unwrapped(desk.wait()).contains("mailing.json. Press o")
+  _ = desk.press("o")
+  expect in_file() == mailing
+}
+
+test "an o that's typed ahead does nothing, and isn't kept for later" {
+  var desk = Desk.with_lists(mailing)
+  io.save("out/selected.csv", "old")
+  _ = desk.press("two")
+  expect desk.wait().contains(about_lists) and list_text(:selected) == "old"
+
+  // The same warning needn't be read twice.
+  expect desk.press("wo").contains(up_to_date)
+}
+
+test "an o that had to wait while the program was busy does nothing" {
+  var desk = Desk.with_lists(mailing)
+  io.save("out/selected.csv", "old")
+  _ = (desk.press("w"), desk.wait(each(0s, 200ms)))
+  desk.session.advance(5s)
+  _ = desk.press("o")
+  expect list_text(:selected) == "old"
+}
+
+test "o does nothing in a terminal that's too small for the warning" {
+  var desk = Desk.with_lists(mailing)
+  io.save("out/selected.csv", "old")
+  if each(true, false) { _ = (desk.press("w"), desk.wait()) }
+  desk.session.resize(each((80, 8), (40, 12), (1, 1)))
+  _ = desk.press("w")
+  expect not desk.wait().contains("overwrite it.")
+  _ = desk.press("o")
+  expect list_text(:selected) == "old"
+
+  desk.session.resize((80, 24))
+  _ = desk.wait()
+  expect desk.press("o").contains(up_to_date)
+}
+
 test "neither w nor o changes the table once a list's name has become a link to it" {
   var desk = Desk.with_lists(mailing)
   if each(true, false) {
