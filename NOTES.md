@@ -9,10 +9,10 @@
 3. Tidying never changes any record's result. It removes no test but a needless one, and those that stay are unchanged and in their order.
 4. Moving a test never loses or copies one, and until I drop it my condition stays as it was.
 5. The sentence says what the condition does, blanks included, with no doubt about what is grouped with what.
-6. What I saved opens again as the same condition. My table is never written over, and nor is anything else without a warning.
+6. What I saved opens again as the same condition. My table is never written over, and nor is anything else without a warning that I had time to read.
 7. The way that a test is drawn never changes where it lands, or who is gained and lost.
 8. The selected list holds exactly the records that my condition selects, each once and unaltered, and the undecided list exactly those that it leaves undecided.
-9. No list replaces a saved condition, or the file that I opened as my table, nor anything else without a warning.
+9. No list replaces a saved condition, or the file that I opened as my table, nor anything else without such a warning.
 10. The screen never calls the lists up to date when my condition would now write different ones.
 11. One u brings back everything that t removed.
 12. Straight after t, another t finds nothing to tidy.
@@ -38,7 +38,7 @@
 - Without that line, the table may be separated by commas, semicolons, tabs or bars: whichever splits the headings, and every row into as many cells. If none splits the headings, there's one column, and a comma in it has to be quoted.
 - Empty lines are skipped, except that in a table with one column, each is a blank record if another record follows it. A column with no heading is called "column N". A row of the wrong length or a repeated heading is refused.
 - A saved condition names its columns, so it opens with any table that has them, and is refused by one that doesn't. The saved sentence is never read back, so a file with other wording counts as saved, and s writes today's.
-- If the condition's file has changed since it was opened or saved, s only warns, however often it's pressed, and the warning stays on the screen. Then o overwrites it, unless it has changed again.
+- If the condition's file has changed since it was opened or saved, s only warns, however often it's pressed, and a warning that names the file stays on the screen. Then o overwrites it, unless it has changed again.
 - A save is refused if the condition's name has become a link to the table, or if the file there isn't a saved condition, even an empty or a damaged one. It works again once that file is moved away.
 - After a save that found something else in the file's place, or that couldn't read or write it, the condition counts as not saved until a save succeeds, even if it's the one that was opened.
 - A new condition file can be read only by its owner. One that's already there keeps its permissions.
@@ -52,6 +52,8 @@
 - The undecided list's last column, "why undecided", has the screen's reasons in full. If that heading is taken, whatever its capitals and spaces, it's "why undecided 2", or the next free number.
 - A list's name may not lead to the table, the condition's file or the other list, even by a link, and even if that file doesn't exist yet. That's refused at the start and at every write. A write is also refused if the file that was opened as the table has been renamed to a list's name, even after a change in place, or if the file there is any saved condition, even one for another table. Neither offers o.
 - w replaces only a file that holds what this run last wrote there, or what it's about to write. If any other is in the way, it writes neither list, and a warning that names each such file stays on the screen. Then o writes the lists, unless a file has changed again. A folder, a pipe or a name that can't be read stops both lists too, and o can't replace it.
+- A warning's second starts when all of it has been drawn. It starts afresh if a dialog opens or the terminal gets too small before it's over, and for a warning that comes back. Once it's over, it needn't be waited for again.
+- If s, w or o finds that what's in the way isn't what the warning was about, the warning says that something has changed again, from the second time with a count, and the second starts afresh. If s or w finds the same, the second goes on.
 - One warning shows at a time, the latest, and o answers only that one. Once it's settled, an earlier one comes back at the next key other than o, so that a double press can't answer both.
 - A list is replaced whole or not at all. If one can't be written, the other still is, and the message says which was which. A new list can be read only by its owner, and an old one keeps its permissions.
 - Once a list has been written, the screen says "lists up to date" if every named list was last written with just what w would write now, and otherwise "lists out of date". It also says that after a w that's refused or fails, even the first, until the lists are written. A preview doesn't count, and the files aren't looked at again. This is wholly visible at 80 by 24, unless a very long heading makes a dialog fill the screen.

@@ -9,6 +9,7 @@ import ./records_view { Position }
 import ./sheet { Sheet }
 import ./subsequence { is_subsequence }
 import ./tidy
+import ./warnings { Conflicts, Subject, Warnings }
 import ./workbench { Workbench, is_one_step_before }
 
 // Whether what's held is a new test, stands in for a test that's being edited, or is being moved.
@@ -34,9 +35,6 @@ pub type Mode =
   | removing
   | asking_to_save
 
-// Whose file something else was found in.
-pub type Warning = condition | lists
-
 // The views can change only the notice and the scrolling, except through the methods below.
 pub type App {
   pub readonly bench: Workbench,
@@ -51,8 +49,7 @@ pub type App {
   pub readonly cursor: Place = [],
   // Where the cursor goes back to if a change is called off.
   home: Place = [],
-  // The warning that's on the screen, which is the only one that can be answered.
-  pub readonly warning: Warning? = none,
+  pub readonly warnings: Warnings = Warnings.new(),
   // What the last key did, or why it didn't.
   pub notice: Text = "",
   pub records_at: Position = Position {},
@@ -70,6 +67,14 @@ pub type App {
   }
   // What the screen says of the lists is always about the condition as it is now.
   claim @freshness == @lists.freshness(@bench.sheet.value, @bench.condition)
+  // The warning is about just what an overwrite would replace.
+  claim if @warnings.latest is some(warning) {
+    warning.conflicts == conflicts_of(warning.subject, @file, @lists)
+  }
+  // Having read one warning never counts for another, or for a file that has changed since.
+  claim every method except [mark_warning_as_read] {
+    @warnings.answerable() is none or @warnings.latest == old @warnings.latest
+  }
   // Nothing else changes the condition, so it stays as it was until what's held is dropped.
   claim every method except [confirm, add_group, tidy, rearrange, undo, redo] {
     @bench.condition == old @bench.condition and @bench.has_history_of(old @bench)
@@ -97,6 +102,13 @@ pub fn App.new(
 // A preview doesn't count.
 fn freshness_of(lists: ListFiles, bench: Workbench) -> Freshness {
   lists.freshness(bench.sheet.value, bench.condition)
+}
+
+fn conflicts_of(subject: Subject, file: ConditionFile, lists: ListFiles) -> Conflicts {
+  match subject {
+    :condition => [file.conflict]
+    :lists => lists.files.map(list => list.conflict)
+  }
 }
 
 // During a change, the cursor is the change's own, and stays where it is.
@@ -335,7 +347,7 @@ pub fn App.has_unsaved_changes(self) -> Bool { not @file.holds(@bench.condition)
 pub fn App.save(edit self, overwrites: Bool = false) -> Bool {
   // What's saved is what the screen shows, since nothing is being previewed.
   proved require @mode is :browsing | :asking_to_save
-  proved require not overwrites or @warning == :condition
+  proved require not overwrites or @warnings.answerable() == :condition
 
   claim before ConditionFile.save(_, condition, columns, may_overwrite) {
     condition == old @bench.proposal
@@ -348,12 +360,12 @@ pub fn App.save(edit self, overwrites: Bool = false) -> Bool {
   claim if result { ConditionFile.save returned _ and not @has_unsaved_changes() }
 
   @file.save(@bench.condition, @bench.sheet.columns, overwrites) catch problem {
-    if problem is not :changed_elsewhere { @say("Not saved: {problem.message()}") }
-    @set_warning(:condition, @file.has_conflict())
+    @warnings.update(:condition, conflicts_of(:condition, @file, @lists))
+    if problem is not :changed_elsewhere { @say("Not saved: {problem.message(@file.name)}") }
     return false
   }
 
-  @set_warning(:condition, false)
+  @warnings.update(:condition, conflicts_of(:condition, @file, @lists))
   @say("Saved the condition and its sentence in {@file.name}.")
   true
 }
@@ -361,7 +373,7 @@ pub fn App.save(edit self, overwrites: Bool = false) -> Bool {
 pub fn App.write_lists(edit self, overwrites: Bool = false) {
   // What's written is what the screen shows, since nothing is being previewed.
   proved require @mode is :browsing
-  proved require not overwrites or @warning == :lists
+  proved require not overwrites or @warnings.answerable() == :lists
 
   claim before ListFiles.write(_, table, condition, saved, may_overwrite) {
     identical(table, old @bench.sheet.value)
@@ -382,34 +394,33 @@ pub fn App.write_lists(edit self, overwrites: Bool = false) {
 
   outcomes = @lists.write(@bench.sheet.value, @bench.condition, @file, overwrites) catch refusal {
     @freshness = freshness_of(@lists, @bench)
+    @warnings.update(:lists, conflicts_of(:lists, @file, @lists))
     if refusal is not :in_the_way(_) { @say(@lists.report_refusal(refusal)) }
-    return @set_warning(:lists, refusal is :in_the_way(_))
+    return
   }
 
   @freshness = freshness_of(@lists, @bench)
-  @set_warning(:lists, false)
+  @warnings.update(:lists, conflicts_of(:lists, @file, @lists))
   @say(@lists.report(outcomes))
 }
+
+pub fn App.mark_warning_as_read(edit self) { @warnings.mark_as_read() }
 
 pub fn App.answer_warning(edit self) {
   proved require @mode is :browsing
 
-  warning = @warning else return
-  match warning {
+  subject = @warnings.answerable() else return
+  match subject {
     :condition => _ = @save(overwrites: true)
     :lists => @write_lists(overwrites: true)
   }
 }
 
-fn App.set_warning(edit self, warning: Warning, applies: Bool) {
-  if applies { @warning = warning } else if @warning == warning { @warning = none }
-}
-
 // Brings back a warning whose place was taken by a later one, once that has been settled.
 pub fn App.recall_warning(edit self) {
-  if @warning is not none { return }
-  if @file.has_conflict() { @warning = :condition }
-  if not @lists.conflicts().is_empty() { @warning = :lists }
+  if @warnings.latest is not none { return }
+  @warnings.update(:condition, conflicts_of(:condition, @file, @lists))
+  @warnings.update(:lists, conflicts_of(:lists, @file, @lists))
 }
 
 // Returns true if the program can end now, and otherwise asks about what hasn't been written.

@@ -16,7 +16,7 @@ pub type ConditionFile {
   // What was last loaded or saved, or none if there was no file.
   pub readonly contents: Frozen<List<u8>?>,
   // Someone else's condition, if that's what the latest look at the file found.
-  conflict: Frozen<List<u8>?> = Frozen.of(none),
+  pub readonly conflict: Frozen<List<u8>?> = Frozen.of(none),
   // The condition that was last loaded or saved. With no file, that's an empty group.
   pub readonly condition: Condition,
   // Whether a save has since found something else there, or failed to read or write the file.
@@ -32,13 +32,14 @@ pub type SaveProblem =
   | changed_elsewhere
   | disk(io.Error)
 
-pub fn SaveProblem.message(self) -> Text {
+pub fn SaveProblem.message(self, file_name: Str) -> Text {
   match self {
     :too_deep => "its groups are nested too deeply. Press t to tidy it."
     :unreadable => "it wouldn't open again as the same condition."
     :is_table => "that name now leads to the table, which is never written over."
     :not_a_condition => "the file there isn't a saved condition. Move it away, and save again."
-    :changed_elsewhere => "something else has changed the file. Press o to overwrite it."
+    :changed_elsewhere =>
+      "something else has changed the file {file_name}. Press o to overwrite it."
     :disk(error) => "{error}"
   }
 }
@@ -52,7 +53,7 @@ pub fn ConditionFile.open(
 ) -> ConditionFile {
   claim never uses files except [files.read]
   claim if succeeds {
-    result.path == path and result.table == table and not result.has_conflict()
+    result.path == path and result.table == table and result.conflict.value is none
   }
 
   claim if succeeds and result.exists() {
@@ -83,8 +84,6 @@ pub fn ConditionFile.exists(self) -> Bool { @contents.value is not none }
 pub fn ConditionFile.holds(self, condition: Condition) -> Bool {
   not @is_in_doubt and @condition == condition
 }
-
-pub fn ConditionFile.has_conflict(self) -> Bool { @conflict.value is not none }
 
 // With `overwrites`, it may also replace what the save before it stopped at.
 pub fn ConditionFile.save(

@@ -20,7 +20,7 @@ pub type ListFile {
   // What this run last wrote there.
   written: Frozen<Written?> = Frozen.of(none),
   // Someone else's file, if the latest write stopped at one here.
-  conflict: Frozen<List<u8>?> = Frozen.of(none),
+  pub readonly conflict: Frozen<List<u8>?> = Frozen.of(none),
 }
 
 pub fn ListFile.new(kind: ListKind, take path: Path, name: Str) -> ListFile {

@@ -89,7 +89,8 @@ test "the table is left alone if the condition's name becomes a link to it" {
   run_as_written()
   before = Fs.files["people.csv"]
   Stdin.after(2s, "{only_ann}ssos")
-  Stdin.after(3s, "qn")
+  Stdin.after(4s, "os")
+  Stdin.after(5s, "qn")
   _ = tasks.map([true, false], is_main => if is_main {
     expect main() == 0
   } else {
@@ -104,7 +105,8 @@ test "the table is left alone if it's renamed to the condition's name" {
   run_as_written()
   before = Fs.files["people.csv"]
   Stdin.after(2s, "{only_ann}ssos")
-  Stdin.after(3s, "qn")
+  Stdin.after(4s, "os")
+  Stdin.after(5s, "qn")
   _ = tasks.map([true, false], is_main => if is_main {
     expect main() == 0
   } else {
@@ -173,4 +175,15 @@ test "the lists go to the files that the options name" {
   expect main() == 0
   expect Fs.files["yes.csv"] == "name,age\nAnn,34\n".bytes
   expect Fs.files["maybe.csv"] == "name,age,why undecided\nBob,,no age\n".bytes
+}
+
+test "o answers a warning after a second, and not before" {
+  run_as_written()
+  Env.arguments = ["people.csv", "mailing.json", "--selected", "yes.csv"]
+  io.save("yes.csv", "old")
+  delay = each(0ms, 990ms, 1010ms)
+  Stdin.after(1s, "w")
+  Stdin.after(1s + delay, "o")
+  Stdin.after(5s, "qn")
+  expect main() == 0 and (io.read_text("yes.csv") == "old") == (delay < 1s)
 }

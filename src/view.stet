@@ -2,12 +2,12 @@
 import unicode
 import extra/term_ui as ui
 import extra/tui { Run, Style }
-import ./app { App, Mode, Step, Warning }
-import ./condition_file { SaveProblem }
+import ./app { App, Mode, Step }
 import ./form_view
 import ./outline_view
 import ./records_view
 import ./sentence
+import ./warning_view
 import ./workbench { Workbench }
 
 const max_file_label = 32
@@ -42,14 +42,11 @@ pub fn show(edit app: App) {
   })
 
   ui.text(status(app), style: Style { bold: not app.notice.is_empty() })
-  if app.warning is some(warning) {
-    ui.text(warning_text(app, warning), style: Style { color: :yellow, bold: true })
-  }
-
+  shows_warning = warning_view.show(edit app)
   key_bar(app.mode)
 
   match app.mode {
-    :browsing => browsing_keys(edit app)
+    :browsing => browsing_keys(edit app, shows_warning)
     :filling_in(_) => test_form(edit app)
     :holding(_) => {
       carrying_keys(edit app)
@@ -108,13 +105,6 @@ fn status(app: App) -> Text {
     :holding(_) => "This is what dropping it here would do. Nothing has changed yet."
     :changing_kind => "This is what that kind of group would do."
     :removing => "This is what removing it would do."
-  }
-}
-
-fn warning_text(app: App, warning: Warning) -> Text {
-  match warning {
-    :condition => "Not saved: {SaveProblem.changed_elsewhere.message()}"
-    :lists => app.lists.report_refusal(:in_the_way(app.lists.conflicts()))
   }
 }
 
@@ -179,7 +169,7 @@ fn test_form(edit app: App) {
 }
 
 // Only one key is handled, since the rest may not apply in the mode that it leads to.
-fn browsing_keys(edit app: App) {
+fn browsing_keys(edit app: App, shows_warning: Bool) {
   proved require app.mode is :browsing
 
   if ui.is_pressed(:char('n')) { return app.start_new_test() }
@@ -199,7 +189,7 @@ fn browsing_keys(edit app: App) {
   if ui.is_pressed(:char('w')) { return app.write_lists() }
 
   // This has its own key, since a second s or w could have been typed before the warning was drawn.
-  if ui.is_pressed(:char('o')) { return app.answer_warning() }
+  if ui.is_pressed(:char('o')) and shows_warning { return app.answer_warning() }
   if ui.is_pressed(:char('q')) and app.request_quit() { ui.quit() }
 }
 

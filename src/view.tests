@@ -362,6 +362,7 @@ test "someone else's save isn't replaced without a warning" {
   var desk = Desk.new(all_of([])), other = Desk.new(all_of([]))
   _ = other.press("{new_retired}\rs")
   expect desk.press("gos").contains("something else has changed") and in_file() == all_of([retired])
+  _ = desk.wait()
   expect not desk.press("o").contains("has changed") and in_file() == any_of([all_of([])])
 }
 
@@ -386,7 +387,7 @@ test "a condition isn't called saved once the file is known to hold something el
   _ = other.press("gs")
   expect desk.press("s").contains("(not saved)")
   expect desk.press("q").contains("Save before you quit?")
-  _ = desk.press("yoq")
+  _ = (desk.press("y"), desk.wait(), desk.press("oq"))
   expect desk.session.has_quit() and in_file() == mailing
 }
 
@@ -842,7 +843,7 @@ test "if a list can't be written, the message says which was and which wasn't" {
 }
 
 const about_lists = "Neither list was written: something else is in"
-const about_condition = "Not saved: something else has changed the file."
+const about_condition = "Not saved: something else has changed the file mailing.json."
 
 test "w only warns of a file in the way, the warning stays, and o writes both lists" {
   var desk = Desk.with_lists(mailing)
@@ -851,6 +852,7 @@ test "w only warns of a file in the way, the warning stays, and o writes both li
     expect unwrapped(desk.press(keys))
       .contains("{about_lists} selected.csv. Press o to overwrite it.")
     expect list_text(:selected) == "a letter" and list_text(:undecided) is none
+    _ = desk.wait()
   }
 
   expect not desk.press("o").contains(about_lists)
@@ -865,17 +867,19 @@ test "o answers only the warning that's showing, even if it's pressed again" {
   _ = Desk.new(all_of([retired]))
   (keys, shown, hidden) =
     each(("ws", about_condition, about_lists), ("sw", about_lists, about_condition))
-  warned = desk.press(keys)
+  _ = desk.press(keys)
+  warned = desk.wait()
   expect warned.contains(shown) and not warned.contains(hidden)
 
-  answered = desk.press("ooo")
+  _ = (desk.press("ooo"), desk.wait())
+  answered = desk.press("o")
   expect not answered.contains(shown) and not answered.contains(hidden)
   expect answered.contains(out_of_date) == (shown == about_condition)
   expect (in_file() == mailing) == (shown == about_condition)
   expect (list_text(:undecided) == "my notes") == (shown == about_condition)
 
   expect desk.press(down).contains(hidden)
-  _ = desk.press("o")
+  _ = (desk.wait(), desk.press("o"))
   expect in_file() == mailing and list_text(:undecided) != "my notes"
 }
 
@@ -905,6 +909,16 @@ test "a double tap on o doesn't replace a colleague's newer save" {
   expect unwrapped(desk.wait()).contains("mailing.json. Press o")
   _ = desk.press("o")
   expect in_file() == mailing
+}
+
+test "a warning says that a file has changed again, even if another has shown in between" {
+  var desk = Desk.with_lists(mailing)
+  _ = Desk.new(all_of([retired]))
+  io.save("out/selected.csv", "old")
+  _ = (desk.press("w"), desk.wait())
+  io.save("out/selected.csv", "my notes")
+  expect desk.press("swo").contains("Something has changed again.")
+  expect list_text(:selected) == "my notes"
 }
 
 test "an o that's typed ahead does nothing, and isn't kept for later" {
@@ -953,14 +967,19 @@ data Intrusion { target: Target, bytes: List<u8>, older_warning: Text, warned_fo
 // Watches the screen and the disk, and knows nothing of the program's state.
 type Onlooker { desk: Desk, intrusions: List<Intrusion> = [], count: Int = 0 }
 
-// Returns the warning without its spaces, or an empty text unless all of it can be read.
+// Returns the warning without its spaces, or an empty text unless all of its words can be read. In
+// the bottom row, an ellipsis for the rows below may take the place of the full stop.
 fn Onlooker.warning(edit self) -> Text {
-  rows = @desk.draw().runs().filter(row => {
-    row.all(run => run.style.color == :yellow and run.style.bold)
-  })
+  var text = ""
+  for row in @desk.draw().runs() {
+    runs = row.filter(run => run.text.trim() != "…")
+    if runs.all(run => run.style.color == :yellow and run.style.bold) {
+      for run in runs { text.add(run.text.replace(" ", "")) }
+    }
+  }
 
-  text = rows.flat_map(row => row.map(run => run.text.replace(" ", ""))).join("")
-  if text.ends_with("overwriteit.") or text.ends_with("overwritethem.") { text } else { "" }
+  words = text.trim_suffix("…").trim_suffix(".")
+  if words.ends_with("overwriteit") or words.ends_with("overwritethem") { words } else { "" }
 }
 
 fn Onlooker.intrude(edit self, target: Target) {
@@ -1040,16 +1059,43 @@ test "whatever happens, a file is overwritten only after a second's warning, and
   expect onlooker.intrusions.is_empty()
 }
 
+test "time behind a dialog doesn't count, but a warning that was read stays so" {
+  var desk = Desk.with_lists(mailing)
+  io.save("out/selected.csv", "old")
+  dialog = each("n", "q")
+  _ = (desk.press("w{dialog}"), desk.wait(), desk.press(escape), desk.press("o"))
+  expect list_text(:selected) == "old"
+  _ = (desk.wait(), desk.press(dialog), desk.press(escape))
+  expect desk.press("o").contains(up_to_date)
+}
+
+test "o works just where all of the warning is drawn, whatever the file's name" {
+  set_time_limit(120s)
+  name =
+    each("s.csv", "a long name ".repeat(9), "満足".repeat(20), "a\tb\t\tc\x01\x01", "a\nb\u{2028}c")
+  var desk = Desk.with_lists(mailing)
+  desk.session.resize((each(9, 40, 78, 80), each(2, 5, 8, 9, 10, 11, 12, 14, 24)))
+  files = [ListFile.new(:selected, "out/selected.csv", name)]
+  lists = ListFiles.open(files, io.open("people.csv"), desk.app.file)
+  desk.app = App.new(Sheet.read(people), "people.csv", desk.app.file, lists)
+  io.save("out/selected.csv", "old")
+  _ = desk.press("w")
+  is_drawn = desk.wait().words().list().join("").contains("overwriteit")
+  _ = desk.press("o")
+  expect (list_text(:selected) != "old") == is_drawn
+}
+
 test "neither w nor o changes the table once a list's name has become a link to it" {
   var desk = Desk.with_lists(mailing)
   if each(true, false) {
     io.save("out/selected.csv", people)  // The warning is then about the same bytes.
-    _ = desk.press("w")
+    _ = (desk.press("w"), desk.wait())
     io.remove("out/selected.csv")
   }
 
   file_details.make_symlink("../people.csv", "out/selected.csv")
   expect desk.press("owow").contains("selected.csv leads to the table")
+  _ = desk.wait()
   expect not desk.press("o").contains("Press o") and io.read_text("people.csv") == people
 }
 

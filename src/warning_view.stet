@@ -1,0 +1,62 @@
+// The warning about files that are in the way, and the second that it takes to read.
+import extra/term_ui as ui
+import extra/tui { Run, Style }
+import ./app { App }
+import ./condition_file { SaveProblem }
+import ./warnings { Warning }
+
+const style = Style { color: :yellow, bold: true }
+
+// Returns true if there's a warning, and the terminal has room for all of it.
+pub fn show(edit app: App) -> Bool {
+  warning = app.warnings.latest else return false
+  text = words(app, warning)
+  var is_whole = false
+  ui.with_size(height: :fit, (columns, rows) => {
+    ui.text(text, style)
+    is_whole = tui.wrap([Run { text }], columns).size <= rows
+  })
+
+  may_be_covered = app.mode is :filling_in(_) | :asking_to_save
+  if is_whole and not may_be_covered and has_shown_for_a_second("{warning.number}") {
+    app.mark_warning_as_read()
+  }
+
+  is_whole
+}
+
+fn words(app: App, warning: Warning) -> Text {
+  (changed, text): (Str, Text) = match warning.subject {
+    :condition => ("The file", "Not saved: {SaveProblem.changed_elsewhere.message(app.file.name)}")
+    :lists => ("Something", app.lists.report_refusal(:in_the_way(app.lists.conflicts())))
+  }
+
+  // If the words stayed the same, a refused o would look like a missed key.
+  match warning.changes {
+    0 => text
+    1 => "{changed} has changed again. {text}"
+    else => "{changed} has changed again ({warning.changes} times). {text}"
+  }
+}
+
+// One timer isn't enough when the program has been busy. A timer counts from the start of the key
+// that set it, and not from when that was drawn, so the first of these waits for the frame. It also
+// fires ahead of keys that are queued, so the last lets those through while they're still early.
+const delays: List<Duration> = [1ms, 1s, 1ms]
+
+// Returns true once. It starts afresh for a new name, or after a frame that didn't call it.
+fn has_shown_for_a_second(name: Str) -> Bool {
+  var is_over = false
+  ui.with_state("reading", name, u8(0), read_step, write_step, (edit step) => {
+    if delays.get(step) is some(delay) and ui.after("delay {step}", delay) {
+      step += 1
+      is_over = step == delays.size
+    }
+  })
+
+  is_over
+}
+
+// A component keeps its state as bytes.
+fn read_step(bytes: [u8]) -> u8? { bytes.first() }
+fn write_step(step: u8, edit bytes: List<u8>) { bytes.push(step) }
