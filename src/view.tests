@@ -2,7 +2,7 @@
 import file_details
 import io
 import system { FakeDisk }
-import ./column_test { Test }
+import ./column_test { Comparison, Test }
 import ./condition { Condition, Kind }
 import ./condition_file { ConditionFile }
 import ./flat_model as flat { Check, Token }
@@ -586,6 +586,52 @@ test "t finds nothing to tidy where every test is needed" {
 test "t doesn't speak of tests if only groups went" {
   var desk = Desk.new(any_of([mailing]))
   expect desk.press("t").contains("Tidied. Every record has the same result as before.")
+}
+
+const payments = """
+  name,spent,day
+  Ann,"1,200",2026-01-05 00:00:00
+  Bob,£1200,05/01/2026
+  Cy,1200.0,2026-01-05
+  Di,90,2026-02-01
+  Ed,n/a,never
+  """
+
+fn Desk.undecided(self) -> List<Text> {
+  @app.bench.preview.undecided.map(row => @app.bench.sheet.text_at(row, 0))
+}
+
+test "is and is not leave a cell undecided if it can't be compared with the number or date" {
+  (column, name, value) = each((1, "spent", "1200"), (2, "day", "2026-01-05"))
+  (comparison, chosen): (Comparison, Text) = each((:equals, "Cy"), (:differs, "Di"))
+  var desk = Desk.new(all_of([comparing(column, comparison, value)]), payments)
+  desk.session.resize((100, 24))
+  screen = desk.press("")
+  expect desk.selected() == [chosen]
+  expect panel(screen, "Undecided")
+    == ["1 Ann", "2 Bob", "5 Ed"].map(who => "{who}: can't compare {name}")
+  expect words_on(screen).ends_with("{value}.{about_order}")
+}
+
+test "with any other value, is and is not compare text" {
+  var desk = Desk.new(all_of([comparing(1, :equals, "1,200")]), payments)
+  expect desk.selected() == ["Ann"] and desk.undecided().is_empty()
+  desk = Desk.new(all_of([comparing(1, :differs, "n/a")]), payments)
+  expect desk.selected() == ["Ann", "Bob", "Cy", "Di"] and desk.undecided().is_empty()
+  expect words_on(desk.press("")).ends_with(about_blanks)
+}
+
+test "t keeps a test beside is 90 only if it decides a cell that isn't a number" {
+  is_90 = comparing(1, :equals, "90")
+  var desk = Desk.new(all_of([comparing(1, :at_least, "50"), is_90]), payments)
+  for keys in ["", "t"] {
+    _ = desk.press(keys)
+    expect desk.selected() == ["Di"] and desk.undecided() == ["Ann", "Bob", "Ed"]
+  }
+
+  expect desk.app.bench.condition == all_of([is_90])
+  desk = Desk.new(all_of([is_90, comparing(1, :differs, "n/a")]), payments)
+  expect desk.press("t").contains(nothing_to_tidy)
 }
 
 const satisfied = "How satisfied were you with the service that you received at our"
