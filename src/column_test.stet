@@ -46,7 +46,11 @@ pub spec fn has_value(record: Record, column: Size) -> Bool {
 pub spec fn lacks_usable_cell(test: Test, record: Record) -> Bool {
   :compare(comparison, value) = test.question else return false
   some(some(cell)) = record.get(test.column) else return true
-  comparison.needs_order and not can_be_ordered(cell, value)
+  match comparison {
+    :contains | :starts_with => false
+    :equals | :differs => can_be_ordered(value, value) and not can_be_ordered(cell, value)
+    :less_than | :at_most | :more_than | :at_least => not can_be_ordered(cell, value)
+  }
 }
 
 spec fn can_be_ordered(a: Value, b: Value) -> Bool {
@@ -73,6 +77,22 @@ pub fn Test.answer(self, record: Record) -> Truth {
   } else {
     answer_for_blank(@question)
   }
+}
+
+// Nobody is selected or left out on a guess at a number or a date. "Is" and "is not" decide just
+// the cells that "is at least" does, and "is" passes just those that are at least and at most the
+// value.
+pub proof fn equality_goes_by_order(column: Size, value: Value, record: Record) {
+  require value.is_number() or value.is_date()
+
+  spec equals = Test { column, question: :compare(:equals, value) }.answer(record)
+  spec differs = Test { column, question: :compare(:differs, value) }.answer(record)
+  spec at_least = Test { column, question: :compare(:at_least, value) }.answer(record)
+  spec at_most = Test { column, question: :compare(:at_most, value) }.answer(record)
+  claim (equals == :unknown) == (at_least == :unknown)
+  claim (differs == :unknown) == (at_least == :unknown)
+  claim (equals == :yes) == (at_least == :yes and at_most == :yes)
+  claim (differs == :yes) == (equals == :no)
 }
 
 fn compare(cell: Value, comparison: Comparison, value: Value) -> Truth {
