@@ -1,11 +1,11 @@
 # Notes
 
 ## Open questions
-- Should t remove a needless test even if that could move a record between undecided and left out, or in a NONE between undecided and selected? It doesn't, because of rule 3. So `age is at least 65` and `age is filled in` both stay: for a blank age the first is unknown, and the second is no.
+None.
 
 ## Rules that must always hold
 1. The people shown as gained and lost are exactly those who enter and leave my selection when I drop what I'm holding.
-2. A blank is never guessed at. A record that it leaves undecided isn't selected, and is listed separately.
+2. A blank is never guessed at, and nor is a cell that can't be compared with my number or date. A record that it leaves undecided isn't selected, and is listed separately.
 3. Tidying never changes any record's result. It removes no test but a needless one, and those that stay are unchanged and in their order.
 4. Moving a test never loses or copies one, and until I drop it my condition stays as it was.
 5. The sentence says what the condition does, blanks included, with no doubt about what is grouped with what.
@@ -25,14 +25,15 @@
 - An empty ALL or NONE lets everyone through, and an empty ANY lets nobody through. The screen says so beside the group.
 - Capitals and extra spaces don't matter in a test, but accents do. Two numbers are compared by value, so 010 is 10.0.
 - Only plain numbers (-1200.50) and dates (2026-12-31) have an order. A test can't be made with any other value for "is less than" and the like, and a cell such as £90 or 01/02/2026 leaves such a test unknown.
+- Where the value is a plain number or a date, "is" and "is not" need an order too: they're unknown for just the cells for which "is at least" is, with the same reason and closing sentence. With any other value they compare text. That holds for conditions that were saved earlier too.
 - A new test starts below the highlighted test, or at the end of the highlighted group. A new group is ANY inside an ALL, and otherwise ALL.
 - A group is needless if it's an ALL or ANY with one member, an ALL in an ALL, an ANY in an ANY or a NONE, or a NONE that holds only a NONE. An empty group goes only where it changes nothing. There's always an outermost group.
 - Of two tests on the same column, directly in the same group, one is stricter if every cell that passes it also passes the other. That goes by any cell there could be: there's always a number between two others, but no date between one day and the next, or outside the years 0000 to 9999. In an ALL the looser test is needless, and in an ANY or a NONE the stricter. If just the same cells pass both, the second is.
 - A "contains" or "starts with" test is compared only with repeats of itself, ignoring capitals and extra spaces. So `contains 85` doesn't repeat `contains 85.0`. A test that only several others together make needless stays.
-- A needless test stays if, for some cell, the two tests together have another result than the one that would be left. That happens where the stricter is unknown and the looser is no: `is filled in` beside any comparison, or `is not n/a` beside `is at least 65`.
+- A needless test stays if, for some cell, the two tests together have another result than the one that would be left, undecided included. That happens where the stricter is unknown and the looser is no: `is filled in` beside any comparison, or `is not n/a` beside `is at least 65` or `is 90`.
 - One t removes needless tests and groups until none is left. Its message says how many tests went, if any did.
 - In the sentence, a column's name is in quotes if it has a word such as "and", "none" or "is", or a comma, colon, semicolon, round bracket or quote.
-- A closing sentence follows after one space, on the screen, in the file and in the "Not saved" line. It depends on the condition alone. If any test needs an order, as "is less than" and "is before" do, it's `A blank, or a cell that can't be put in order, counts as unknown, and undecided records are not selected.` Otherwise, if there's any test besides "is blank" and "is filled in", it's `A blank counts as unknown, and undecided records are not selected.` Otherwise there's none.
+- A closing sentence follows after one space, on the screen, in the file and in the "Not saved" line. It depends on the condition alone. If any test needs an order, as "is less than", "is before" and `is 65` do, it's `A blank, or a cell that can't be put in order, counts as unknown, and undecided records are not selected.` Otherwise, if there's any test besides "is blank" and "is filled in", it's `A blank counts as unknown, and undecided records are not selected.` Otherwise there's none.
 - Where there's a closing sentence, and also an "is blank" or "is filled in" test, one space and `"Is blank" and "is filled in" are never unknown.` follow it.
 - If the table's first line is exactly `sep=` and one character, that's the separator, and no other is tried. Any but a comma, a semicolon, a tab or a bar is refused. The line is neither headings nor a record, but it counts in the line numbers of errors.
 - Without that line, the table may be separated by commas, semicolons, tabs or bars: whichever splits the headings, and every row into as many cells. If none splits the headings, there's one column, and a comma in it has to be quoted.

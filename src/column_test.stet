@@ -19,6 +19,11 @@ pub table Comparison | words: Str     | needs_order: Bool {
   at_least           | "is at least"  | true
 }
 
+// Returns true if the comparison is unknown for a cell that can't be put in order with the value.
+pub fn Comparison.goes_by_order(self, value: Value) -> Bool {
+  @needs_order or (self is :equals | :differs and (value.is_number() or value.is_date()))
+}
+
 pub type Question = compare(Comparison, Value) | is_blank | is_filled_in
 
 pub data Test { column: Size, question: Question }
@@ -97,6 +102,8 @@ pub proof fn equality_goes_by_order(column: Size, value: Value, record: Record) 
 
 fn compare(cell: Value, comparison: Comparison, value: Value) -> Truth {
   match comparison {
+    :equals if comparison.goes_by_order(value) => in_order(cell, value, order => order == :equal)
+    :differs if comparison.goes_by_order(value) => in_order(cell, value, order => order != :equal)
     :equals => Truth.of(cell.is_same_as(value))
     :differs => Truth.of(not cell.is_same_as(value))
     :contains => Truth.of(cell.contains(value))
@@ -108,7 +115,7 @@ fn compare(cell: Value, comparison: Comparison, value: Value) -> Truth {
   }
 }
 
-// A cell such as "n/a" is neither above nor below a number.
+// A cell such as "n/a" is neither above nor below a number, and 1,200 may or may not be 1200.
 fn in_order(cell: Value, value: Value, accepts: fn(Order) -> Bool) -> Truth {
   if cell.compare(value) is some(order) { Truth.of(accepts(order)) } else { :unknown }
 }
@@ -147,8 +154,8 @@ fn is_repeat(a: Question, b: Question) -> Bool {
 
 // Returns the answer for any filled cell that stands like this beside the question's value.
 fn answer_for(question: Question, standing: Standing) -> Truth {
-  :compare(comparison, _) = question else return Truth.of(question is :is_filled_in)
-  if comparison.needs_order and standing is :same_text | :unrelated { return :unknown }
+  :compare(comparison, value) = question else return Truth.of(question is :is_filled_in)
+  if comparison.goes_by_order(value) and standing is :same_text | :unrelated { return :unknown }
   Truth.of(match comparison {
     :equals => standing is :level | :same_text
     :differs => standing is :below | :above | :unrelated

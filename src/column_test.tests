@@ -28,9 +28,14 @@ test "a blank is unknown to every comparison" {
   expect answer(" ", each(Comparison.all), "5") == :unknown
 }
 
-test "a cell that isn't a number has no order, but does differ from one" {
-  expect answer("n/a", each(:less_than, :at_most, :more_than, :at_least), "5") == :unknown
-  expect answer("n/a", :differs, "5") == :yes
+test "a cell that isn't a number has no order, and may or may not be a given number" {
+  comparison = each(Comparison.all.filter(one => one is not :contains | :starts_with))
+  expect answer(each("n/a", "12a", "2026-01-01"), comparison, "12") == :unknown
+  expect answer(each("never", "2026"), comparison, "2026-01-01") == :unknown
+}
+
+test "any cell can be compared with text" {
+  expect answer("12", :equals, "12a") == :no and answer("12", :differs, "12a") == :yes
 }
 
 test "a value that can't be compared is refused" {

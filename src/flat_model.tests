@@ -12,6 +12,7 @@ pub table Check | words: Str           | answers: Str | reason: Str {
   retired       | "age is at least 65" | "nyuny"      | "no age"
   has_no_age    | "age is blank"       | "nnynn"      | ""
   unordered     | "name is at least 5" | "uuuuu"      | "can't compare name"
+  uncompared    | "name is not 5"      | "uuuuu"      | "can't compare name"
 }
 
 pub type Token = open(Kind) | close | test(Check)
@@ -88,6 +89,7 @@ pub fn Check.condition(self) -> Condition {
     :retired => comparing(2, :at_least, "65")
     :has_no_age => :test(Test { column: 2, question: :is_blank })
     :unordered => comparing(0, :at_least, "5")
+    :uncompared => comparing(0, :differs, "5")
   }
 }
 

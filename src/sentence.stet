@@ -62,7 +62,7 @@ fn unknowns(condition: Condition) -> Unknowns {
 
   match condition {
     :test(test) => match test.question {
-      :compare(comparison, _) if comparison.needs_order => :blanks_and_unordered
+      :compare(comparison, value) if comparison.goes_by_order(value) => :blanks_and_unordered
       :compare(_, _) => :blanks
       :is_blank | :is_filled_in => :no_cells
     }

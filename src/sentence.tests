@@ -35,8 +35,11 @@ fn tests_of(rich: Rich) -> List<Rich> {
 
 test "the closing sentence follows from the tests, however they're grouped" (rich: Rich) {
   tests = tests_of(rich)
-  has_order =
-    tests.any(test => test is :compare(_, :less_than | :at_most | :more_than | :at_least, _))
+  has_order = tests.any(test => {
+    test is :compare(_, :less_than | :at_most | :more_than | :at_least, _)
+      or test is :compare(_, :equals | :differs, :number | :date)
+  })
+
   has_other = tests.any(test => test is not :is_blank(_) | :is_filled_in(_))
   (selection, ending) = split_closing(describe(rich.condition("Leeds"), ["a", "b"]))
   closing = if has_order { about_order } else if has_other { about_blanks } else { "" }
@@ -77,7 +80,7 @@ test "names and values can't pass for parts of the sentence" {
     "a", "None of these",
   ])
     == `Select the records where a is 1 and "None of these" is blank.`
-      + about_blanks
+      + about_order
       + about_blank_tests
 }
 

@@ -1458,6 +1458,7 @@ fn Pair.choose(edit self, check: Check) {
     :retired => (2, 7, "\x1565\r")
     :has_no_age => (2, 8, "")
     :unordered => (0, 7, "\x155\r")
+    :uncompared => (0, 1, "\x155\r")
   }
 
   _ = @desk.press("\x1b[H{down.repeat(column)}\r\x1b[H{down.repeat(choice)}\r{value}")

@@ -39,7 +39,7 @@ fn main() {
   while tasks.limit_waits(10s, () => terminal.next()) is not none {}
   if not exec.wait_for_end(child) is :exited(0) { panic("it didn't end cleanly") }
   saved = io.read_text("mailing.json")
-  if not saved.contains("Select the records where age is 70. A blank counts as unknown") {
+  if not saved.contains("Select the records where age is 70. A blank, or a cell that can't be") {
     panic("it saved {saved}")
   }
 }
