@@ -1,4 +1,5 @@
 // A Session runs the view with no terminal.
+import csv
 import file_details
 import io
 import system { FakeDisk }
@@ -868,6 +869,20 @@ test "a list of blank records opens as a table, and w says how to name one" {
   expect unnamed.press(keys).contains("--selected FILE, --undecided FILE") and Fs.files == before
   _ = desk.press(keys)
   expect Sheet.read(io.read("out/selected.csv")).records == [[none], [none]]
+}
+
+test "a spreadsheet's empty rows aren't people" {
+  table = customers.replace("Bilal", ",,,,,,\nBilal") + ",,,,,,\n\"\", ,,,,,\n"
+  var desk = Desk.with_lists(all_of([]), table)
+  screen = desk.press("")
+  expect screen.starts_with("16 selected of 16 records") and screen.contains("✓  2 Bilal Shah")
+  expect desk.press("n{down.repeat(6)}\r{down.repeat(8)}\r w").contains("Wrote 5 selected")
+  with_no_email = customers.lines().filter(line => line.ends_with(","))
+  expect list_text(:selected) == "{customer_headings}\n{with_no_email.join("\n")}\n"
+  expect panel(desk.press("u{new_in_leeds}"), "Undecided") == [" 7 Grace Lin: no city"]
+
+  expect Sheet.read("{table},,\n") fails :malformed(csv.ParseError { line: 21, .. })
+  expect Sheet.read("name\nAnn\n\nBob\n").records.size == 3
 }
 
 test "w writes nothing during a preview, or as an answer to a question" {
