@@ -12,6 +12,37 @@ test "each list has its own records, and the undecided have their reasons" {
     == "a,b,why undecided\n,1,no a\n,,\"no b, no a\"\n"
 }
 
+type Blank = empty | quoted | spaces | no_break_space | line_break
+type Row = person(cells: [Bool; 3], sure: u8) | blanks([Blank; 3])
+
+fn Row.cells(self, width: Size) -> List<Text> {
+  List.filled_by(width, at => match self {
+    :person(cells, sure) => if at == sure % width { "0" } else if cells[at] { "1" } else { "" }
+    :blanks(cells) => ["", `""`, "  ", "\u{a0}", "\"\r\n\""][Int(cells[at])]
+  })
+}
+
+test "rows of blanks, wherever they are, change no record and no list" (
+  rows: List<Row>,
+  shape: Shape,
+  has_sep_line: Bool,
+) {
+  (separator, width) = (each(",", ";", "\t", "|"), each(2..=3))
+  start =
+    (if has_sep_line { "sep={separator}\n" } else { "" }) + ["a", "b", "c"][..width].join(separator)
+  people = rows.filter(row => row is :person(_, _))
+  [padded, plain] = [rows, people].map(kept => {
+    ([start] + kept.map(row => row.cells(width).join(separator))).join("\n")
+  }) else panic("there are two")
+
+  expect Sheet.read(padded).records.size == people.size
+  expect Sheet.read(padded).records == Sheet.read(plain).records
+  condition = if width == 3 { shape.condition() } else { all_of([b]) }
+  for kind in ListKind.all {
+    expect listed(kind, padded, condition) == listed(kind, plain, condition)
+  }
+}
+
 test "a list with no records still has the headings" {
   expect listed(:selected, "a\n0\n", a) == "a\n"
   expect listed(:undecided, "a\n0\n", a) == "a,why undecided\n"
