@@ -16,6 +16,7 @@ None.
 10. The screen never calls the lists up to date when my condition would now write different ones.
 11. One u brings back everything that t removed.
 12. Straight after t, another t finds nothing to tidy.
+13. A skipped row is in no count and no list, and every other record is as it would be without it.
 
 ## Other rules
 - Only a record whose result is yes is selected. So one that goes from selected to undecided is lost, and appears in both lists, with a ? among the lost. One that goes from undecided to left out is neither gained nor lost.
@@ -37,7 +38,7 @@ None.
 - Where there's a closing sentence, and also an "is blank" or "is filled in" test, one space and `"Is blank" and "is filled in" are never unknown.` follow it.
 - If the table's first line is exactly `sep=` and one character, that's the separator, and no other is tried. Any but a comma, a semicolon, a tab or a bar is refused. The line is neither headings nor a record, but it counts in the line numbers of errors.
 - Without that line, the table may be separated by commas, semicolons, tabs or bars: whichever splits the headings, and every row into as many cells. If none splits the headings, there's one column, and a comma in it has to be quoted.
-- Empty lines are skipped, except that in a table with one column, each is a blank record if another record follows it. A column with no heading is called "column N". A row of the wrong length or a repeated heading is refused.
+- Empty lines are skipped, except that in a table with one column, each is a blank record if another record follows it. With two or more columns, a row below the headings whose cells are all blank is skipped too, but counts in the line numbers of errors. A column with no heading is called "column N". A row of the wrong length, even of blanks, or a repeated heading is refused.
 - A saved condition names its columns, so it opens with any table that has them, and is refused by one that doesn't. The saved sentence is never read back, so a file with other wording counts as saved, and s writes today's.
 - If the condition's file has changed since it was opened or saved, s only warns, however often it's pressed, and a warning that names the file stays on the screen. Then o overwrites it, unless it has changed again.
 - A save is refused if the condition's name has become a link to the table, or if the file there isn't a saved condition, even an empty or a damaged one. It works again once that file is moved away.

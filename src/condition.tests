@@ -40,6 +40,6 @@ test "asking about one blank doesn't settle another" {
 }
 
 test "each reason is given once, in the order of the condition" {
-  sheet = Sheet.read("a,b,c\n,,\n")
+  sheet = Sheet.read("a,b,c,name\n,,,Ann\n")
   expect any_of([c, all_of([a, c]), none_of([a])]).undecided_columns(sheet.records[0]) == [2, 0]
 }

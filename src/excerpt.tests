@@ -92,11 +92,18 @@ test "any rows of any table read back as they were, and no record has a needless
   start = (if has_mark { "\u{feff}" } else { "" })
     + if has_sep_line { "sep={Char(separator)}{ending}" } else { "" }
   headings = first[..width].map(cell => spelled(cell))
-  rows = records.map(((_, cells)) => cells[..width].map(cell => spelled(cell)))
-  source = start + ([headings] + rows).map(row => all_quoted(row, separator) + ending).join("")
+  all_rows = records.map(((_, cells)) => cells[..width].map(cell => spelled(cell)))
+  source = start + ([headings] + all_rows).map(row => all_quoted(row, separator) + ending).join("")
   table = Sheet.read(source) catch :repeated_heading(_) { return }
 
-  chosen = List.filled_by(rows.size, row => Size(row)).filter(row => records[row].0)
+  // With more than one column, a row of blanks isn't a record.
+  kept = records.filter(((_, cells)) => {
+    width == 1
+      or cells[..width].any(cell => cell.any(piece => piece is not :space | :tab | :cr | :lf))
+  })
+
+  rows = kept.map(((_, cells)) => cells[..width].map(cell => spelled(cell)))
+  chosen = List.filled_by(rows.size, row => Size(row)).filter(row => kept[row].0)
   written = text(table, chosen)
   reopened = Sheet.read(written)
   expect reopened.headings == headings and reopened.layout == table.layout

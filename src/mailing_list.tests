@@ -6,10 +6,10 @@ fn listed(kind: ListKind, source: Str, condition: Condition) -> Text {
 }
 
 test "each list has its own records, and the undecided have their reasons" {
-  table = "a,b\n1,1\n,1\n0,\n,\n1,1\n"
-  expect listed(:selected, table, all_of([a, b])) == "a,b\n1,1\n1,1\n"
+  table = "a,b,c\n1,1,\n,1,\n0,,\n,,x\n1,1,\n"
+  expect listed(:selected, table, all_of([a, b])) == "a,b,c\n1,1,\n1,1,\n"
   expect listed(:undecided, table, all_of([b, a]))
-    == "a,b,why undecided\n,1,no a\n,,\"no b, no a\"\n"
+    == "a,b,c,why undecided\n,1,,no a\n,,x,\"no b, no a\"\n"
 }
 
 type Blank = empty | quoted | spaces | no_break_space | line_break

@@ -4,12 +4,13 @@ import ./condition { Condition, Kind }
 import ./sheet { Record, Sheet }
 import ./value { Value }
 
-// Every combination of yes, no and blank in three columns.
+// Every combination of yes, no and blank in three columns. A fourth keeps the last from being
+// skipped.
 pub fn every_record() -> Sheet {
-  var text = "a,b,c\n"
+  var text = "a,b,c,n\n"
   cells = ["1", "0", ""]
   for n in 0..27 {
-    text.add("{cells[n / 9]},{cells[n / 3 % 3]},{cells[n % 3]}\n")
+    text.add("{cells[n / 9]},{cells[n / 3 % 3]},{cells[n % 3]},{n}\n")
   }
 
   Sheet.read(text)

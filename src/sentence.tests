@@ -89,7 +89,7 @@ test "the opposite of a comparison is worded as one that gives the opposite answ
   five = Value.read("5") else panic("that isn't blank")
   opposite = Comparison.all.first_where(one => one.words == opposite_words(comparison, five))
     else panic("no such words")
-  for record in Sheet.read("n,m\n4,\n5,\n6,\nn/a,\n,\n").records {
+  for record in Sheet.read("n,m\n4,\n5,\n6,\nn/a,\n,x\n").records {
     expect comparing(0, opposite, "5").result_for(record)
       == none_of([comparing(0, comparison, "5")]).result_for(record)
   }

@@ -137,6 +137,9 @@ fn each_record(edit reader: csv.Reader, handle: fn([Text])) {
     }
 
     last_row = reader.row_number
+
+    // With more columns, a row of blanks is how a spreadsheet writes an empty line.
+    if width > 1 and reader.row.all(cell => value.is_blank(cell)) { continue }
     handle(reader.row)
   }
 }

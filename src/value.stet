@@ -12,11 +12,14 @@ pub type Value { pub readonly text: Text, key: Text, quantity: Quantity? }
 
 pub type Order = less | equal | greater
 
-// Returns none for a blank, which is nothing or only spaces. Each run of spaces or line breaks
-// becomes one space, so that any cell can be typed on one line.
+// A blank is nothing, or only spaces.
+pub fn is_blank(written: Str) -> Bool { unicode.trim(written).is_empty() }
+
+// Returns none for a blank. Each run of spaces or line breaks becomes one space, so that any cell
+// can be typed on one line.
 pub fn Value.read(written: Str) -> Value? {
+  if is_blank(written) { return none }
   text = unicode.words(written).join(" ")
-  if text.is_empty() { return none }
   Value { text, key: unicode.name_key(text), quantity: read_quantity(text) }
 }
 
