@@ -85,6 +85,13 @@ test "a file that isn't a condition is left alone, even if it's the table" {
   expect main() == 1 and Fs.files["people.csv"] == before
 }
 
+test "the start is refused if a pipe has the condition's name" {
+  run_as_written()
+  file_details.make_pipe("mailing.json", 0o600)
+  expect main() == 1
+  expect Log.lines.any(line => line.contains("can't use mailing.json: that name leads to a pipe"))
+}
+
 test "the table is left alone if the condition's name becomes a link to it" {
   run_as_written()
   before = Fs.files["people.csv"]

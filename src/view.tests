@@ -407,6 +407,18 @@ test "a condition isn't called saved once a link or a folder has taken its file'
   expect desk.press("q").contains("Save before you quit?")
 }
 
+test "a save is refused while a pipe has the condition's name, and works once that's gone" {
+  var desk = Desk.new(all_of([]))
+  _ = desk.press(new_in_leeds)
+  io.remove("mailing.json")
+  file_details.make_pipe("mailing.json", 0o600)
+  screen = unwrapped(desk.press(each("s", "qy")))
+  expect screen.contains("Not saved: that name leads to a pipe or a device")
+  expect io.stat("mailing.json")?.kind == :pipe and not desk.session.has_quit()
+  io.remove("mailing.json")
+  expect desk.press("s").contains("(saved)") and in_file() == all_of([in_leeds])
+}
+
 test "an undecided record says which columns leave it so" {
   var desk = Desk.new(any_of([mailing, all_of([in_york, retired]), comparing(0, :at_least, "5")]))
   desk.session.resize((160, 24))

@@ -10,6 +10,7 @@ import random
 import select
 import shutil
 import sqlite3
+import stat
 import struct
 import subprocess
 import termios
@@ -173,6 +174,29 @@ def check_table_identity():
         assert file.read() == "name\nAnn\nZed\n"
 
 
+def check_pipes():
+    """Only a real pipe makes its reader wait."""
+    with open("piped.csv", "w") as file:
+        file.write("name\nAnn\n")
+    program = Program("piped.csv", "piped.json", "--selected", "piped list.csv")
+    program.press("", "1 selected")
+    os.mkfifo("piped.json")
+    os.mkfifo("piped list.csv")
+    program.press("s", "(not", "saved)")
+    program.press("w", "lists out of date")
+    os.remove("piped list.csv")
+    program.press("w", "lists up to date")
+    assert stat.S_ISFIFO(os.stat("piped.json").st_mode)
+
+    command = [os.environ["PROGRAM"], "piped.csv", "piped.json"]
+    refused = subprocess.run(command, capture_output=True, timeout=30)
+    assert refused.returncode == 1 and b"pipe or a device" in refused.stderr
+
+    os.remove("piped.json")
+    program.quit("sq")
+    assert os.path.isfile("piped.json")
+
+
 def check_tidying(test_count):
     """Tidying compares every two tests of a group, so it's slowest when most of them stay."""
     with open("towns.csv", "w") as file:
@@ -195,6 +219,7 @@ def check_tidying(test_count):
 
 check_links()
 check_table_identity()
+check_pipes()
 check_tidying(test_count=1_000)
 check(record_count=100_000, extra_columns=6)
 check(record_count=200, extra_columns=1_000)
