@@ -22,6 +22,22 @@ claim never uses Snapshot.replace_if_unchanged except [ConditionFile.save, ListF
 claim never uses ConditionFile.save except [App.save]
 claim never uses ListFiles.write except [App.write_lists]
 
+// Reading a pipe or a device could wait forever, with the keys dead. Only the table may be one,
+// since it's read before the screen is taken over.
+claim never uses io.open except [open_table]
+
+claim before io.read(path, _) {
+  any io.stat(at) returned found { at == path and cannot_stall(found) }
+}
+
+claim before file_changes.snapshot(path, _) {
+  any io.stat(at) returned found { at == path and cannot_stall(found) }
+}
+
+spec fn cannot_stall(found: io.Stat?) -> Bool {
+  if found is some(stat) { stat.kind is :file | :folder } else { true }
+}
+
 // Builds a condition that selects records from TABLE, a CSV file with a row of headings.
 // It's saved in CONDITION, a JSON file, which is opened first if it exists.
 data Options {
