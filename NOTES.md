@@ -42,6 +42,7 @@ None.
 - A saved condition names its columns, so it opens with any table that has them, and is refused by one that doesn't. The saved sentence is never read back, so a file with other wording counts as saved, and s writes today's.
 - If the condition's file has changed since it was opened or saved, s only warns, however often it's pressed, and a warning that names the file stays on the screen. Then o overwrites it, unless it has changed again.
 - A save is refused if the condition's name has become a link to the table, or if the file there isn't a saved condition, even an empty or a damaged one. It works again once that file is moved away.
+- If the condition's name leads to a pipe or a device, the start is refused, and so is each save until that's moved away.
 - After a save that found something else in the file's place, or that couldn't read or write it, the condition counts as not saved until a save succeeds, even if it's the one that was opened.
 - A new condition file can be read only by its owner. One that's already there keeps its permissions.
 - The table cuts a cell short at 40 characters. Tests use the whole cell.

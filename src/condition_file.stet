@@ -8,6 +8,13 @@ import ./saved
 // How long a save waits for another copy of the program that's saving the same file.
 pub const time_to_wait = 2s
 
+const about_pipe = "that name leads to a pipe or a device, and not to a file"
+
+// Reading one of these could wait forever.
+pub fn is_pipe_or_device(found: io.Stat?) -> Bool {
+  found is some(stat) and stat.kind is not :file | :folder
+}
+
 pub type ConditionFile {
   pub readonly path: Path,
   // The table's file, which a link could make this path lead to at any time.
@@ -28,6 +35,7 @@ pub type SaveProblem =
   | too_deep
   | unreadable
   | is_table
+  | not_a_file
   | not_a_condition
   | changed_elsewhere
   | disk(io.Error)
@@ -37,6 +45,7 @@ pub fn SaveProblem.message(self, file_name: Str) -> Text {
     :too_deep => "its groups are nested too deeply. Press t to tidy it."
     :unreadable => "it wouldn't open again as the same condition."
     :is_table => "that name now leads to the table, which is never written over."
+    :not_a_file => "{about_pipe}. Move it away, and save again."
     :not_a_condition => "the file there isn't a saved condition. Move it away, and save again."
     :changed_elsewhere =>
       "something else has changed the file {file_name}. Press o to overwrite it."
@@ -64,6 +73,7 @@ pub fn ConditionFile.open(
     }
   }
 
+  if is_pipe_or_device(io.stat(path)) { fail saved.Invalid { reason: about_pipe } }
   bytes = io.read(path) catch io.Error { reason: :missing, .. } {
     return ConditionFile {
       path,
@@ -149,6 +159,9 @@ pub fn ConditionFile.save(
   @is_in_doubt = true  // Whatever fails from here on, the file may no longer hold the condition.
   is_table = io.is_same_file(@path, @table) catch error { fail SaveProblem.disk(error) }
   if is_table { fail SaveProblem.is_table }
+
+  found = io.stat(@path) catch error { fail SaveProblem.disk(error) }
+  if is_pipe_or_device(found) { fail SaveProblem.not_a_file }
 
   seen = file_changes.snapshot(@path) catch error { fail SaveProblem.disk(error) }
   reported = replace(edit @conflict, Frozen.of(none))

@@ -4,7 +4,7 @@ import file_details
 import io
 import tasks
 import ./condition { Condition }
-import ./condition_file { ConditionFile, time_to_wait }
+import ./condition_file { ConditionFile, is_pipe_or_device, time_to_wait }
 import ./mailing_list { ListKind, MailingList }
 import ./saved { is_condition }
 import ./sheet { Sheet }
@@ -228,15 +228,12 @@ pub fn ListFiles.report_refusal(self, refusal: Refusal) -> Text {
 
 // Returns what the file holds. It fails if that's the table, renamed, or any saved condition.
 fn ListFile.look(self, table_stat: io.Stat?, saved: ConditionFile) -> Snapshot {
-  if io.stat(@path) is some(stat) {
-    if table_stat is some(table) and stat.is_same_file(table) {
-      fail Refusal.leads_to(@name, :table)
-    }
-
-    // Reading a pipe could wait forever.
-    if stat.kind is not :file | :folder { fail io.error(@path, :not_file) }
+  found = io.stat(@path)
+  if (found, table_stat) is (some(stat), some(table)) and stat.is_same_file(table) {
+    fail Refusal.leads_to(@name, :table)
   }
 
+  if is_pipe_or_device(found) { fail io.error(@path, :not_file) }
   seen = file_changes.snapshot(@path)
   if saved.exists() and seen.bytes == saved.contents.value and not io.exists(saved.path) {
     fail Refusal.leads_to(@name, :condition)
