@@ -100,6 +100,13 @@ pub type Outcome = wrote(count: Size) | failed(io.Error)
 // A list that's ready to be written, and what its file holds now.
 data Draft { next: Written, seen: Snapshot }
 
+spec fn ListFile.may_replace(self, seen: Snapshot, bytes: [u8], overwrites: Bool) -> Bool {
+  seen.bytes is none
+    or seen.bytes == bytes
+    or (@written.value is some(last) and seen.bytes == last.bytes)
+    or (overwrites and seen.bytes == @conflict.value)
+}
+
 // A file keeps its device and its inode when it's changed or renamed.
 spec fn is_table(found: io.Stat?, opened: io.Stat?) -> Bool {
   (some(file), some(table)) = (found, opened) else return false
@@ -142,11 +149,7 @@ pub fn ListFiles.write(
   // conflict that the caller chose to overwrite.
   claim before Snapshot.replace_if_unchanged(seen, path, bytes) {
     any file in old @files {
-      path == file.path
-        and (seen.bytes is none
-          or seen.bytes == bytes
-          or (file.written.value is some(last) and seen.bytes == last.bytes)
-          or (overwrites and seen.bytes == file.conflict.value))
+      path == file.path and file.may_replace(seen, bytes, overwrites)
     }
   }
 
@@ -166,6 +169,10 @@ pub fn ListFiles.write(
     invariant drafts.size == at
     invariant every i in 0..at {
       drafts[i].next.list == MailingList.of(before[i].kind, table, condition)
+    }
+
+    invariant is_blocked or every i in 0..at {
+      before[i].may_replace(drafts[i].seen, drafts[i].next.bytes, overwrites)
     }
 
     check_name(before, at, saved)
