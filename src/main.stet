@@ -30,7 +30,8 @@ claim before io.read(path, _) {
   any io.stat(at) returned found { at == path and cannot_stall(found) }
 }
 
-claim before file_changes.snapshot(path, _) {
+// This check has to be made afresh for each key.
+claim before file_changes.snapshot(path, _) inside view.show {
   any io.stat(at) returned found { at == path and cannot_stall(found) }
 }
 
