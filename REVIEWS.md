@@ -1,5 +1,7 @@
 # Reviews
 
+These say what was found at the time. Both bugs below have since been fixed, and so have these points for the owner: an o that's typed ahead or has no room for its warning, "is" and "is not" with a number or a date, empty rows, and a pipe in the condition's place. The question about t is settled in NOTES.md.
+
 ## 2027-01-07, of 61b545d
 
 The bug in the review below is still there.
