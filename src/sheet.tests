@@ -108,13 +108,25 @@ test "whatever a spreadsheet exports opens, and as it was unless its headings sp
   headings = List.filled_by(width, at => "h{at}{if is_plain { "" } else { as_text(marks[at]) }}")
   rows = records.map(record => record[..width].map(cell => as_text(cell)))
   sheet = Sheet.read(exported([headings] + rows, separator))
-  expect sheet.records.size == rows.size
+
+  // Where another separator is guessed, a row with nothing but that and tabs is a row of blanks.
+  expect sheet.records.size == rows.count(row => {
+    exported([row], separator).bytes
+      .any(byte => byte != sheet.layout.separator and byte is not '\t' | '\n')
+  })
+
   if not is_plain { return }
 
-  expect sheet.columns == headings
+  expect sheet.columns == headings and sheet.records.size == rows.size
   for at, row in rows {
     expect List.filled_by(width, column => sheet.text_at(at, column)) == row
   }
+}
+
+test "whether a row is blank goes by the separator that's guessed or named" {
+  table = "h0|\th1,,\th2,\n,\t,\t,\n"
+  expect Sheet.read(table).layout.separator == ',' and Sheet.read(table).records.is_empty()
+  expect Sheet.read("sep=\t\n{table}").records.size == 1
 }
 
 test "with one column, an empty line between records is a blank" {
