@@ -1,92 +1,30 @@
-// A Session runs the view with no terminal.
 import csv
 import file_details
 import io
 import system { FakeDisk }
 import ./column_test { Comparison, Test }
 import ./condition { Condition, Kind }
-import ./condition_file { ConditionFile }
 import ./flat_model as flat { Check, Token }
-import ./list_files { ListFile, ListFiles }
 import ./mailing_list { ListKind }
 import ./outline
 import ./samples { Shape, about_blanks, about_order, all_of, any_of, comparing, none_of }
 import ./saved
+import ./screen_tests/helpers/desk { Desk, in_file, list_text }
+import ./screen_tests/helpers/examples {
+  customers, in_leeds, in_york, mailing, payments, people, retired,
+}
+import ./screen_tests/helpers/screen {
+  names_in, out_of_date, panel, sentence_on, unwrapped, up_to_date,
+}
 import ./sheet { Sheet }
 import ./tidy
 
 with Fs, Disk, FileInfo, FileControl = FakeDisk.new()
 
-const people = """
-  name,city,age
-  Ann,Leeds,34
-  Bob,York,67
-  Cara,Leeds,
-  Dev,,45
-  Eve,Leeds,70
-  """
-
 const up = "\x1b[A"
 const down = "\x1b[B"
 const right = "\x1b[C"
 const escape = "\x1b"
-
-const in_leeds = comparing(1, :equals, "Leeds")
-const in_york = comparing(1, :equals, "York")
-const retired = comparing(2, :at_least, "65")
-
-// This selects Bob and Eve.
-const mailing = all_of([any_of([in_leeds, in_york]), retired])
-
-type Desk { app: App, session: ui.Session }
-
-// Starts with this condition in the file.
-fn Desk.new(condition: Condition, table: Str = people) -> Desk {
-  Fs.files["mailing.json"] = saved.encode(condition, Sheet.read(table).columns).into_bytes()
-  Desk.open(table)
-}
-
-// Starts with whatever is in the file.
-fn Desk.open(table: Str) -> Desk {
-  sheet = Sheet.read(table)
-  file = ConditionFile.open("mailing.json", "mailing.json", "people.csv", sheet.columns)
-  Desk { app: App.new(sheet, "people.csv", file), session: ui.Session.new((80, 24)) }
-}
-
-fn Desk.draw(edit self) -> tui.Frame {
-  edit app = @app
-  @session.render((edit provider) => with ui.View = edit provider { show(edit app) })
-}
-
-// Types the keys, and returns the text on the screen.
-fn Desk.press(edit self, keys: Str) -> Text {
-  @session.send_keys(keys)
-  @draw().text()
-}
-
-// Lets time pass, with each timer firing when it's due, and returns the text on the screen.
-fn Desk.wait(edit self, time: Duration = 1010ms) -> Text {
-  var left = time
-  while left > 0s {
-    _ = @draw()
-    step = min(@session.next_timeout() else left, left)
-    @session.advance(step)
-    left -= step
-  }
-
-  @draw().text()
-}
-
-// Returns the names that are listed in the lower panel that has this title.
-fn names_in(screen: Str, title: Str) -> List<Str> {
-  lines = screen.lines()
-  top = lines.find_where(line => line.contains("{title}:"))
-    else panic("there's no {title} in {screen}")
-  panel =
-    lines[top].cut_text("{title}:").0.count("┐") + lines[top].cut_text("{title}:").0.count("╮")
-  text = lines[top + 1..].filter_map(line => line.split_text("││").get(panel)).join(" ")
-  ["Ann", "Bob", "Cara", "Dev", "Eve"].filter(name => text.contains(name))
-}
 
 test "the screen shows the condition, the sentence and each record's result" {
   var desk = Desk.new(mailing)
@@ -326,10 +264,6 @@ test "a held part can go anywhere and back without changing anything else" (move
   }
 }
 
-fn in_file() -> Condition {
-  saved.decode(Fs.files["mailing.json"], ["name", "city", "age"])
-}
-
 test "s saves, and the header says whether that's needed" {
   var desk = Desk.new(all_of([]))
   expect desk.press("{new_retired}s").contains("mailing.json (saved)") and in_file() == all_of([])
@@ -394,7 +328,6 @@ test "a condition isn't called saved once the file is known to hold something el
 
 test "a condition isn't called saved once a link or a folder has taken its file's place" {
   var desk = Desk.new(mailing)
-  io.save("people.csv", people)
   io.remove("mailing.json")
   if each(true, false) {
     file_details.make_symlink("people.csv", "mailing.json")
@@ -447,12 +380,10 @@ test "every key is listed at 80 columns, and the panels keep their size" {
 }
 
 test "a tiny terminal and a table with no records can be used" {
-  sheet = Sheet.read("name\n")
-  file = ConditionFile.open("new.json", "new.json", "people.csv", sheet.columns)
-  session = ui.Session.new((each(1, 20, 80), each(1, 6, 24)))
-  var desk = Desk { app: App.new(sheet, "empty.csv", file), session }
+  var desk = Desk.new(table: "name\n")
+  desk.session.resize((each(1, 20, 80), each(1, 6, 24)))
   _ = desk.press("n\r\rAnn\r\t\t\r\t\t{down}{right}s")
-  expect saved.decode(Fs.files["new.json"], ["name"]) == all_of([comparing(0, :equals, "Ann")])
+  expect in_file() == all_of([comparing(0, :equals, "Ann")])
 }
 
 test "the records below a sep= line are numbered from 1" {
@@ -462,52 +393,26 @@ test "the records below a sep= line are numbered from 1" {
 }
 
 test "a column is wide enough for a value far down the table" {
-  sheet = Sheet.read("n\n{"1\n".repeat(200)}1234567\n")
-  file = ConditionFile.open("new.json", "new.json", "people.csv", sheet.columns)
-  var desk = Desk { app: App.new(sheet, "long.csv", file), session: ui.Session.new((80, 24)) }
+  var desk = Desk.new(table: "n\n{"1\n".repeat(200)}1234567\n")
   expect desk.press("\t\t\x1b[F").contains("✓ 201 1234567")
 }
 
 test "the dialog shows all of a long heading, and the comparison after it" {
   question = "Which of our newsletters would you like to receive by post?"
-  sheet = Sheet.read("{question} (first),{question} (second)\n")
-  file = ConditionFile.open("new.json", "new.json", "people.csv", sheet.columns)
-  var desk = Desk { app: App.new(sheet, "survey.csv", file), session: ui.Session.new((80, 24)) }
+  var desk = Desk.new(table: "{question} (first),{question} (second)\n")
   screen = desk.press("n")
   expect screen.contains("(first)") and screen.contains("(second)")
   expect desk.press("{down}\r").contains("(second) …")
   expect desk.press("{down}\r").contains("(second) is not …")
 }
 
-// Returns the lines inside the panel whose title starts with this.
-fn panel(screen: Str, title: Str) -> List<Text> {
-  lines = screen.lines()
-  top = lines.find_where(line => line.contains("╭ {title}")) else panic("no {title} in {screen}")
-  (before, after) = lines[top].cut_text("╭ {title}")
-  left = before.char_count()
-  width = 1 + title.char_count() + (after else "").cut_text("╮").0.char_count()
-  var inside = List<Text>()
-  for line in lines[top + 1..] {
-    chars = line.char_list()
-    if chars[left] == '╰' { break }
-    text = chars[left + 1..left + 1 + width].map(one => "{one}").join("")
-    if not text.is_blank() { inside.push(text.trim_end()) }
-  }
-
-  inside
-}
-
-const customers: Str = embed "../sample/customers.csv"
-
-fn words_on(screen: Str) -> Text { panel(screen, "In words").join(" ") }
-
 test "the sentence says that a blank is unknown, and an earlier file's is replaced at a save" {
   Fs.files["mailing.json"] = copy `{"sentence":"Select the records where city is not \"Leeds\".","condition":{"all_of":[{"compare":{"column":"city","comparison":"differs","value":"Leeds"}}]}}`.bytes
-  var desk = Desk.open(customers)
+  var desk = Desk.new(table: customers)
   screen = desk.press("")
   expect screen.starts_with("9 selected") and screen.contains("(saved)")
   expect panel(screen, "Undecided") == [" 7 Grace Lin: no city"]
-  expect words_on(screen) == `Select the records where city is not "Leeds".` + about_blanks
+  expect sentence_on(screen) == `Select the records where city is not "Leeds".` + about_blanks
 
   expect desk.press("s").contains("Saved the condition")
   expect Fs.files["mailing.json"].contains(`is not \"Leeds\".` + "{about_blanks}\"")
@@ -517,17 +422,17 @@ test "the sentence speaks once of cells with no order, if any test needs one" {
   var desk = Desk.new(all_of([retired]), customers)
   screen = desk.press("")
   expect screen.starts_with("5 selected") and screen.contains("Undecided: 2 ")
-  expect words_on(screen) == "Select the records where age is at least 65.{about_order}"
-  expect words_on(desk.press("n{down}\r\rLeeds\r "))
+  expect sentence_on(screen) == "Select the records where age is at least 65.{about_order}"
+  expect sentence_on(desk.press("n{down}\r\rLeeds\r "))
     == "Select the records where age is at least 65 and city is \"Leeds\".{about_order}"
 }
 
 test "the sentence says nothing of unknowns if there can be none" {
   var desk = Desk.new(all_of([]), customers)
-  expect words_on(desk.press("")) == "Select every record."
+  expect sentence_on(desk.press("")) == "Select every record."
   screen = desk.press("n{down.repeat(6)}\r{down.repeat(8)}\r ")
   expect screen.starts_with("5 selected")
-  expect words_on(screen) == "Select the records where email is blank."
+  expect sentence_on(screen) == "Select the records where email is blank."
 }
 
 test "the sentence says that a test for blanks is never unknown, beside one that can be" {
@@ -535,7 +440,7 @@ test "the sentence says that a test for blanks is never unknown, beside one that
   screen = desk.press("n{down.repeat(6)}\r{down.repeat(8)}\r n{down}\r\rYork\r ")
   expect screen.starts_with("2 selected")
   expect screen.contains("✓  2 Bilal Shah") and screen.contains("✓  5 Edith Moss")
-  expect words_on(screen)
+  expect sentence_on(screen)
     == `Select the records where email is blank and city is "York". A blank counts as unknown, and undecided records are not selected. "Is blank" and "is filled in" are never unknown.`
 }
 
@@ -544,10 +449,6 @@ const from_60 = comparing(2, :at_least, "60")
 const is_member = comparing(3, :equals, "yes")
 const nothing_to_tidy = "There's nothing to tidy."
 
-fn Desk.selected(self) -> List<Text> {
-  @app.bench.preview.selected.map(row => @app.bench.sheet.text_at(row, 0))
-}
-
 test "t removes a needless test, which u brings back and r removes again" {
   before = all_of([from_50, in_leeds, retired])
   var desk = Desk.new(before, customers)
@@ -555,7 +456,7 @@ test "t removes a needless test, which u brings back and r removes again" {
   expect desk.app.bench.condition == all_of([in_leeds, retired])
     and desk.selected() == ["Ines Costa"]
   expect screen.contains("Tidied, and removed 1 test. Every record has the same result as before.")
-  expect words_on(screen)
+  expect sentence_on(screen)
     .starts_with(`Select the records where city is "Leeds" and age is at least 65.`)
   expect desk.press("u").contains("Undone") and desk.app.bench.condition == before
   expect desk.press("r").contains("Redone")
@@ -601,19 +502,6 @@ test "t doesn't speak of tests if only groups went" {
   expect desk.press("t").contains("Tidied. Every record has the same result as before.")
 }
 
-const payments = """
-  name,spent,day
-  Ann,"1,200",2026-01-05 00:00:00
-  Bob,£1200,05/01/2026
-  Cy,1200.0,2026-01-05
-  Di,90,2026-02-01
-  Ed,n/a,never
-  """
-
-fn Desk.undecided(self) -> List<Text> {
-  @app.bench.preview.undecided.map(row => @app.bench.sheet.text_at(row, 0))
-}
-
 test "is and is not leave a cell undecided if it can't be compared with the number or date" {
   (column, name, value) = each((1, "spent", "1200"), (2, "day", "2026-01-05"))
   (comparison, chosen): (Comparison, Text) = each((:equals, "Cy"), (:differs, "Di"))
@@ -623,7 +511,7 @@ test "is and is not leave a cell undecided if it can't be compared with the numb
   expect desk.selected() == [chosen]
   expect panel(screen, "Undecided")
     == ["1 Ann", "2 Bob", "5 Ed"].map(who => "{who}: can't compare {name}")
-  expect words_on(screen).ends_with("{value}.{about_order}")
+  expect sentence_on(screen).ends_with("{value}.{about_order}")
 }
 
 test "with any other value, is and is not compare text" {
@@ -631,7 +519,7 @@ test "with any other value, is and is not compare text" {
   expect desk.selected() == ["Ann"] and desk.undecided().is_empty()
   desk = Desk.new(all_of([comparing(1, :differs, "n/a")]), payments)
   expect desk.selected() == ["Ann", "Bob", "Cy", "Di"] and desk.undecided().is_empty()
-  expect words_on(desk.press("")).ends_with(about_blanks)
+  expect sentence_on(desk.press("")).ends_with(about_blanks)
 }
 
 test "t keeps a test beside is 90 only if it decides a cell that isn't a number" {
@@ -803,35 +691,6 @@ test "a long test stays in view, whatever is pressed or clicked" (picks: List<u8
   }
 }
 
-fn list_path(kind: ListKind) -> Path {
-  if kind == :selected { "out/selected.csv" } else { "chase/undecided.csv" }
-}
-
-// Starts with this table and condition on the disk, and a file named for each of these lists.
-fn Desk.with_lists(
-  condition: Condition,
-  table: Str = people,
-  kinds: [ListKind] = ListKind.all,
-) -> Desk {
-  io.save("people.csv", table)
-  io.make_folders("out")
-  io.make_folders("chase")
-  desk = Desk.new(condition, table)
-  files = kinds.map(kind => ListFile.new(kind, list_path(kind), "{kind.name}.csv"))
-  lists = ListFiles.open(files, io.open("people.csv"), desk.app.file)
-  Desk {
-    app: App.new(Sheet.read(table), "people.csv", desk.app.file, lists),
-    session: ui.Session.new((80, 24)),
-  }
-}
-
-fn list_text(kind: ListKind) -> Text? {
-  Fs.files.get(list_path(kind).display()).map(bytes => bytes.utf8_lossy())
-}
-
-// Returns the screen's words on one line, since a message may wrap.
-fn unwrapped(screen: Str) -> Text { screen.words().list().join(" ") }
-
 const customer_headings = "name,city,age,member,spent,last order,email"
 const ines = "Ines Costa,Leeds,70,no,205,2026-06-17,ines@example.org\n"
 const lena = "Lena Müller,Leeds,52,yes,770,2025-05-23,lena@example.org\n"
@@ -842,7 +701,7 @@ const grace = "Grace Lin,,58,yes,640,2026-10-21,grace@example.org,no city\n"
 const leeds_from_50 = "n{down}\r\rLeeds\r {new_retired.replace("65", "50")} "
 
 test "w writes both lists and counts them, but doesn't save and isn't a step to undo" {
-  var desk = Desk.with_lists(all_of([]), customers)
+  var desk = Desk.new(all_of([]), customers, lists: ListKind.all)
   screen = unwrapped(desk.press("{leeds_from_50}w"))
   expect screen.contains(
     "Wrote 2 selected records to selected.csv. Wrote 2 undecided records to undecided.csv."
@@ -856,7 +715,7 @@ test "w writes both lists and counts them, but doesn't save and isn't a step to 
 
 test "the lists are in the table's style, and as it was when it was opened" {
   start = "\u{feff}sep=;\r\nid;;note\r\n007; Ann  Lee ;\"tea;cake\"\r\n008;Bob;=1+1\r\n"
-  var desk = Desk.with_lists(all_of([]), "{start}009;Cy;\r\n")
+  var desk = Desk.new(all_of([]), "{start}009;Cy;\r\n", lists: ListKind.all)
   if each(true, false) { io.save("people.csv", people) } else { io.remove("people.csv") }
   _ = desk.press("n{down.repeat(2)}\r{down.repeat(9)}\r w")
   expect list_text(:selected) == start
@@ -866,7 +725,7 @@ test "the lists are in the table's style, and as it was when it was opened" {
 test "only the list that was named is written" {
   table = "name,age,spent,Why undecided\nAnn,70,90,\nBob,,£90,asked\nCy,40,,\n"
   condition = all_of([comparing(1, :at_least, "65"), comparing(2, :at_least, "50")])
-  var desk = Desk.with_lists(condition, table, [:undecided])
+  var desk = Desk.new(condition, table, lists: [:undecided])
   expect desk.press("w").contains("Wrote 1 undecided record to undecided.csv.")
   expect list_text(:selected) is none
   expect list_text(:undecided)
@@ -875,7 +734,7 @@ test "only the list that was named is written" {
 
 test "a list of blank records opens as a table, and w says how to name one" {
   table = "email\na@example.org\n\"\"\nb@example.org\n\"\"\n"
-  var desk = Desk.with_lists(all_of([]), table), unnamed = Desk.new(all_of([]), table)
+  var desk = Desk.new(all_of([]), table, lists: ListKind.all), unnamed = Desk.new(all_of([]), table)
   keys = "n\r{down.repeat(8)}\r w"
   before = copy Fs.files
   expect unnamed.press(keys).contains("--selected FILE, --undecided FILE") and Fs.files == before
@@ -885,7 +744,7 @@ test "a list of blank records opens as a table, and w says how to name one" {
 
 test "a spreadsheet's empty rows aren't people" {
   table = customers.replace("Bilal", ",,,,,,\nBilal") + ",,,,,,\n\"\", ,,,,,\n"
-  var desk = Desk.with_lists(all_of([]), table)
+  var desk = Desk.new(all_of([]), table, lists: ListKind.all)
   screen = desk.press("")
   expect screen.starts_with("16 selected of 16 records") and screen.contains("✓  2 Bilal Shah")
   expect desk.press("n{down.repeat(6)}\r{down.repeat(8)}\r w").contains("Wrote 5 selected")
@@ -898,13 +757,13 @@ test "a spreadsheet's empty rows aren't people" {
 }
 
 test "w writes nothing during a preview, or as an answer to a question" {
-  var desk = Desk.with_lists(mailing)
+  var desk = Desk.new(mailing, lists: ListKind.all)
   _ = desk.press("{down}{each(" ", "k", "x", "n", "gq")}w")
   expect list_text(:selected) is none and list_text(:undecided) is none
 }
 
 test "if a list can't be written, the message says which was and which wasn't" {
-  var desk = Desk.with_lists(mailing)
+  var desk = Desk.new(mailing, lists: ListKind.all)
   Fs.denied = ["out/selected.csv"]
   expect desk.press("w").contains("Neither list was written: ")
   Fs.denied = []
@@ -919,7 +778,7 @@ const about_lists = "Neither list was written: something else is in"
 const about_condition = "Not saved: something else has changed the file mailing.json."
 
 test "w only warns of a file in the way, the warning stays, and o writes both lists" {
-  var desk = Desk.with_lists(mailing)
+  var desk = Desk.new(mailing, lists: ListKind.all)
   io.save("out/selected.csv", "a letter")
   for keys in ["ow", "www", "t", "s", "g", down, " ", "o", "\r"] {
     expect unwrapped(desk.press(keys))
@@ -934,7 +793,7 @@ test "w only warns of a file in the way, the warning stays, and o writes both li
 }
 
 test "o answers only the warning that's showing, even if it's pressed again" {
-  var desk = Desk.with_lists(mailing)
+  var desk = Desk.new(mailing, lists: ListKind.all)
   _ = desk.press("w")
   io.save("chase/undecided.csv", "my notes")
   _ = Desk.new(all_of([retired]))
@@ -957,7 +816,7 @@ test "o answers only the warning that's showing, even if it's pressed again" {
 }
 
 test "a double tap on o doesn't replace a file that has appeared since the warning" {
-  var desk = Desk.with_lists(mailing)
+  var desk = Desk.new(mailing, lists: ListKind.all)
   io.save("out/selected.csv", "old")
   _ = (desk.press("w"), desk.wait())
   io.save("chase/undecided.csv", "my notes")
@@ -985,7 +844,7 @@ test "a double tap on o doesn't replace a colleague's newer save" {
 }
 
 test "a warning says that a file has changed again, even if another has shown in between" {
-  var desk = Desk.with_lists(mailing)
+  var desk = Desk.new(mailing, lists: ListKind.all)
   _ = Desk.new(all_of([retired]))
   io.save("out/selected.csv", "old")
   _ = (desk.press("w"), desk.wait())
@@ -995,7 +854,7 @@ test "a warning says that a file has changed again, even if another has shown in
 }
 
 test "an o that's typed ahead does nothing, and isn't kept for later" {
-  var desk = Desk.with_lists(mailing)
+  var desk = Desk.new(mailing, lists: ListKind.all)
   io.save("out/selected.csv", "old")
   _ = desk.press("two")
   expect desk.wait().contains(about_lists) and list_text(:selected) == "old"
@@ -1005,7 +864,7 @@ test "an o that's typed ahead does nothing, and isn't kept for later" {
 }
 
 test "an o that had to wait while the program was busy does nothing" {
-  var desk = Desk.with_lists(mailing)
+  var desk = Desk.new(mailing, lists: ListKind.all)
   io.save("out/selected.csv", "old")
   _ = (desk.press("w"), desk.wait(each(0s, 200ms)))
   desk.session.advance(5s)
@@ -1014,7 +873,7 @@ test "an o that had to wait while the program was busy does nothing" {
 }
 
 test "o does nothing in a terminal that's too small for the warning" {
-  var desk = Desk.with_lists(mailing)
+  var desk = Desk.new(mailing, lists: ListKind.all)
   io.save("out/selected.csv", "old")
   if each(true, false) { _ = (desk.press("w"), desk.wait()) }
   desk.session.resize(each((80, 8), (40, 12), (1, 1)))
@@ -1104,7 +963,7 @@ test "whatever happens, a file is overwritten only after a second's warning, and
   saves_first: Bool,
 ) {
   set_time_limit(120s)
-  var onlooker = Onlooker { desk: Desk.with_lists(mailing) }
+  var onlooker = Onlooker { desk: Desk.new(mailing, lists: ListKind.all) }
   onlooker.intrude(:condition)
   onlooker.intrude(:selected)
   onlooker.press(if saves_first { "s" } else { "w" })
@@ -1133,7 +992,7 @@ test "whatever happens, a file is overwritten only after a second's warning, and
 }
 
 test "time behind a dialog doesn't count, but a warning that was read stays so" {
-  var desk = Desk.with_lists(mailing)
+  var desk = Desk.new(mailing, lists: ListKind.all)
   io.save("out/selected.csv", "old")
   dialog = each("n", "q")
   _ = (desk.press("w{dialog}"), desk.wait(), desk.press(escape), desk.press("o"))
@@ -1146,11 +1005,8 @@ test "o works just where all of the warning is drawn, whatever the file's name" 
   set_time_limit(120s)
   name =
     each("s.csv", "a long name ".repeat(9), "満足".repeat(20), "a\tb\t\tc\x01\x01", "a\nb\u{2028}c")
-  var desk = Desk.with_lists(mailing)
+  var desk = Desk.new(mailing, lists: [:selected], list_name: name)
   desk.session.resize((each(9, 40, 78, 80), each(2, 5, 8, 9, 10, 11, 12, 14, 24)))
-  files = [ListFile.new(:selected, "out/selected.csv", name)]
-  lists = ListFiles.open(files, io.open("people.csv"), desk.app.file)
-  desk.app = App.new(Sheet.read(people), "people.csv", desk.app.file, lists)
   io.save("out/selected.csv", "old")
   _ = desk.press("w")
   is_drawn = desk.wait().words().list().join("").contains("overwriteit")
@@ -1159,7 +1015,7 @@ test "o works just where all of the warning is drawn, whatever the file's name" 
 }
 
 test "neither w nor o changes the table once a list's name has become a link to it" {
-  var desk = Desk.with_lists(mailing)
+  var desk = Desk.new(mailing, lists: ListKind.all)
   if each(true, false) {
     io.save("out/selected.csv", people)  // The warning is then about the same bytes.
     _ = (desk.press("w"), desk.wait())
@@ -1185,7 +1041,7 @@ fn Desk.expect_no_lists(edit self, reason: Str) {
 }
 
 test "a table that was changed in place and then renamed to a list's name is left alone" {
-  var desk = Desk.with_lists(all_of([]), customers)
+  var desk = Desk.new(all_of([]), customers, lists: ListKind.all)
   if each(true, false) {
     io.append_lines("people.csv", "Zed,Hull,1,no,1,,\n")
   } else {
@@ -1200,19 +1056,16 @@ test "a table that was changed in place and then renamed to a list's name is lef
 }
 
 test "a condition that a colleague saved is left alone once it's renamed to a list's name" {
-  var desk = Desk.with_lists(all_of([]))
+  var desk = Desk.new(all_of([]), lists: ListKind.all)
   _ = desk.press("{new_in_leeds}s")
-  var other = Desk.open(people)
+  var other = Desk.new()
   _ = other.press("gs")
   io.rename("mailing.json", "out/selected.csv")
   desk.expect_no_lists("a saved condition")
 }
 
-const up_to_date = "lists up to date"
-const out_of_date = "lists out of date"
-
 test "the lists are up to date just while w would write the same" {
-  var desk = Desk.with_lists(all_of([]), customers)
+  var desk = Desk.new(all_of([]), customers, lists: ListKind.all)
   expect not desk.press(leeds_from_50).contains(" date")
   for keys in ["w", "g", "t", "\x1b[Fe\x7f1\r "] { expect desk.press(keys).contains(up_to_date) }
 
@@ -1237,13 +1090,13 @@ test "the lists are up to date just while w would write the same" {
 
 test "other reasons put the undecided list out of date, and a list that isn't named doesn't count" {
   kind = each(ListKind.all)
-  var desk = Desk.with_lists(all_of([in_leeds, retired]), "name,city,age\nAnn,,\n", [kind])
+  var desk = Desk.new(all_of([in_leeds, retired]), "name,city,age\nAnn,,\n", lists: [kind])
   screen = desk.press("w{down} {down} ")
   expect screen.contains(if kind == :undecided { out_of_date } else { up_to_date })
 }
 
 test "the lists are out of date from a failed write until they're written" {
-  var desk = Desk.with_lists(mailing)
+  var desk = Desk.new(mailing, lists: ListKind.all)
   if each(true, false) { _ = desk.press("w") }
   io.remove_tree("chase")
   screen = unwrapped(desk.press("w"))
@@ -1257,19 +1110,13 @@ test "the lists are out of date from a failed write until they're written" {
 test "whether the lists are up to date is wholly visible, beside long names, warnings and dialogs" {
   long = "a long name ".repeat(each(1, 9, 60))
   table = "{long.first_bytes(200)},b,c,d,e,f,g,h,i,j,k,l\n"
-  var desk = Desk.with_lists(all_of([]), table)
-  lists = ListFiles.open(
-    [ListFile.new(:selected, "people.csv.bak", long)],
-    io.open("people.csv"),
-    desk.app.file,
-  )
-  desk.app = App.new(Sheet.read(table), long, desk.app.file, lists)
-  io.save("people.csv.bak", "a letter")
+  var desk = Desk.new(all_of([]), table, lists: [:selected], table_name: long, list_name: long)
+  io.save("out/selected.csv", "a letter")
   expect desk.press("w{each("", "k", "n", "n\r", "gq", "\t\t")}").contains(out_of_date)
 }
 
 test "quitting asks about lists that are out of date, and no answer writes them" {
-  var desk = Desk.with_lists(mailing)
+  var desk = Desk.new(mailing, lists: ListKind.all)
   is_saved = each(true, false)
   _ = desk.press("wk {if is_saved { "s" } else { "" }}")
   before = ListKind.all.map(kind => list_text(kind))
@@ -1284,7 +1131,7 @@ test "quitting asks about lists that are out of date, and no answer writes them"
 }
 
 test "quitting doesn't speak of lists that are up to date, or were never asked for" {
-  var desk = Desk.with_lists(mailing)
+  var desk = Desk.new(mailing, lists: ListKind.all)
   screen = desk.press("{each("", "w")}gq")
   expect screen.contains("Save before you quit?") and not screen.contains("out of date")
 }
@@ -1581,7 +1428,7 @@ test "every screen, and the files, agree with a plain model" (
   set_time_limit(120s)
   start = all_of([any_of([in_leeds, in_york]), none_of([]), retired])
   var pair = Pair {
-    desk: Desk.with_lists(start),
+    desk: Desk.new(start, lists: ListKind.all),
     tokens: flat.as_tokens(start),
     in_file: flat.as_tokens(start),
   }
