@@ -5,10 +5,14 @@ import system { FakeDisk, FakeEnv, FakeLog, FakeStdin, FakeStdout }
 import tasks
 import unix { FakeTerminal }
 import ./samples { about_blanks }
+import ./screen_tests/helpers/keys { add_test, ctrl_c }
+
+const people = "name,age\nAnn,34\nBob,\n"
+const only_ann = add_test(people, "name", "is", "Ann")
 
 fn disk_with_table() -> FakeDisk {
   var disk = FakeDisk.new()
-  disk.files["people.csv"] = copy "name,age\nAnn,34\nBob,\n".bytes
+  disk.files["people.csv"] = copy people.bytes
   disk
 }
 
@@ -30,7 +34,7 @@ test "q quits, and the terminal is put back" {
 
 test "Ctrl-C isn't a success" {
   run_as_written()
-  Stdin.after(1s, "\x03")
+  Stdin.after(1s, ctrl_c)
   expect main() == 130
 }
 
@@ -60,9 +64,6 @@ test "it lists the separators if sep= names another" {
   expect main() == 1
   expect Log.lines.any(line => line.contains("a comma, a semicolon, a tab or a bar"))
 }
-
-// Makes the test `name is "Ann"`, and drops it.
-const only_ann = "n\r\rAnn\r\r"
 
 test "a condition is saved with its sentence, and opened again" {
   run_as_written()
@@ -127,7 +128,7 @@ test "the table is left alone if it's renamed to the condition's name" {
 test "unsaved work is printed if the program is stopped" {
   run_as_written()
   Stdin.after(1s, only_ann)
-  if each(true, false) { Signals.after(2s, :term) } else { Stdin.after(2s, "\x03\x03") }
+  if each(true, false) { Signals.after(2s, :term) } else { Stdin.after(2s, ctrl_c.repeat(2)) }
   expect main() == 130 and not Fs.files.has("mailing.json")
   expect Log.lines.has("Not saved: Select the records where name is \"Ann\".{about_blanks}")
 }
@@ -178,7 +179,7 @@ test "the lists go to the files that the options name" {
   Env.arguments = [
     "--undecided", "maybe.csv", "people.csv", "mailing.json", "--selected", "yes.csv",
   ]
-  Stdin.after(1s, "n\x1b[B\r\r34\r\rwsq")
+  Stdin.after(1s, add_test(people, "age", "is", "34") + "wsq")
   expect main() == 0
   expect Fs.files["yes.csv"] == "name,age\nAnn,34\n".bytes
   expect Fs.files["maybe.csv"] == "name,age,why undecided\nBob,,no age\n".bytes

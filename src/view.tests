@@ -13,6 +13,10 @@ import ./screen_tests/helpers/desk { Desk, in_file, list_text }
 import ./screen_tests/helpers/examples {
   customers, in_leeds, in_york, mailing, payments, people, retired,
 }
+import ./screen_tests/helpers/keys {
+  add_in_leeds, add_test, backspace, ctrl_c, down, end_key, enter, escape, hold_retired, hold_test,
+  home_key, left, pick_column, refill_dialog, right, space, tab, up,
+}
 import ./screen_tests/helpers/screen {
   names_in, out_of_date, panel, sentence_on, unwrapped, up_to_date,
 }
@@ -20,11 +24,6 @@ import ./sheet { Sheet }
 import ./tidy
 
 with Fs, Disk, FileInfo, FileControl = FakeDisk.new()
-
-const up = "\x1b[A"
-const down = "\x1b[B"
-const right = "\x1b[C"
-const escape = "\x1b"
 
 test "the screen shows the condition, the sentence and each record's result" {
   var desk = Desk.new(mailing)
@@ -37,21 +36,21 @@ test "the screen shows the condition, the sentence and each record's result" {
 
 test "the table scrolls sideways as far as its last column" {
   var desk = Desk.new(mailing)
-  expect desk.press("\t\t{right}").contains("2 York   67")
+  expect desk.press("{tab}{tab}{right}").contains("2 York   67")
   expect desk.press(right.repeat(9)).contains("2 67")
 }
 
 test "the table scrolls sideways from any panel, as the list of keys says" {
   var desk = Desk.new(mailing)
-  expect desk.press("\t".repeat(each(0..4))).contains("←→ scroll the table")
+  expect desk.press(tab.repeat(each(0..4))).contains("←→ scroll the table")
   expect desk.press(right).contains("2 York   67")
-  expect desk.press("\x1b[D").contains("2 Bob   York")
+  expect desk.press(left).contains("2 Bob   York")
 }
 
 test "each listed key does the same whichever panel has the focus" {
   key = each(
     "n",
-    " ",
+    space,
     "e",
     "x",
     "g",
@@ -63,11 +62,11 @@ test "each listed key does the same whichever panel has the focus" {
     "w",
     "q",
     right,
-    "{right}{right}\x1b[D",
+    "{right}{right}{left}",
   )
   var here = Desk.new(mailing), there = Desk.new(mailing)
   _ = here.press("{down.repeat(2)}{key}")
-  _ = there.press("{down.repeat(2)}{"\t".repeat(each(1..4))}{key}")
+  _ = there.press("{down.repeat(2)}{tab.repeat(each(1..4))}{key}")
   expect (here.app.mode is :filling_in(_)) == (there.app.mode is :filling_in(_))
   expect here.app.is_previewing() == there.app.is_previewing()
   expect here.app.bench.proposal == there.app.bench.proposal and here.app.notice == there.app.notice
@@ -77,7 +76,7 @@ test "each listed key does the same whichever panel has the focus" {
 
 test "a held test shows who would be gained and lost at each place" {
   var desk = Desk.new(mailing)
-  picked_up = desk.press("{down.repeat(4)} ")
+  picked_up = desk.press("{down.repeat(4)}{space}")
   expect picked_up.contains("Gained: 0") and picked_up.contains("Lost: 0")
 
   inside = desk.press(up)
@@ -85,13 +84,13 @@ test "a held test shows who would be gained and lost at each place" {
   expect names_in(inside, "Gained") == ["Ann", "Cara"] and names_in(inside, "Lost").is_empty()
   expect names_in(inside, "Undecided") == ["Dev"]
 
-  expect desk.press(" ").contains("Done: 2 gained, 0 lost.")
+  expect desk.press(space).contains("Done: 2 gained, 0 lost.")
   expect desk.app.bench.condition == all_of([any_of([in_leeds, in_york, retired])])
 }
 
 test "someone who becomes undecided is lost as well" {
   var desk = Desk.new(all_of([any_of([in_leeds, retired])]))
-  screen = desk.press("{down.repeat(3)} {down}")
+  screen = desk.press("{down.repeat(3)}{space}{down}")
   expect names_in(screen, "Lost") == ["Ann", "Bob", "Cara"] and screen.contains("? 3 Cara")
   expect names_in(screen, "Undecided") == ["Cara"]
 }
@@ -99,33 +98,31 @@ test "someone who becomes undecided is lost as well" {
 test "Esc puts it back" {
   var desk = Desk.new(mailing)
   before = desk.press(down.repeat(2))
-  _ = desk.press(" {down.repeat(9)}")
+  _ = desk.press("{space}{down.repeat(9)}")
   _ = desk.press(escape)
   expect desk.press("z") == before and desk.app.cursor == [0, 0]
 }
 
 test "a group moves with its members, and the outermost one stays" {
   var desk = Desk.new(mailing)
-  expect desk.press(" ").contains("can't be moved")
-  _ = desk.press("{down} {down} ")
+  expect desk.press(space).contains("can't be moved")
+  _ = desk.press("{down}{space}{down}{space}")
   expect desk.app.bench.condition == all_of([retired, any_of([in_leeds, in_york])])
 }
-
-const new_retired = "n{down.repeat(2)}\r{down.repeat(7)}\r65\r"
 
 test "a new test is held before it takes effect" {
   var desk = Desk.new(all_of([]))
   expect desk.press("").contains("Press n")
-  screen = desk.press(new_retired)
+  screen = desk.press(hold_retired)
   expect screen.contains("» └─ age is at least 65") and desk.app.bench.condition == all_of([])
   expect names_in(screen, "Lost") == ["Ann", "Cara", "Dev"]
-  _ = desk.press("\r")
+  _ = desk.press(enter)
   expect desk.app.bench.condition == all_of([retired])
 }
 
 test "a new test starts below the cursor, even if the table had the focus" {
   var desk = Desk.new(all_of([any_of([in_leeds, in_york])]))
-  _ = desk.press("{down.repeat(2)}\t\t{new_retired}")
+  _ = desk.press("{down.repeat(2)}{tab}{tab}{hold_retired}")
   expect desk.app.bench.proposal == all_of([any_of([in_leeds, retired, in_york])])
   _ = desk.press(up)
   expect desk.app.bench.proposal == all_of([any_of([retired, in_leeds, in_york])])
@@ -133,20 +130,20 @@ test "a new test starts below the cursor, even if the table had the focus" {
 
 test "Up offers the column's commonest value" {
   var desk = Desk.new(all_of([]))
-  expect desk.press("n{down}\r\r").contains("Leeds, York")
-  _ = desk.press("{up}\r\r")
+  expect desk.press("n{pick_column(people, "city")}{enter}").contains("Leeds, York")
+  _ = desk.press("{up}{enter}{enter}")
   expect desk.app.bench.condition == all_of([in_leeds])
 }
 
 test "a test for blanks needs no value, and settles the undecided" {
   var desk = Desk.new(any_of([retired]))
-  screen = desk.press("n{down.repeat(2)}\r{down.repeat(8)}\r")
+  screen = desk.press(hold_test(people, "age", "is blank"))
   expect names_in(screen, "Gained") == ["Cara"] and screen.contains("Undecided: 0")
 }
 
 test "a bad value is explained, and Esc goes back a step at a time" {
   var desk = Desk.new(mailing)
-  expect desk.press(new_retired.replace("65", "old")).contains("needs a plain number")
+  expect desk.press(hold_test(people, "age", "is at least", "old")).contains("needs a plain number")
   expect desk.press(escape).contains("is at most")
   expect desk.press(escape).contains("Which column?")
   expect not desk.press(escape).contains("New test") and desk.app.bench.proposal == mailing
@@ -155,8 +152,8 @@ test "a bad value is explained, and Esc goes back a step at a time" {
 test "an edited test is previewed against the old one" {
   var desk = Desk.new(mailing)
   expect desk.press("e").contains("Only a test")
-  expect names_in(desk.press("{down.repeat(4)}e\x7f9\r"), "Lost") == ["Bob"]
-  _ = desk.press("\r")
+  expect names_in(desk.press("{down.repeat(4)}e{backspace}9{enter}"), "Lost") == ["Bob"]
+  _ = desk.press(enter)
   expect desk.app.bench.condition
     == all_of([any_of([in_leeds, in_york]), comparing(2, :at_least, "69")])
 }
@@ -176,7 +173,7 @@ test "a change of kind is previewed, from the group's line or from one of its te
   expect names_in(desk.press("{down.repeat(each(1, 3))}k"), "Lost") == ["Bob", "Eve"]
   expect desk.app.bench.condition == mailing
   expect desk.press("kk").contains("Lost: 0")
-  _ = desk.press("k ")
+  _ = desk.press("k{space}")
   expect desk.app.bench.condition == all_of([none_of([in_leeds, in_york]), retired])
 }
 
@@ -186,7 +183,7 @@ test "a removal is previewed" {
   screen = desk.press("{down.repeat(4)}x")
   expect screen.contains("x └─ age is at least 65")
     and names_in(screen, "Gained") == ["Ann", "Cara"]
-  _ = desk.press("\r")
+  _ = desk.press(enter)
   expect desk.app.bench.condition == all_of([any_of([in_leeds, in_york])])
     and desk.app.cursor == [0, 1]
 }
@@ -201,7 +198,7 @@ test "an empty group says what it does" {
 test "undo takes back a change, even the one that made the cursor's line" {
   var desk = Desk.new(all_of([]))
   expect desk.press("u").contains("nothing to undo")
-  expect desk.press("{new_retired}\ru").contains("5 selected") and desk.app.cursor == []
+  expect desk.press("{hold_retired}{enter}u").contains("5 selected") and desk.app.cursor == []
   expect desk.press("r").contains("2 selected")
 }
 
@@ -212,12 +209,12 @@ fn Key.typed(self) -> Text {
   match self {
     :up => up
     :down => down
-    :home => "\x1b[H"
-    :tab => "\t"
-    :enter => "\r"
+    :home => home_key
+    :tab => tab
+    :enter => enter
     :escape => escape
     :letter(letter) => letter.name
-    :new_test => new_retired
+    :new_test => hold_retired
   }
 }
 
@@ -230,12 +227,12 @@ fn selected_names(condition: Condition) -> List<Text> {
 test "whatever is pressed, the screen shows just what Enter then does" (keys: List<Key>) {
   var desk = Desk.new(mailing)
   for key in keys.first_items(30) { _ = desk.press(key.typed()) }
-  if desk.app.mode is :browsing { _ = desk.press(" ") }
+  if desk.app.mode is :browsing { _ = desk.press(space) }
   if not desk.app.is_previewing() { return }
 
   screen = desk.press("")
   before = selected_names(desk.app.bench.condition)
-  _ = desk.press("\r")
+  _ = desk.press(enter)
   after = selected_names(desk.app.bench.condition)
   expect names_in(screen, "Gained").join(" ")
     == after.filter(name => not before.has(name)).join(" ")
@@ -255,7 +252,7 @@ test "whatever is pressed or clicked, the cursor stays on a line" (picks: List<u
 
 test "a held part can go anywhere and back without changing anything else" (moves: List<Bool>) {
   var desk = Desk.new(mailing)
-  _ = desk.press("{down.repeat(2)} ")
+  _ = desk.press("{down.repeat(2)}{space}")
   for is_up in moves.first_items(20) {
     _ = desk.press(if is_up { up } else { down })
     expect desk.app.bench.condition == mailing
@@ -266,8 +263,8 @@ test "a held part can go anywhere and back without changing anything else" (move
 
 test "s saves, and the header says whether that's needed" {
   var desk = Desk.new(all_of([]))
-  expect desk.press("{new_retired}s").contains("mailing.json (saved)") and in_file() == all_of([])
-  expect desk.press("\r").contains("mailing.json (not saved)")
+  expect desk.press("{hold_retired}s").contains("mailing.json (saved)") and in_file() == all_of([])
+  expect desk.press(enter).contains("mailing.json (not saved)")
   expect desk.press("s").contains("mailing.json (saved)") and in_file() == all_of([retired])
   _ = desk.press("q")
   expect desk.session.has_quit()
@@ -275,7 +272,8 @@ test "s saves, and the header says whether that's needed" {
 
 test "quitting asks about unsaved changes" {
   var desk = Desk.new(all_of([]))
-  expect desk.press("{new_retired}\r{each("q", "\x03", " \x03")}").contains("Save before you quit?")
+  expect desk.press("{hold_retired}{enter}{each("q", ctrl_c, "{space}{ctrl_c}")}")
+    .contains("Save before you quit?")
   answer = each("y", "n", escape)
   _ = desk.press(answer)
   expect desk.session.has_quit() == (answer != escape)
@@ -285,7 +283,7 @@ test "quitting asks about unsaved changes" {
 test "a save that fails doesn't quit, and can be tried again" {
   var desk = Desk.new(all_of([]))
   Fs.free_bytes = 0
-  screen = desk.press("{new_retired}\rqy")
+  screen = desk.press("{hold_retired}{enter}qy")
   expect screen.contains("Not saved:") and screen.contains("(not saved)")
   expect not desk.session.has_quit() and in_file() == all_of([])
   Fs.free_bytes = 1 << 20
@@ -295,7 +293,7 @@ test "a save that fails doesn't quit, and can be tried again" {
 
 test "someone else's save isn't replaced without a warning" {
   var desk = Desk.new(all_of([])), other = Desk.new(all_of([]))
-  _ = other.press("{new_retired}\rs")
+  _ = other.press("{hold_retired}{enter}s")
   expect desk.press("gos").contains("something else has changed") and in_file() == all_of([retired])
   _ = desk.wait()
   expect not desk.press("o").contains("has changed") and in_file() == any_of([all_of([])])
@@ -303,7 +301,7 @@ test "someone else's save isn't replaced without a warning" {
 
 test "keys that were typed before the warning don't answer it" {
   var desk = Desk.new(all_of([])), other = Desk.new(all_of([]))
-  _ = other.press("{new_retired}\rs")
+  _ = other.press("{hold_retired}{enter}s")
   screen = desk.press(each("gss", "gqyqy", "gsqy", "gs{down}"))
   expect in_file() == all_of([retired]) and not desk.session.has_quit()
   expect screen.contains("else has changed the file")
@@ -311,8 +309,8 @@ test "keys that were typed before the warning don't answer it" {
 
 test "no run of saves, quits and edits replaces someone else's save" (picks: List<u8>) {
   var desk = Desk.new(all_of([])), other = Desk.new(all_of([]))
-  _ = other.press("{new_retired}\rs")
-  keys = ["s", "s", "q", "y", "g", "u", "r", "t", "k", " ", "\r", "\t", down]
+  _ = other.press("{hold_retired}{enter}s")
+  keys = ["s", "s", "q", "y", "g", "u", "r", "t", "k", space, enter, tab, down]
   _ = desk.press(picks.first_items(30).map(pick => keys[pick % keys.size]).join(""))
   expect in_file() == all_of([retired])
 }
@@ -342,7 +340,7 @@ test "a condition isn't called saved once a link or a folder has taken its file'
 
 test "a save is refused while a pipe has the condition's name, and works once that's gone" {
   var desk = Desk.new(all_of([]))
-  _ = desk.press(new_in_leeds)
+  _ = desk.press(add_in_leeds)
   io.remove("mailing.json")
   file_details.make_pipe("mailing.json", 0o600)
   screen = unwrapped(desk.press(each("s", "qy")))
@@ -364,7 +362,7 @@ test "an undecided record says which columns leave it so" {
 
 test "the outline shows how a highlighted record fares on each line" {
   var desk = Desk.new(mailing)
-  screen = desk.press(each("\t\t{down.repeat(2)}", "\t\t\t"))
+  screen = desk.press(each("{tab}{tab}{down.repeat(2)}", "{tab}{tab}{tab}"))
   expect screen.contains("Condition, for 3 Cara, Leeds")
   lines = ["? ALL", "✓ ANY", "✓ city is \"Leeds\"", "· city is \"York\"", "? age is at least 65"]
   expect lines.all(line => screen.contains(line))
@@ -375,14 +373,15 @@ test "every key is listed at 80 columns, and the panels keep their size" {
   browsing = desk.press(down)
   expect browsing.contains("k all/any/none") and browsing.contains("scroll the table")
   expect browsing.contains("t tidy") and browsing.contains("w write lists")
-  changing = desk.press(each(" ", "k", "x", "n"))
+  changing = desk.press(each(space, "k", "x", "n"))
   expect changing.lines()[20].starts_with("╰") and browsing.lines()[20].starts_with("╰")
 }
 
 test "a tiny terminal and a table with no records can be used" {
   var desk = Desk.new(table: "name\n")
   desk.session.resize((each(1, 20, 80), each(1, 6, 24)))
-  _ = desk.press("n\r\rAnn\r\t\t\r\t\t{down}{right}s")
+  _ = desk.press(hold_test("name\n", "name", "is", "Ann"))
+  _ = desk.press("{tab}{tab}{enter}{tab}{tab}{down}{right}s")
   expect in_file() == all_of([comparing(0, :equals, "Ann")])
 }
 
@@ -394,7 +393,7 @@ test "the records below a sep= line are numbered from 1" {
 
 test "a column is wide enough for a value far down the table" {
   var desk = Desk.new(table: "n\n{"1\n".repeat(200)}1234567\n")
-  expect desk.press("\t\t\x1b[F").contains("✓ 201 1234567")
+  expect desk.press("{tab}{tab}{end_key}").contains("✓ 201 1234567")
 }
 
 test "the dialog shows all of a long heading, and the comparison after it" {
@@ -402,8 +401,8 @@ test "the dialog shows all of a long heading, and the comparison after it" {
   var desk = Desk.new(table: "{question} (first),{question} (second)\n")
   screen = desk.press("n")
   expect screen.contains("(first)") and screen.contains("(second)")
-  expect desk.press("{down}\r").contains("(second) …")
-  expect desk.press("{down}\r").contains("(second) is not …")
+  expect desk.press("{down}{enter}").contains("(second) …")
+  expect desk.press("{down}{enter}").contains("(second) is not …")
 }
 
 test "the sentence says that a blank is unknown, and an earlier file's is replaced at a save" {
@@ -423,21 +422,22 @@ test "the sentence speaks once of cells with no order, if any test needs one" {
   screen = desk.press("")
   expect screen.starts_with("5 selected") and screen.contains("Undecided: 2 ")
   expect sentence_on(screen) == "Select the records where age is at least 65.{about_order}"
-  expect sentence_on(desk.press("n{down}\r\rLeeds\r "))
+  expect sentence_on(desk.press(add_in_leeds))
     == "Select the records where age is at least 65 and city is \"Leeds\".{about_order}"
 }
 
 test "the sentence says nothing of unknowns if there can be none" {
   var desk = Desk.new(all_of([]), customers)
   expect sentence_on(desk.press("")) == "Select every record."
-  screen = desk.press("n{down.repeat(6)}\r{down.repeat(8)}\r ")
+  screen = desk.press(add_test(customers, "email", "is blank"))
   expect screen.starts_with("5 selected")
   expect sentence_on(screen) == "Select the records where email is blank."
 }
 
 test "the sentence says that a test for blanks is never unknown, beside one that can be" {
   var desk = Desk.new(all_of([]), customers)
-  screen = desk.press("n{down.repeat(6)}\r{down.repeat(8)}\r n{down}\r\rYork\r ")
+  _ = desk.press(add_test(customers, "email", "is blank"))
+  screen = desk.press(add_test(customers, "city", "is", "York"))
   expect screen.starts_with("2 selected")
   expect screen.contains("✓  2 Bilal Shah") and screen.contains("✓  5 Edith Moss")
   expect sentence_on(screen)
@@ -539,7 +539,8 @@ const satisfied = "How satisfied were you with the service that you received at 
 const survey = "name,{satisfied} shop,{satisfied} website\nAnn,good,bad\nBob,bad,good\n"
 
 // Makes and drops a test on each of the survey's questions.
-const survey_keys = "n{down}\r\rgood\r n{down.repeat(2)}\r\rbad\r "
+const survey_keys = add_test(survey, "{satisfied} shop", "is", "good")
+  + add_test(survey, "{satisfied} website", "is", "bad")
 
 test "a long test goes on to further lines, under its own branch" {
   var desk = Desk.new(all_of([]), survey)
@@ -563,7 +564,7 @@ test "a long test is highlighted, passed and moved as one" {
     "that you received at our website is",
     "\"bad\"",
   ]
-  expect desk.press(" {up} ").contains("Done: 0 gained, 0 lost.")
+  expect desk.press("{space}{up}{space}").contains("Done: 0 gained, 0 lost.")
   expect desk.app.bench.condition
     == all_of([comparing(2, :equals, "bad"), comparing(1, :equals, "good")])
 }
@@ -575,7 +576,7 @@ fn outline_rows(screen: Str) -> List<Text> {
 
 test "a long test stays in view when a record's marks make it taller" {
   var desk = Desk.new(all_of(List.filled(4, comparing(1, :equals, "good"))), survey)
-  expect outline_rows(desk.press("\x1b[F\t\t")).last_items(3) == [
+  expect outline_rows(desk.press("{end_key}{tab}{tab}")).last_items(3) == [
     "  └─ ✓ How satisfied were you with the",
     "       service that you received at our shop",
     "       is \"good\"",
@@ -586,7 +587,7 @@ test "a count stands for the outer branches of a line that's too deep for them" 
   var condition = any_of([in_leeds, retired])
   for _ in 0..11 { condition = all_of([condition]) }
   var desk = Desk.new(condition)
-  expect outline_rows(desk.press("\x1b[F")).last_items(6) == [
+  expect outline_rows(desk.press(end_key)).last_items(6) == [
     "                             └─ ALL of these",
     "  +2                         └─ ANY of these",
     "  +3                         ├─ city is",
@@ -658,9 +659,9 @@ test "any highlighted or held test can be read, and moves just as a short one wo
     keys: Str = match gesture {
       :up => up
       :down => down
-      :home => "\x1b[H"
-      :end => "\x1b[F"
-      :space => " "
+      :home => home_key
+      :end => end_key
+      :space => space
       :escape => escape
       :resize(columns, rows) => {
         long.session.resize((columns, rows))
@@ -682,7 +683,7 @@ test "a long test stays in view, whatever is pressed or clicked" (picks: List<u8
   (shop, website) = (comparing(1, :equals, "good"), comparing(2, :equals, "bad"))
   tall = comparing(1, :contains, "very ".repeat(70))
   var desk = Desk.new(all_of([shop, any_of([website, tall, shop]), website]), survey)
-  _ = desk.press("{down.repeat(3)}{each("", " ")}")
+  _ = desk.press("{down.repeat(3)}{each("", space)}")
   for pick in picks.first_items(20) {
     events = desk.session.active_events()
     desk.session.send_event(events[pick % events.size])
@@ -697,12 +698,11 @@ const lena = "Lena Müller,Leeds,52,yes,770,2025-05-23,lena@example.org\n"
 const cara = "Cara Doyle,Leeds,,yes,1250,2026-12-19,cara@example.org,no age\n"
 const grace = "Grace Lin,,58,yes,640,2026-10-21,grace@example.org,no city\n"
 
-// Makes and drops `city is Leeds` and `age is at least 50`.
-const leeds_from_50 = "n{down}\r\rLeeds\r {new_retired.replace("65", "50")} "
+const add_leeds_from_50 = add_in_leeds + add_test(customers, "age", "is at least", "50")
 
 test "w writes both lists and counts them, but doesn't save and isn't a step to undo" {
   var desk = Desk.new(all_of([]), customers, lists: ListKind.all)
-  screen = unwrapped(desk.press("{leeds_from_50}w"))
+  screen = unwrapped(desk.press("{add_leeds_from_50}w"))
   expect screen.contains(
     "Wrote 2 selected records to selected.csv. Wrote 2 undecided records to undecided.csv."
   )
@@ -717,7 +717,7 @@ test "the lists are in the table's style, and as it was when it was opened" {
   start = "\u{feff}sep=;\r\nid;;note\r\n007; Ann  Lee ;\"tea;cake\"\r\n008;Bob;=1+1\r\n"
   var desk = Desk.new(all_of([]), "{start}009;Cy;\r\n", lists: ListKind.all)
   if each(true, false) { io.save("people.csv", people) } else { io.remove("people.csv") }
-  _ = desk.press("n{down.repeat(2)}\r{down.repeat(9)}\r w")
+  _ = desk.press(add_test(start, "note", "is filled in") + "w")
   expect list_text(:selected) == start
   expect list_text(:undecided) == "\u{feff}sep=;\r\nid;;note;why undecided\r\n"
 }
@@ -735,7 +735,7 @@ test "only the list that was named is written" {
 test "a list of blank records opens as a table, and w says how to name one" {
   table = "email\na@example.org\n\"\"\nb@example.org\n\"\"\n"
   var desk = Desk.new(all_of([]), table, lists: ListKind.all), unnamed = Desk.new(all_of([]), table)
-  keys = "n\r{down.repeat(8)}\r w"
+  keys = add_test(table, "email", "is blank") + "w"
   before = copy Fs.files
   expect unnamed.press(keys).contains("--selected FILE, --undecided FILE") and Fs.files == before
   _ = desk.press(keys)
@@ -747,10 +747,10 @@ test "a spreadsheet's empty rows aren't people" {
   var desk = Desk.new(all_of([]), table, lists: ListKind.all)
   screen = desk.press("")
   expect screen.starts_with("16 selected of 16 records") and screen.contains("✓  2 Bilal Shah")
-  expect desk.press("n{down.repeat(6)}\r{down.repeat(8)}\r w").contains("Wrote 5 selected")
+  expect desk.press(add_test(table, "email", "is blank") + "w").contains("Wrote 5 selected")
   with_no_email = customers.lines().filter(line => line.ends_with(","))
   expect list_text(:selected) == "{customer_headings}\n{with_no_email.join("\n")}\n"
-  expect panel(desk.press("u{new_in_leeds}"), "Undecided") == [" 7 Grace Lin: no city"]
+  expect panel(desk.press("u{add_in_leeds}"), "Undecided") == [" 7 Grace Lin: no city"]
 
   expect Sheet.read("{table},,\n") fails :malformed(csv.ParseError { line: 21, .. })
   expect Sheet.read("name\nAnn\n\nBob\n").records.size == 3
@@ -758,7 +758,7 @@ test "a spreadsheet's empty rows aren't people" {
 
 test "w writes nothing during a preview, or as an answer to a question" {
   var desk = Desk.new(mailing, lists: ListKind.all)
-  _ = desk.press("{down}{each(" ", "k", "x", "n", "gq")}w")
+  _ = desk.press("{down}{each(space, "k", "x", "n", "gq")}w")
   expect list_text(:selected) is none and list_text(:undecided) is none
 }
 
@@ -780,7 +780,7 @@ const about_condition = "Not saved: something else has changed the file mailing.
 test "w only warns of a file in the way, the warning stays, and o writes both lists" {
   var desk = Desk.new(mailing, lists: ListKind.all)
   io.save("out/selected.csv", "a letter")
-  for keys in ["ow", "www", "t", "s", "g", down, " ", "o", "\r"] {
+  for keys in ["ow", "www", "t", "s", "g", down, space, "o", enter] {
     expect unwrapped(desk.press(keys))
       .contains("{about_lists} selected.csv. Press o to overwrite it.")
     expect list_text(:selected) == "a letter" and list_text(:undecided) is none
@@ -1028,8 +1028,6 @@ test "neither w nor o changes the table once a list's name has become a link to 
   expect not desk.press("o").contains("Press o") and io.read_text("people.csv") == people
 }
 
-const new_in_leeds = "n{down}\r\rLeeds\r "
-
 // Expects that w gives this reason and doesn't offer o, and that neither key changes any file.
 fn Desk.expect_no_lists(edit self, reason: Str) {
   before = copy Fs.files
@@ -1051,13 +1049,13 @@ test "a table that was changed in place and then renamed to a list's name is lef
 
   io.rename("people.csv", "out/selected.csv")
   desk.expect_no_lists("the table")
-  _ = desk.press(new_in_leeds)
+  _ = desk.press(add_in_leeds)
   desk.expect_no_lists("the table")
 }
 
 test "a condition that a colleague saved is left alone once it's renamed to a list's name" {
   var desk = Desk.new(all_of([]), lists: ListKind.all)
-  _ = desk.press("{new_in_leeds}s")
+  _ = desk.press("{add_in_leeds}s")
   var other = Desk.new()
   _ = other.press("gs")
   io.rename("mailing.json", "out/selected.csv")
@@ -1066,12 +1064,14 @@ test "a condition that a colleague saved is left alone once it's renamed to a li
 
 test "the lists are up to date just while w would write the same" {
   var desk = Desk.new(all_of([]), customers, lists: ListKind.all)
-  expect not desk.press(leeds_from_50).contains(" date")
-  for keys in ["w", "g", "t", "\x1b[Fe\x7f1\r "] { expect desk.press(keys).contains(up_to_date) }
+  expect not desk.press(add_leeds_from_50).contains(" date")
+  for keys in ["w", "g", "t", "{end_key}e{backspace}1{enter}{space}"] {
+    expect desk.press(keys).contains(up_to_date)
+  }
 
   before = copy Fs.files
-  expect desk.press("e\x7f\x7f60\rw").contains(up_to_date) and Fs.files == before
-  expect desk.press(" ").contains(out_of_date)
+  expect desk.press("e{backspace}{backspace}60{enter}w").contains(up_to_date) and Fs.files == before
+  expect desk.press(space).contains(out_of_date)
   expect desk.press("u").contains(up_to_date)
   expect desk.press("r").contains(out_of_date)
 
@@ -1091,7 +1091,7 @@ test "the lists are up to date just while w would write the same" {
 test "other reasons put the undecided list out of date, and a list that isn't named doesn't count" {
   kind = each(ListKind.all)
   var desk = Desk.new(all_of([in_leeds, retired]), "name,city,age\nAnn,,\n", lists: [kind])
-  screen = desk.press("w{down} {down} ")
+  screen = desk.press("w{down}{space}{down}{space}")
   expect screen.contains(if kind == :undecided { out_of_date } else { up_to_date })
 }
 
@@ -1112,15 +1112,15 @@ test "whether the lists are up to date is wholly visible, beside long names, war
   table = "{long.first_bytes(200)},b,c,d,e,f,g,h,i,j,k,l\n"
   var desk = Desk.new(all_of([]), table, lists: [:selected], table_name: long, list_name: long)
   io.save("out/selected.csv", "a letter")
-  expect desk.press("w{each("", "k", "n", "n\r", "gq", "\t\t")}").contains(out_of_date)
+  expect desk.press("w{each("", "k", "n", "n{enter}", "gq", "{tab}{tab}")}").contains(out_of_date)
 }
 
 test "quitting asks about lists that are out of date, and no answer writes them" {
   var desk = Desk.new(mailing, lists: ListKind.all)
   is_saved = each(true, false)
-  _ = desk.press("wk {if is_saved { "s" } else { "" }}")
+  _ = desk.press("wk{space}{if is_saved { "s" } else { "" }}")
   before = ListKind.all.map(kind => list_text(kind))
-  screen = desk.press(each("q", "\x03"))
+  screen = desk.press(each("q", ctrl_c))
   expect screen.contains("The lists are out of date")
     and screen.contains("changes aren't in") != is_saved
 
@@ -1278,10 +1278,10 @@ const stray_keys = "nexsgturqwo"
 
 fn Pair.finish(edit self, take shown: List<Token>, ending: Ending) {
   _ = @desk.press(match ending {
-    :space => " "
-    :enter => "\r"
+    :space => space
+    :enter => enter
     :escape => escape
-    :interrupt => "\x03"
+    :interrupt => ctrl_c
   })
 
   if ending is :space | :enter { return @change_to(shown) }
@@ -1309,8 +1309,8 @@ fn Pair.carry(
     (keys, to): (Text, Int) = match nudge {
       :up => (up, max(at - 1, 1))
       :down => (down, min(at + 1, rest.size - 1))
-      :top => ("\x1b[H", 1)
-      :bottom => ("\x1b[F", rest.size - 1)
+      :top => (home_key, 1)
+      :bottom => (end_key, rest.size - 1)
       :stray => ("k{stray_keys}", at)
     }
 
@@ -1326,16 +1326,14 @@ fn Pair.carry(
 
 // Fills in the dialog from its first step, over whatever it held.
 fn Pair.choose(edit self, check: Check) {
-  (column, choice, value): (Int, Int, Str) = match check {
-    :in_leeds => (1, 0, "\x15Leeds\r")
-    :in_york => (1, 0, "\x15York\r")
-    :retired => (2, 7, "\x1565\r")
-    :has_no_age => (2, 8, "")
-    :unordered => (0, 7, "\x155\r")
-    :uncompared => (0, 1, "\x155\r")
-  }
-
-  _ = @desk.press("\x1b[H{down.repeat(column)}\r\x1b[H{down.repeat(choice)}\r{value}")
+  _ = @desk.press(match check {
+    :in_leeds => refill_dialog(people, "city", "is", "Leeds")
+    :in_york => refill_dialog(people, "city", "is", "York")
+    :retired => refill_dialog(people, "age", "is at least", "65")
+    :has_no_age => refill_dialog(people, "age", "is blank")
+    :unordered => refill_dialog(people, "name", "is at least", "5")
+    :uncompared => refill_dialog(people, "name", "is not", "5")
+  })
 }
 
 fn Pair.change_kind(edit self, at: Int, presses: Presses, ending: Ending) {
@@ -1353,14 +1351,14 @@ fn Pair.change_kind(edit self, at: Int, presses: Presses, ending: Ending) {
 }
 
 fn Pair.take(edit self, line: Int, action: Action) {
-  _ = @desk.press("\x1b[H{down.repeat(line)}")
+  _ = @desk.press("{home_key}{down.repeat(line)}")
   tokens = copy @tokens
   at = flat.line_starts(tokens)[line]
   end = flat.end_of(tokens, at)
   rest = flat.spliced(tokens, at, end, [])
   match action {
     :move(nudges, ending) => {
-      _ = @desk.press(" ")
+      _ = @desk.press(space)
       if at > 0 { @carry(rest, tokens[at..end], at, nudges, ending) }
     }
     :add(check, nudges, ending) => {
