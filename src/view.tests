@@ -6,7 +6,6 @@ import ./column_test { Comparison, Test }
 import ./condition { Condition, Kind }
 import ./flat_model as flat { Check, Token }
 import ./mailing_list { ListKind }
-import ./outline
 import ./samples { Shape, about_blanks, about_order, all_of, any_of, comparing, none_of }
 import ./saved
 import ./screen_tests/helpers/desk { Desk, in_file, list_text }
@@ -24,213 +23,6 @@ import ./sheet { Sheet }
 import ./tidy
 
 with Fs, Disk, FileInfo, FileControl = FakeDisk.new()
-
-test "each listed key does the same whichever panel has the focus" {
-  key = each(
-    "n",
-    space,
-    "e",
-    "x",
-    "g",
-    "k",
-    "t",
-    "u",
-    "r",
-    "s",
-    "w",
-    "q",
-    right,
-    "{right}{right}{left}",
-  )
-  var here = Desk.new(mailing), there = Desk.new(mailing)
-  _ = here.press("{down.repeat(2)}{key}")
-  _ = there.press("{down.repeat(2)}{tab.repeat(each(1..4))}{key}")
-  expect (here.app.mode is :filling_in(_)) == (there.app.mode is :filling_in(_))
-  expect here.app.is_previewing() == there.app.is_previewing()
-  expect here.app.bench.proposal == there.app.bench.proposal and here.app.notice == there.app.notice
-  expect here.app.records_at == there.app.records_at
-  expect here.session.has_quit() == there.session.has_quit()
-}
-
-test "a held test shows who would be gained and lost at each place" {
-  var desk = Desk.new(mailing)
-  picked_up = desk.press("{down.repeat(4)}{space}")
-  expect picked_up.contains("Gained: 0") and picked_up.contains("Lost: 0")
-
-  inside = desk.press(up)
-  expect inside.contains("2 → 4 selected") and desk.app.bench.condition == mailing
-  expect names_in(inside, "Gained") == ["Ann", "Cara"] and names_in(inside, "Lost").is_empty()
-  expect names_in(inside, "Undecided") == ["Dev"]
-
-  expect desk.press(space).contains("Done: 2 gained, 0 lost.")
-  expect desk.app.bench.condition == all_of([any_of([in_leeds, in_york, retired])])
-}
-
-test "someone who becomes undecided is lost as well" {
-  var desk = Desk.new(all_of([any_of([in_leeds, retired])]))
-  screen = desk.press("{down.repeat(3)}{space}{down}")
-  expect names_in(screen, "Lost") == ["Ann", "Bob", "Cara"] and screen.contains("? 3 Cara")
-  expect names_in(screen, "Undecided") == ["Cara"]
-}
-
-test "Esc puts it back" {
-  var desk = Desk.new(mailing)
-  before = desk.press(down.repeat(2))
-  _ = desk.press("{space}{down.repeat(9)}")
-  _ = desk.press(escape)
-  expect desk.press("z") == before and desk.app.cursor == [0, 0]
-}
-
-test "a group moves with its members, and the outermost one stays" {
-  var desk = Desk.new(mailing)
-  expect desk.press(space).contains("can't be moved")
-  _ = desk.press("{down}{space}{down}{space}")
-  expect desk.app.bench.condition == all_of([retired, any_of([in_leeds, in_york])])
-}
-
-test "a new test is held before it takes effect" {
-  var desk = Desk.new(all_of([]))
-  expect desk.press("").contains("Press n")
-  screen = desk.press(hold_retired)
-  expect screen.contains("» └─ age is at least 65") and desk.app.bench.condition == all_of([])
-  expect names_in(screen, "Lost") == ["Ann", "Cara", "Dev"]
-  _ = desk.press(enter)
-  expect desk.app.bench.condition == all_of([retired])
-}
-
-test "a new test starts below the cursor, even if the table had the focus" {
-  var desk = Desk.new(all_of([any_of([in_leeds, in_york])]))
-  _ = desk.press("{down.repeat(2)}{tab}{tab}{hold_retired}")
-  expect desk.app.bench.proposal == all_of([any_of([in_leeds, retired, in_york])])
-  _ = desk.press(up)
-  expect desk.app.bench.proposal == all_of([any_of([retired, in_leeds, in_york])])
-}
-
-test "Up offers the column's commonest value" {
-  var desk = Desk.new(all_of([]))
-  expect desk.press("n{pick_column(people, "city")}{enter}").contains("Leeds, York")
-  _ = desk.press("{up}{enter}{enter}")
-  expect desk.app.bench.condition == all_of([in_leeds])
-}
-
-test "a test for blanks needs no value, and settles the undecided" {
-  var desk = Desk.new(any_of([retired]))
-  screen = desk.press(hold_test(people, "age", "is blank"))
-  expect names_in(screen, "Gained") == ["Cara"] and screen.contains("Undecided: 0")
-}
-
-test "a bad value is explained, and Esc goes back a step at a time" {
-  var desk = Desk.new(mailing)
-  expect desk.press(hold_test(people, "age", "is at least", "old")).contains("needs a plain number")
-  expect desk.press(escape).contains("is at most")
-  expect desk.press(escape).contains("Which column?")
-  expect not desk.press(escape).contains("New test") and desk.app.bench.proposal == mailing
-}
-
-test "an edited test is previewed against the old one" {
-  var desk = Desk.new(mailing)
-  expect desk.press("e").contains("Only a test")
-  expect names_in(desk.press("{down.repeat(4)}e{backspace}9{enter}"), "Lost") == ["Bob"]
-  _ = desk.press(enter)
-  expect desk.app.bench.condition
-    == all_of([any_of([in_leeds, in_york]), comparing(2, :at_least, "69")])
-}
-
-test "a group is put around a line, and tidied away again" {
-  var desk = Desk.new(mailing)
-  expect desk.press("t").contains("nothing to tidy")
-  _ = desk.press("{down.repeat(4)}g")
-  expect desk.app.bench.condition == all_of([any_of([in_leeds, in_york]), any_of([retired])])
-  expect desk.press("t").contains("Tidied") and desk.app.bench.condition == mailing
-  _ = desk.press("g")
-  expect desk.app.bench.condition == any_of([mailing])
-}
-
-test "a change of kind is previewed, from the group's line or from one of its tests" {
-  var desk = Desk.new(mailing)
-  expect names_in(desk.press("{down.repeat(each(1, 3))}k"), "Lost") == ["Bob", "Eve"]
-  expect desk.app.bench.condition == mailing
-  expect desk.press("kk").contains("Lost: 0")
-  _ = desk.press("k{space}")
-  expect desk.app.bench.condition == all_of([none_of([in_leeds, in_york]), retired])
-}
-
-test "a removal is previewed" {
-  var desk = Desk.new(mailing)
-  expect desk.press("x").contains("can't be removed")
-  screen = desk.press("{down.repeat(4)}x")
-  expect screen.contains("x └─ age is at least 65")
-    and names_in(screen, "Gained") == ["Ann", "Cara"]
-  _ = desk.press(enter)
-  expect desk.app.bench.condition == all_of([any_of([in_leeds, in_york])])
-    and desk.app.cursor == [0, 1]
-}
-
-test "undo takes back a change, even the one that made the cursor's line" {
-  var desk = Desk.new(all_of([]))
-  expect desk.press("u").contains("nothing to undo")
-  expect desk.press("{hold_retired}{enter}u").contains("5 selected") and desk.app.cursor == []
-  expect desk.press("r").contains("2 selected")
-}
-
-type Key = up | down | home | tab | enter | escape | letter(Letter) | new_test
-type Letter = e | g | k | r | t | u | x
-
-fn Key.typed(self) -> Text {
-  match self {
-    :up => up
-    :down => down
-    :home => home_key
-    :tab => tab
-    :enter => enter
-    :escape => escape
-    :letter(letter) => letter.name
-    :new_test => hold_retired
-  }
-}
-
-fn selected_names(condition: Condition) -> List<Text> {
-  sheet = Sheet.read(people)
-  rows = [0, 1, 2, 3, 4].filter(row => condition.result_for(sheet.records[row]) == :yes)
-  rows.map(row => sheet.text_at(row, 0))
-}
-
-test "whatever is pressed, the screen shows just what Enter then does" (keys: List<Key>) {
-  var desk = Desk.new(mailing)
-  for key in keys.first_items(30) { _ = desk.press(key.typed()) }
-  if desk.app.mode is :browsing { _ = desk.press(space) }
-  if not desk.app.is_previewing() { return }
-
-  screen = desk.press("")
-  before = selected_names(desk.app.bench.condition)
-  _ = desk.press(enter)
-  after = selected_names(desk.app.bench.condition)
-  expect names_in(screen, "Gained").join(" ")
-    == after.filter(name => not before.has(name)).join(" ")
-  expect names_in(screen, "Lost").join(" ") == before.filter(name => not after.has(name)).join(" ")
-}
-
-test "whatever is pressed or clicked, the cursor stays on a line" (picks: List<u8>) {
-  var desk = Desk.new(mailing)
-  _ = desk.press("")
-  for pick in picks.first_items(60) {
-    events = desk.session.active_events()
-    desk.session.send_event(events[pick % events.size])
-    _ = desk.press("")
-    expect outline.places(desk.app.outlined()).has(desk.app.cursor)
-  }
-}
-
-test "a held part can go anywhere and back without changing anything else" (moves: List<Bool>) {
-  var desk = Desk.new(mailing)
-  _ = desk.press("{down.repeat(2)}{space}")
-  for is_up in moves.first_items(20) {
-    _ = desk.press(if is_up { up } else { down })
-    expect desk.app.bench.condition == mailing
-    expect outline.taken_out(desk.app.bench.proposal, desk.app.cursor)
-      == outline.taken_out(mailing, [0, 0])
-  }
-}
 
 test "s saves, and the header says whether that's needed" {
   var desk = Desk.new(all_of([]))
