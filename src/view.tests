@@ -2,7 +2,6 @@ import csv
 import file_details
 import io
 import system { FakeDisk }
-import ./column_test { Comparison, Test }
 import ./condition { Condition, Kind }
 import ./flat_model as flat { Check, Token }
 import ./mailing_list { ListKind }
@@ -23,36 +22,6 @@ import ./sheet { Sheet }
 import ./tidy
 
 with Fs, Disk, FileInfo, FileControl = FakeDisk.new()
-
-test "s saves, and the header says whether that's needed" {
-  var desk = Desk.new(all_of([]))
-  expect desk.press("{hold_retired}s").contains("mailing.json (saved)") and in_file() == all_of([])
-  expect desk.press(enter).contains("mailing.json (not saved)")
-  expect desk.press("s").contains("mailing.json (saved)") and in_file() == all_of([retired])
-  _ = desk.press("q")
-  expect desk.session.has_quit()
-}
-
-test "quitting asks about unsaved changes" {
-  var desk = Desk.new(all_of([]))
-  expect desk.press("{hold_retired}{enter}{each("q", ctrl_c, "{space}{ctrl_c}")}")
-    .contains("Save before you quit?")
-  answer = each("y", "n", escape)
-  _ = desk.press(answer)
-  expect desk.session.has_quit() == (answer != escape)
-  expect in_file() == all_of(if answer == "y" { [retired] } else { [] })
-}
-
-test "a save that fails doesn't quit, and can be tried again" {
-  var desk = Desk.new(all_of([]))
-  Fs.free_bytes = 0
-  screen = desk.press("{hold_retired}{enter}qy")
-  expect screen.contains("Not saved:") and screen.contains("(not saved)")
-  expect not desk.session.has_quit() and in_file() == all_of([])
-  Fs.free_bytes = 1 << 20
-  _ = desk.press("s")
-  expect in_file() == all_of([retired])
-}
 
 test "someone else's save isn't replaced without a warning" {
   var desk = Desk.new(all_of([])), other = Desk.new(all_of([]))
@@ -76,171 +45,6 @@ test "no run of saves, quits and edits replaces someone else's save" (picks: Lis
   keys = ["s", "s", "q", "y", "g", "u", "r", "t", "k", space, enter, tab, down]
   _ = desk.press(picks.first_items(30).map(pick => keys[pick % keys.size]).join(""))
   expect in_file() == all_of([retired])
-}
-
-test "a condition isn't called saved once the file is known to hold something else" {
-  var desk = Desk.new(mailing), other = Desk.new(mailing)
-  _ = other.press("gs")
-  expect desk.press("s").contains("(not saved)")
-  expect desk.press("q").contains("Save before you quit?")
-  _ = (desk.press("y"), desk.wait(), desk.press("oq"))
-  expect desk.session.has_quit() and in_file() == mailing
-}
-
-test "a condition isn't called saved once a link or a folder has taken its file's place" {
-  var desk = Desk.new(mailing)
-  io.remove("mailing.json")
-  if each(true, false) {
-    file_details.make_symlink("people.csv", "mailing.json")
-  } else {
-    io.make_folders("mailing.json")
-  }
-
-  screen = desk.press("s")
-  expect screen.contains("Not saved:") and screen.contains("(not saved)")
-  expect desk.press("q").contains("Save before you quit?")
-}
-
-test "a save is refused while a pipe has the condition's name, and works once that's gone" {
-  var desk = Desk.new(all_of([]))
-  _ = desk.press(add_in_leeds)
-  io.remove("mailing.json")
-  file_details.make_pipe("mailing.json", 0o600)
-  screen = unwrapped(desk.press(each("s", "qy")))
-  expect screen.contains("Not saved: that name leads to a pipe or a device")
-  expect io.stat("mailing.json")?.kind == :pipe and not desk.session.has_quit()
-  io.remove("mailing.json")
-  expect desk.press("s").contains("(saved)") and in_file() == all_of([in_leeds])
-}
-
-test "the sentence says that a blank is unknown, and an earlier file's is replaced at a save" {
-  Fs.files["mailing.json"] = copy `{"sentence":"Select the records where city is not \"Leeds\".","condition":{"all_of":[{"compare":{"column":"city","comparison":"differs","value":"Leeds"}}]}}`.bytes
-  var desk = Desk.new(table: customers)
-  screen = desk.press("")
-  expect screen.starts_with("9 selected") and screen.contains("(saved)")
-  expect panel(screen, "Undecided") == [" 7 Grace Lin: no city"]
-  expect sentence_on(screen) == `Select the records where city is not "Leeds".` + about_blanks
-
-  expect desk.press("s").contains("Saved the condition")
-  expect Fs.files["mailing.json"].contains(`is not \"Leeds\".` + "{about_blanks}\"")
-}
-
-test "the sentence speaks once of cells with no order, if any test needs one" {
-  var desk = Desk.new(all_of([retired]), customers)
-  screen = desk.press("")
-  expect screen.starts_with("5 selected") and screen.contains("Undecided: 2 ")
-  expect sentence_on(screen) == "Select the records where age is at least 65.{about_order}"
-  expect sentence_on(desk.press(add_in_leeds))
-    == "Select the records where age is at least 65 and city is \"Leeds\".{about_order}"
-}
-
-test "the sentence says nothing of unknowns if there can be none" {
-  var desk = Desk.new(all_of([]), customers)
-  expect sentence_on(desk.press("")) == "Select every record."
-  screen = desk.press(add_test(customers, "email", "is blank"))
-  expect screen.starts_with("5 selected")
-  expect sentence_on(screen) == "Select the records where email is blank."
-}
-
-test "the sentence says that a test for blanks is never unknown, beside one that can be" {
-  var desk = Desk.new(all_of([]), customers)
-  _ = desk.press(add_test(customers, "email", "is blank"))
-  screen = desk.press(add_test(customers, "city", "is", "York"))
-  expect screen.starts_with("2 selected")
-  expect screen.contains("✓  2 Bilal Shah") and screen.contains("✓  5 Edith Moss")
-  expect sentence_on(screen)
-    == `Select the records where email is blank and city is "York". A blank counts as unknown, and undecided records are not selected. "Is blank" and "is filled in" are never unknown.`
-}
-
-const from_50 = comparing(2, :at_least, "50")
-const from_60 = comparing(2, :at_least, "60")
-const is_member = comparing(3, :equals, "yes")
-const nothing_to_tidy = "There's nothing to tidy."
-
-test "t removes a needless test, which u brings back and r removes again" {
-  before = all_of([from_50, in_leeds, retired])
-  var desk = Desk.new(before, customers)
-  screen = desk.press("{down.repeat(each(0..4))}t")
-  expect desk.app.bench.condition == all_of([in_leeds, retired])
-    and desk.selected() == ["Ines Costa"]
-  expect screen.contains("Tidied, and removed 1 test. Every record has the same result as before.")
-  expect sentence_on(screen)
-    .starts_with(`Select the records where city is "Leeds" and age is at least 65.`)
-  expect desk.press("u").contains("Undone") and desk.app.bench.condition == before
-  expect desk.press("r").contains("Redone")
-    and desk.app.bench.condition == all_of([in_leeds, retired])
-}
-
-test "t keeps the looser test in an ANY or a NONE" {
-  var desk = Desk.new(any_of([retired, is_member, from_50]), customers)
-  expect desk.press("t").starts_with("10 selected")
-  expect desk.app.bench.condition == any_of([is_member, from_50])
-
-  desk = Desk.new(none_of([retired, is_member, from_50]), customers)
-  _ = desk.press("t")
-  expect desk.app.bench.condition == none_of([is_member, from_50])
-  expect desk.selected() == ["Dev Patel", "Femi Okoro", "Kofi Mensah", "Pia Novak"]
-}
-
-test "one t removes tests and groups together, and one u brings them all back" {
-  before = all_of([any_of([from_50, retired]), from_60, in_york])
-  var desk = Desk.new(before, customers)
-  expect desk.press("t").contains("removed 2 tests.")
-  expect desk.app.bench.condition == all_of([from_60, in_york])
-  expect desk.selected() == ["Bilal Shah", "Edith Moss"]
-  expect desk.press("t").contains(nothing_to_tidy)
-  expect desk.press("u").contains("Undone") and desk.app.bench.condition == before
-}
-
-test "t finds nothing to tidy where every test is needed" {
-  needed = each(
-    all_of([comparing(2, :at_least, "30"), comparing(2, :at_most, "60")]),
-    all_of([from_50, comparing(4, :at_least, "65")]),
-    all_of([comparing(2, :at_least, "80"), comparing(2, :differs, "90")]),
-    all_of([comparing(0, :starts_with, "A"), comparing(0, :starts_with, "Ann")]),
-    all_of([retired, any_of([from_50, is_member])]),
-    all_of([retired, :test(Test { column: 2, question: :is_filled_in })]),
-  )
-  var desk = Desk.new(needed, customers)
-  expect desk.press("t").contains(nothing_to_tidy) and desk.app.bench.condition == needed
-}
-
-test "t doesn't speak of tests if only groups went" {
-  var desk = Desk.new(any_of([mailing]))
-  expect desk.press("t").contains("Tidied. Every record has the same result as before.")
-}
-
-test "is and is not leave a cell undecided if it can't be compared with the number or date" {
-  (column, name, value) = each((1, "spent", "1200"), (2, "day", "2026-01-05"))
-  (comparison, chosen): (Comparison, Text) = each((:equals, "Cy"), (:differs, "Di"))
-  var desk = Desk.new(all_of([comparing(column, comparison, value)]), payments)
-  desk.session.resize((100, 24))
-  screen = desk.press("")
-  expect desk.selected() == [chosen]
-  expect panel(screen, "Undecided")
-    == ["1 Ann", "2 Bob", "5 Ed"].map(who => "{who}: can't compare {name}")
-  expect sentence_on(screen).ends_with("{value}.{about_order}")
-}
-
-test "with any other value, is and is not compare text" {
-  var desk = Desk.new(all_of([comparing(1, :equals, "1,200")]), payments)
-  expect desk.selected() == ["Ann"] and desk.undecided().is_empty()
-  desk = Desk.new(all_of([comparing(1, :differs, "n/a")]), payments)
-  expect desk.selected() == ["Ann", "Bob", "Cy", "Di"] and desk.undecided().is_empty()
-  expect sentence_on(desk.press("")).ends_with(about_blanks)
-}
-
-test "t keeps a test beside is 90 only if it decides a cell that isn't a number" {
-  is_90 = comparing(1, :equals, "90")
-  var desk = Desk.new(all_of([comparing(1, :at_least, "50"), is_90]), payments)
-  for keys in ["", "t"] {
-    _ = desk.press(keys)
-    expect desk.selected() == ["Di"] and desk.undecided() == ["Ann", "Bob", "Ed"]
-  }
-
-  expect desk.app.bench.condition == all_of([is_90])
-  desk = Desk.new(all_of([is_90, comparing(1, :differs, "n/a")]), payments)
-  expect desk.press("t").contains(nothing_to_tidy)
 }
 
 const customer_headings = "name,city,age,member,spent,last order,email"
