@@ -1,38 +1,31 @@
+// Takes generated actions in both the program and the flat model, and compares every screen.
 import system { FakeDisk }
-import ./condition { Condition, Kind }
-import ./flat_model as flat { Check, Token }
-import ./mailing_list { ListKind }
-import ./samples { Shape, about_blanks, about_order, all_of, any_of, comparing, none_of }
-import ./screen_tests/helpers/desk { Desk, in_file, list_text }
-import ./screen_tests/helpers/examples {
-  customers, in_leeds, in_york, mailing, payments, people, retired,
-}
-import ./screen_tests/helpers/keys {
-  add_in_leeds, add_test, backspace, ctrl_c, down, end_key, enter, escape, hold_retired, hold_test,
-  home_key, left, pick_column, refill_dialog, right, space, tab, up,
-}
-import ./screen_tests/helpers/screen {
-  names_in, out_of_date, panel, sentence_on, unwrapped, up_to_date,
-}
-import ./tidy
+import /src/condition { Kind }
+import /src/mailing_list { ListKind }
+import /src/samples { all_of, any_of, none_of }
+import /src/sentence
+import /src/tidy
+import ./helpers/desk { Desk, in_file, list_text }
+import ./helpers/examples { in_leeds, in_york, people, retired }
+import ./helpers/flat_model as flat { Check, Token }
+import ./helpers/keys { ctrl_c, down, end_key, enter, escape, home_key, refill_dialog, space, up }
+import ./helpers/screen { out_of_date, panel, up_to_date }
 
 with Fs, Disk, FileInfo, FileControl = FakeDisk.new()
+
+const names: List<Text> = ["1 Ann", "2 Bob", "3 Cara", "4 Dev", "5 Eve"]
+const everyone: List<Int> = [0, 1, 2, 3, 4]
 
 fn first_words(lines: [Text], count: Int) -> List<Text> {
   lines.map(line => line.words().list().first_items(count).join(" ").trim_suffix(","))
 }
 
-const names: List<Text> = ["1 Ann", "2 Bob", "3 Cara", "4 Dev", "5 Eve"]
-const everyone: List<Int> = [0, 1, 2, 3, 4]
+fn or_nobody(take lines: List<Text>) -> List<Text> {
+  if lines.is_empty() { ["nobody"] } else { lines }
+}
 
-// The program beside the model, which has the condition, its history and what's in the files.
-type Pair {
-  desk: Desk,
-  tokens: List<Token>,
-  in_file: List<Token>,
-  earlier: List<List<Token>> = [],
-  later: List<List<Token>> = [],
-  lists: List<Text?> = [none, none],
+fn selected_count(tokens: [Token]) -> Int {
+  everyone.count(person => flat.result(tokens, person) == :yes)
 }
 
 // Returns what w should write: the selected list, and then the undecided.
@@ -48,6 +41,34 @@ fn lists_for(tokens: [Token]) -> List<Text?> {
   }
 
   [selected, undecided]
+}
+
+// Checks each line's depth and words, and that just those from `start` to `end` have the sign.
+fn expect_outline(screen: Str, tokens: [Token], sign: Str = " ", start: Int = 0, end: Int = 0) {
+  lines = panel(screen, "Condition")
+  starts = flat.line_starts(tokens)
+  expect lines.size == starts.size
+  for line, at in starts {
+    words = match tokens[at] {
+      :test(check) => copy check.words
+      :open(kind) => "{kind.name.trim_suffix("_of").upper_ascii()} of these"
+      :close => panic("that has no line")
+    }
+
+    expect lines[line].starts_with(if start <= at < end { sign } else { " " })
+    expect lines[line].cut_text(words).0.char_count() == 2 + 3 * flat.groups_around(tokens, at).size
+    expect lines[line].contains(words)
+  }
+}
+
+// The program beside the model, which has the condition, its history and what's in the files.
+type Pair {
+  desk: Desk,
+  tokens: List<Token>,
+  in_file: List<Token>,
+  earlier: List<List<Token>> = [],
+  later: List<List<Token>> = [],
+  lists: List<Text?> = [none, none],
 }
 
 fn Pair.has_old_lists(self) -> Bool { @lists[0] is not none and @lists != lists_for(@tokens) }
@@ -68,32 +89,6 @@ fn Pair.expect_common(self, screen: Str, shown: [Token]) {
     .map(person => "{names[person]}: {flat.reasons(shown, person).join(", ")}")
   expect screen.contains("Undecided: {undecided.size} ")
   expect panel(screen, "Undecided") == or_nobody(undecided)
-}
-
-fn or_nobody(take lines: List<Text>) -> List<Text> {
-  if lines.is_empty() { ["nobody"] } else { lines }
-}
-
-fn selected_count(tokens: [Token]) -> Int {
-  everyone.count(person => flat.result(tokens, person) == :yes)
-}
-
-// Checks each line's depth and words, and that just those from `start` to `end` have the sign.
-fn expect_outline(screen: Str, tokens: [Token], sign: Str = " ", start: Int = 0, end: Int = 0) {
-  lines = panel(screen, "Condition")
-  starts = flat.line_starts(tokens)
-  expect lines.size == starts.size
-  for line, at in starts {
-    words = match tokens[at] {
-      :test(check) => copy check.words
-      :open(kind) => "{kind.name.trim_suffix("_of").upper_ascii()} of these"
-      :close => panic("that has no line")
-    }
-
-    expect lines[line].starts_with(if start <= at < end { sign } else { " " })
-    expect lines[line].cut_text(words).0.char_count() == 2 + 3 * flat.groups_around(tokens, at).size
-    expect lines[line].contains(words)
-  }
 }
 
 fn Pair.expect_browsing(edit self) {

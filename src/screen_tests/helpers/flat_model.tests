@@ -1,11 +1,11 @@
 // A plain model of the builder, for tests to compare the screen with. It keeps a condition as a
 // flat row of tests and brackets, and works out its answers without any of the program's code.
-import ./column_test { Test, Truth }
-import ./condition { Condition, Kind }
-import ./samples { comparing }
+import /src/column_test { Test, Truth }
+import /src/condition { Condition, Kind }
+import /src/samples { comparing }
 
-// A test on the five people of view.tests. `answers` has a letter for each of them, and `reason` is
-// what the screen should say where that's unknown.
+// A test on the five `people` of examples.tests. `answers` has a letter for each of them, and
+// `reason` is what the screen should say where that's unknown.
 pub table Check | words: Str           | answers: Str | reason: Str {
   in_leeds      | `city is "Leeds"`    | "ynyuy"      | "no city"
   in_york       | `city is "York"`     | "nynun"      | "no city"
