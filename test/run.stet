@@ -7,6 +7,12 @@ import settings
 import tasks
 import extra/tui
 
+const down = "\x1b[B"
+const enter = "\r"
+
+// Age is the second column, and "is" is the first comparison.
+const hold_age_is_70 = "n{down}{enter}{enter}70{enter}"
+
 // Plays the program's output on `screen`, which is a terminal emulator, until that shows `text`.
 fn wait_for(terminal: net.Conn, edit screen: tui.Pane, text: Str) {
   while not screen.frame(0).text().contains(text) {
@@ -31,7 +37,7 @@ fn main() {
   terminal = Exec.stream(child, :input) else panic("it has no terminal")
   var screen = tui.Pane.new(80, 24, 0)
   wait_for(terminal, edit screen, "3 records")
-  terminal.add("n\x1b[B\r\r70\r".bytes)
+  terminal.add(hold_age_is_70.bytes)
   wait_for(terminal, edit screen, "Lost: 2")
   terminal.add(" sq".bytes)
 
