@@ -93,6 +93,13 @@ test "the start is refused if a pipe has the condition's name" {
   expect Log.lines.any(line => line.contains("can't use mailing.json: that name leads to a pipe"))
 }
 
+test "the start is refused if a folder has the condition's name" {
+  run_as_written()
+  io.make_folders("mailing.json")
+  expect main() == 1
+  expect Log.lines.has(`sieve: can't read the condition: "mailing.json": it's a folder`)
+}
+
 test "the table is left alone if the condition's name becomes a link to it" {
   run_as_written()
   before = Fs.files["people.csv"]

@@ -1,9 +1,11 @@
 #!/usr/bin/env python3
 """Checks the built program against what only a real disk shows: links, inodes and pipes."""
 import os
+import pathlib
 import shutil
 import stat
 import subprocess
+import threading
 import time
 
 from program import SPACE, Program, hold_test
@@ -90,6 +92,25 @@ def check_pipes():
     assert os.path.isfile("piped.json")
 
 
+def check_piped_table():
+    """The table alone may be a pipe, which is read just once."""
+    sample = (pathlib.Path(__file__).parent / "../sample/customers.csv").read_bytes()
+    os.mkfifo("pipe.csv")
+    threading.Thread(target=pathlib.Path("pipe.csv").write_bytes, args=[sample], daemon=True).start()
+    program = Program("pipe.csv", "pipe.json", "--selected", "s.csv", "--undecided", "u.csv")
+    program.press("", "16 records")
+    program.press(
+        hold_test(["name", "city"], "city", "is", "Leeds") + SPACE + "w", "lists up to date"
+    )
+    program.quit("sq")
+    headings, *rows = sample.splitlines()
+    in_leeds = [row for row in rows if b",Leeds," in row]
+    assert len(in_leeds) == 6
+    assert pathlib.Path("s.csv").read_bytes().splitlines() == [headings] + in_leeds
+    assert pathlib.Path("u.csv").read_bytes().splitlines()[1:] == [rows[6] + b",no city"]
+
+
 check_links()
 check_table_identity()
 check_pipes()
+check_piped_table()

@@ -3,8 +3,8 @@ import system { FakeDisk }
 import /src/samples { all_of, any_of, comparing, none_of }
 import ./helpers/desk { Desk, in_file }
 import ./helpers/examples { in_york, mailing, retired }
-import ./helpers/keys { down, end_key, enter, hold_test, left, right, space, tab }
-import ./helpers/screen { names_in }
+import ./helpers/keys { add_test, down, end_key, enter, hold_test, left, right, space, tab }
+import ./helpers/screen { names_in, panel }
 
 with Fs, Disk, FileInfo, FileControl = FakeDisk.new()
 
@@ -68,6 +68,15 @@ test "the records below a sep= line are numbered from 1" {
 test "a column is wide enough for a value far down the table" {
   var desk = Desk.new(table: "n\n{"1\n".repeat(200)}1234567\n")
   expect desk.press("{tab}{tab}{end_key}").contains("✓ 201 1234567")
+}
+
+test "the table cuts a cell short at 40 characters, but a test uses all of it" {
+  table = "note,n\n{"x".repeat(45)}end,1\nshort,2\n"
+  var desk = Desk.new(table: table)
+  desk.session.resize((120, 24))
+  expect panel(desk.press(""), "Records")[1] == "✓ 1 {"x".repeat(39)}…  1"
+  _ = desk.press(add_test(table, "note", "contains", "end"))
+  expect desk.app.bench.preview.selected == [0]
 }
 
 test "the dialog shows all of a long heading, and the comparison after it" {

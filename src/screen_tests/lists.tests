@@ -97,6 +97,15 @@ test "if a list can't be written, the message says which was and which wasn't" {
     and screen.contains("Wrote 1 undecided record")
 }
 
+test "w writes nothing while a pipe has a list's name, and says why" {
+  var desk = Desk.new(mailing, lists: ListKind.all)
+  file_details.make_pipe("chase/undecided.csv", 0o600)
+  expect unwrapped(desk.press("w")).contains(
+    `Neither list was written: "chase/undecided.csv": it's a pipe, a socket or a device that can't be used here`
+  )
+  expect list_text(:selected) is none
+}
+
 test "the lists are up to date just while w would write the same" {
   var desk = Desk.new(all_of([]), customers, lists: ListKind.all)
   expect not desk.press(add_leeds_from_50).contains(" date")

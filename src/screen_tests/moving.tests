@@ -1,11 +1,11 @@
 // Picking a part up, carrying it and dropping it.
 import system { FakeDisk }
 import /src/outline
-import /src/samples { all_of, any_of }
+import /src/samples { all_of, any_of, comparing }
 import ./helpers/desk { Desk }
-import ./helpers/examples { in_leeds, in_york, mailing, retired }
-import ./helpers/keys { down, escape, space, up }
-import ./helpers/screen { names_in }
+import ./helpers/examples { customers, in_leeds, in_york, mailing, retired }
+import ./helpers/keys { delete, down, end_key, escape, page_down, page_up, space, up }
+import ./helpers/screen { names_in, panel }
 
 with Fs, Disk, FileInfo, FileControl = FakeDisk.new()
 
@@ -43,6 +43,25 @@ test "a group moves with its members, and the outermost one stays" {
   expect desk.press(space).contains("can't be moved")
   _ = desk.press("{down}{space}{down}{space}")
   expect desk.app.bench.condition == all_of([retired, any_of([in_leeds, in_york])])
+}
+
+test "Page Up and Page Down carry a test to either end, and Delete previews its removal" {
+  is_member = comparing(3, :equals, "yes")
+  var desk = Desk.new(all_of([in_leeds, any_of([retired, is_member])]), customers)
+  _ = desk.press("{end_key}{space}")
+  for (key, proposal) in [
+    (page_up, all_of([is_member, in_leeds, any_of([retired])])),
+    (page_down, all_of([in_leeds, any_of([retired]), is_member])),
+  ] {
+    screen = desk.press(key)
+    expect desk.app.bench.proposal == proposal and screen.starts_with("4 → 0 selected")
+    expect desk.undecided() == ["Cara Doyle"] and panel(screen, "Undecided").size == 1
+  }
+
+  _ = desk.press(escape)
+  expect desk.press(delete).starts_with("4 → 1 selected")
+  expect desk.press(space).contains("Done: 0 gained, 3 lost.")
+  expect desk.app.bench.condition == all_of([in_leeds, any_of([retired])])
 }
 
 test "a held part can go anywhere and back without changing anything else" (moves: List<Bool>) {

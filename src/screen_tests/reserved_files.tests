@@ -4,7 +4,7 @@ import io
 import system { FakeDisk }
 import /src/mailing_list { ListKind }
 import /src/samples { all_of }
-import ./helpers/desk { Desk }
+import ./helpers/desk { Desk, list_text }
 import ./helpers/examples { customers, mailing, people }
 import ./helpers/keys { add_in_leeds }
 import ./helpers/screen { unwrapped }
@@ -57,4 +57,17 @@ test "a condition that a colleague saved is left alone once it's renamed to a li
   _ = other.press("gs")
   io.rename("mailing.json", "out/selected.csv")
   desk.expect_no_lists("a saved condition")
+}
+
+test "the condition's own file is named as such, until it has been saved again" {
+  var desk = Desk.new(table: customers, lists: ListKind.all)
+  expect desk.press("").contains("mailing.json (new)")
+  expect desk.press(add_in_leeds).contains("mailing.json (not saved)")
+  expect desk.press("s").contains("mailing.json (saved)")
+  io.rename("mailing.json", "out/selected.csv")
+  renamed = list_text(:selected)
+  desk.expect_no_lists("the condition's file, and a list needs a file of its own.")
+  _ = desk.press("s")
+  desk.expect_no_lists("a saved condition, and a list needs a file of its own.")
+  expect io.exists("mailing.json") and list_text(:selected) == renamed
 }

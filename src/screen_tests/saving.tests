@@ -2,12 +2,13 @@
 // else has saved too.
 import file_details
 import io
+import json
 import system { FakeDisk }
 import /src/samples { all_of }
 import ./helpers/desk { Desk, in_file }
-import ./helpers/examples { in_leeds, mailing, retired }
+import ./helpers/examples { customers, in_leeds, mailing, retired }
 import ./helpers/keys { add_in_leeds, ctrl_c, enter, escape, hold_retired, space }
-import ./helpers/screen { unwrapped }
+import ./helpers/screen { panel, unwrapped }
 
 with Fs, Disk, FileInfo, FileControl = FakeDisk.new()
 
@@ -18,6 +19,27 @@ test "s saves, and the header says whether that's needed" {
   expect desk.press("s").contains("mailing.json (saved)") and in_file() == all_of([retired])
   _ = desk.press("q")
   expect desk.session.has_quit()
+}
+
+test "a saved test with no group opens inside an ALL, and is saved so" {
+  io.save("mailing.json", `{"sentence":"","condition":{"is_blank":"email"}}`)
+  var desk = Desk.new(table: customers)
+  screen = desk.press("")
+  expect panel(screen, "Condition") == ["  ALL of these", "  └─ email is blank"]
+  expect screen.starts_with("5 selected") and screen.contains("mailing.json (saved)")
+  _ = desk.press("s")
+  expect json.parse(io.read_text("mailing.json")).root().json()
+    == `{"sentence":"Select the records where email is blank.","condition":{"all_of":[{"is_blank":"email"}]}}`
+}
+
+test "a condition that's one group too deep isn't saved until it's tidied" {
+  set_time_limit(120s)
+  var desk = Desk.new()
+  expect desk.press("{add_in_leeds}{"g".repeat(254)}s").contains("Saved the condition")
+  screen = desk.press("gs")
+  expect screen.contains("Not saved: its groups are nested too deeply. Press t to tidy it.")
+  expect screen.contains("(not saved)")
+  expect desk.press("ts").contains("(saved)") and in_file() == all_of([in_leeds])
 }
 
 test "quitting asks about unsaved changes" {
@@ -74,4 +96,10 @@ test "a save is refused while a pipe has the condition's name, and works once th
   expect io.stat("mailing.json")?.kind == :pipe and not desk.session.has_quit()
   io.remove("mailing.json")
   expect desk.press("s").contains("(saved)") and in_file() == all_of([in_leeds])
+}
+
+test "a save says so if a folder has the condition's name" {
+  var desk = Desk.new()
+  io.make_folders("mailing.json")
+  expect desk.press("s").contains(`Not saved: "mailing.json": it's a folder`)
 }

@@ -4,7 +4,7 @@ import system { FakeDisk }
 import /src/mailing_list { ListKind }
 import /src/samples { all_of, any_of }
 import ./helpers/desk { Desk, in_file, list_text }
-import ./helpers/examples { mailing, retired }
+import ./helpers/examples { customers, mailing, retired }
 import ./helpers/keys { down, enter, escape, hold_retired, space, tab }
 import ./helpers/screen { out_of_date, unwrapped, up_to_date }
 
@@ -101,6 +101,23 @@ test "a double tap on o doesn't replace a colleague's newer save" {
   expect unwrapped(desk.wait()).contains("mailing.json. Press o")
   _ = desk.press("o")
   expect in_file() == mailing
+}
+
+test "a warning counts the changes that w finds" {
+  var desk = Desk.new(table: customers, lists: [:selected])
+  warning =
+    "The selected list wasn't written: something else is in selected.csv. Press o to overwrite it."
+  for (contents, news) in [
+    ("one", "Press n to make your first test."),  // This is the status line, with no news after it.
+    ("two", "Something has changed again."),
+    ("three", "Something has changed again (2 times)."),
+  ] {
+    io.save("out/selected.csv", contents)
+    expect unwrapped(desk.press("w")).contains("{news} {warning}")
+  }
+
+  _ = desk.wait()
+  expect desk.press("o").contains("Wrote 16 selected records to selected.csv.")
 }
 
 test "a warning says that a file has changed again, even if another has shown in between" {

@@ -8,11 +8,14 @@ pub const right = "\x1b[C"
 pub const left = "\x1b[D"
 pub const home_key = "\x1b[H"
 pub const end_key = "\x1b[F"
+pub const page_up = "\x1b[5~"
+pub const page_down = "\x1b[6~"
 pub const space = " "
 pub const enter = "\r"
 pub const tab = "\t"
 pub const escape = "\x1b"
 pub const backspace = "\x7f"
+pub const delete = "\x1b[3~"
 pub const ctrl_c = "\x03"
 
 // This is Ctrl-U.
