@@ -8,20 +8,27 @@ pub fn Truth.of(holds: Bool) -> Truth {
   if holds { :yes } else { :no }
 }
 
-pub table Comparison | words: Str     | needs_order: Bool {
-  equals             | "is"           | false
-  differs            | "is not"       | false
-  contains           | "contains"     | false
-  starts_with        | "starts with"  | false
-  less_than          | "is less than" | true
-  at_most            | "is at most"   | true
-  more_than          | "is more than" | true
-  at_least           | "is at least"  | true
+// What a comparison goes by. With `order_or_text`, that's the order if its value has one.
+pub type Basis = text | order | order_or_text
+
+pub table Comparison | words: Str     | basis: Basis {
+  equals             | "is"           | :order_or_text
+  differs            | "is not"       | :order_or_text
+  contains           | "contains"     | :text
+  starts_with        | "starts with"  | :text
+  less_than          | "is less than" | :order
+  at_most            | "is at most"   | :order
+  more_than          | "is more than" | :order
+  at_least           | "is at least"  | :order
 }
 
 // Returns true if the comparison is unknown for a cell that can't be put in order with the value.
 pub fn Comparison.goes_by_order(self, value: Value) -> Bool {
-  @needs_order or (self is :equals | :differs and (value.is_number() or value.is_date()))
+  match @basis {
+    :text => false
+    :order => true
+    :order_or_text => value.has_order()
+  }
 }
 
 pub type Question = compare(Comparison, Value) | is_blank | is_filled_in
@@ -36,10 +43,7 @@ pub table ValueProblem | message: Str {
 // Text isn't put in order, since that would quietly give wrong answers for £90 or 01/02/2026.
 pub fn Question.comparing(comparison: Comparison, written: Str) -> Question {
   value = Value.read(written) else fail ValueProblem.blank
-  if comparison.needs_order and not (value.is_number() or value.is_date()) {
-    fail ValueProblem.has_no_order
-  }
-
+  if comparison.goes_by_order(value) and not value.has_order() { fail ValueProblem.has_no_order }
   :compare(comparison, value)
 }
 
@@ -101,23 +105,35 @@ pub proof fn equality_goes_by_order(column: Size, value: Value, record: Record) 
 }
 
 fn compare(cell: Value, comparison: Comparison, value: Value) -> Truth {
+  if not comparison.goes_by_order(value) {
+    return Truth.of(passes_as_text(cell, comparison, value))
+  }
+
+  // A cell such as "n/a" is neither above nor below a number, and 1,200 may or may not be 1200.
+  order = cell.compare(value) else return :unknown
+  Truth.of(passes_in_order(comparison, order))
+}
+
+fn passes_as_text(cell: Value, comparison: Comparison, value: Value) -> Bool {
   match comparison {
-    :equals if comparison.goes_by_order(value) => in_order(cell, value, order => order == :equal)
-    :differs if comparison.goes_by_order(value) => in_order(cell, value, order => order != :equal)
-    :equals => Truth.of(cell.is_same_as(value))
-    :differs => Truth.of(not cell.is_same_as(value))
-    :contains => Truth.of(cell.contains(value))
-    :starts_with => Truth.of(cell.starts_with(value))
-    :less_than => in_order(cell, value, order => order == :less)
-    :at_most => in_order(cell, value, order => order != :greater)
-    :more_than => in_order(cell, value, order => order == :greater)
-    :at_least => in_order(cell, value, order => order != :less)
+    :equals => cell.is_same_as(value)
+    :differs => not cell.is_same_as(value)
+    :contains => cell.contains(value)
+    :starts_with => cell.starts_with(value)
+    :less_than | :at_most | :more_than | :at_least => panic("these always go by order")
   }
 }
 
-// A cell such as "n/a" is neither above nor below a number, and 1,200 may or may not be 1200.
-fn in_order(cell: Value, value: Value, accepts: fn(Order) -> Bool) -> Truth {
-  if cell.compare(value) is some(order) { Truth.of(accepts(order)) } else { :unknown }
+fn passes_in_order(comparison: Comparison, order: Order) -> Bool {
+  match comparison {
+    :equals => order == :equal
+    :differs => order != :equal
+    :less_than => order == :less
+    :at_most => order != :greater
+    :more_than => order == :greater
+    :at_least => order != :less
+    :contains | :starts_with => panic("these never go by order")
+  }
 }
 
 // Returns each pair of answers that the two tests could give for one record, in any table. Returns
@@ -145,7 +161,9 @@ pub fn possible_answers(a: Test, b: Test) -> List<(Truth, Truth)>? {
     + [(answer_for_blank(a.question), answer_for_blank(b.question))]
 }
 
-fn searches_text(question: Question) -> Bool { question is :compare(:contains | :starts_with, _) }
+fn searches_text(question: Question) -> Bool {
+  question is :compare(comparison, _) and comparison.basis == :text
+}
 
 fn is_repeat(a: Question, b: Question) -> Bool {
   :compare(comparison, value) = a else return false

@@ -121,7 +121,7 @@ pub fn Rich.condition(self, text: Str) -> Condition {
   match self {
     :compare(on_first, comparison, operand) => {
       value: Str = match operand {
-        :text if not comparison.needs_order and Value.read(text) is not none => text
+        :text if comparison.basis != :order and Value.read(text) is not none => text
         :text | :number => "5"
         :date => "2026-01-02"
       }

@@ -176,7 +176,7 @@ fn column_name(name: Str) -> Text {
 }
 
 fn value_text(value: Value) -> Text {
-  if value.is_number() or value.is_date() { value.text } else { quoted(value.text) }
+  if value.has_order() { value.text } else { quoted(value.text) }
 }
 
 fn quoted(text: Str) -> Text { "\"{text.replace("\"", "\"\"")}\"" }

@@ -60,7 +60,8 @@ test "each way of grouping reads differently" {
 }
 
 test "dates come before and after each other" {
-  orders = Comparison.all.filter(one => one.needs_order).map(one => comparing(0, one, "2026-01-01"))
+  orders =
+    Comparison.all.filter(one => one.basis == :order).map(one => comparing(0, one, "2026-01-01"))
   expect said(all_of(orders)).replace(" 2026-01-01", "")
     == "a is before and a is on or before and a is after and a is on or after."
 }

@@ -46,9 +46,12 @@ pub fn Value.is_number(self) -> Bool { @quantity is some(:number(_)) }
 
 pub fn Value.is_date(self) -> Bool { @quantity is some(:date(_)) }
 
+// Only numbers and dates can be put in order.
+pub fn Value.has_order(self) -> Bool { @quantity is not none }
+
 // Capitals don't matter, and nor does the way that a number is written.
 pub fn Value.is_same_as(self, other: Value) -> Bool {
-  if @quantity is none and other.quantity is none { return @key == other.key }
+  if not @has_order() and not other.has_order() { return @key == other.key }
   @compare(other) == :equal
 }
 
@@ -118,7 +121,7 @@ pub fn possible_standings(a: Value, b: Value) -> List<(Standing, Standing)> {
 }
 
 fn standings_beside(value: Value) -> List<Standing> {
-  if value.quantity is none { return [:unrelated, :same_text] }
+  if not value.has_order() { return [:unrelated, :same_text] }
   var found: List<Standing> = [:unrelated, :level]
   if has_room_below(value) { found.push(:below) }
   if has_room_above(value) { found.push(:above) }
