@@ -69,32 +69,36 @@ fn rows_text(text: Str) -> Str {
   if named_separator(text) is some((_, rest)) { rest } else { text }
 }
 
-// If none is named and no separator fits every row, it reports the fault that the likeliest meets.
 fn read_any_way(text: Str) -> Sheet {
   if named_separator(text) is some((separator, _)) { return read_rows(text, separator) }
+  try_separators(text, separator => read_rows(text, separator))
+}
 
+// Returns true if a reader would choose this separator, for a text that it fits and that has no
+// sep= line.
+pub fn is_split_at(text: Str, separator: csv.Separator) -> Bool {
+  chosen = try_separators(text, one => {
+    if one != separator { _ = read_rows(text, one) }  // The given one is known to fit.
+    one
+  }) catch _ {
+    return false
+  }
+
+  chosen == separator
+}
+
+// Chooses the separator of a text that names none: it's the likeliest with which `read` succeeds.
+// If there's none, it fails with the fault that the likeliest meets.
+fn try_separators<T, E>(text: Str, read: fn(csv.Separator) -> T fails E) -> T {
   possible = possible_separators(text)
-  likeliest = possible.first() else return read_rows(text, ',')
-  read_rows(text, likeliest) catch problem {
+  likeliest = possible.first() else return read(',')
+  read(likeliest) catch problem {
     for other in possible[1..] {
-      return read_rows(text, other) catch _ { continue }
+      return read(other) catch _ { continue }
     }
 
     fail problem
   }
-}
-
-// Returns true if `read_any_way` would choose this separator, for a text that it fits and that has
-// no sep= line.
-pub fn is_split_at(text: Str, separator: csv.Separator) -> Bool {
-  possible = possible_separators(text)
-  for one in possible {
-    if one == separator { return true }
-    _ = read_rows(text, one) catch _ { continue }
-    return false
-  }
-
-  possible.is_empty()
 }
 
 fn read_rows(text: Str, separator: csv.Separator) -> Sheet {
