@@ -89,7 +89,7 @@ pub fn App.new(
   take sheet: Sheet,
   table_name: Str,
   take file: ConditionFile,
-  take lists: ListFiles = ListFiles.unnamed(),
+  take lists: ListFiles,
 ) -> App {
   claim result.bench.condition == file.condition and result.mode is :browsing
 

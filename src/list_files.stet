@@ -29,9 +29,9 @@ pub fn ListFile.new(kind: ListKind, take path: Path, name: Str) -> ListFile {
 
 // The lists that were named, which may be none.
 pub type ListFiles {
-  pub readonly files: List<ListFile> = [],
+  pub readonly files: List<ListFile>,
   // The file that was opened as the table, which is known even once it's been changed or renamed.
-  table_stat: io.Stat? = none,
+  table_stat: io.Stat,
   // Whether the latest write was refused, or left a list unwritten.
   is_in_doubt: Bool = false,
 }
@@ -79,8 +79,6 @@ pub fn Refusal.message(self) -> Text {
   }
 }
 
-pub fn ListFiles.unnamed() -> ListFiles { ListFiles {} }
-
 // The table has to stay open for as long as lists are written. Otherwise, if it were removed, a new
 // list could be given its inode and be taken for it.
 pub fn ListFiles.open(
@@ -108,9 +106,8 @@ spec fn ListFile.may_replace(self, seen: Snapshot, bytes: [u8], overwrites: Bool
 }
 
 // A file keeps its device and its inode when it's changed or renamed.
-spec fn is_table(found: io.Stat?, opened: io.Stat?) -> Bool {
-  (some(file), some(table)) = (found, opened) else return false
-  file.device == table.device and file.inode == table.inode
+spec fn is_table(found: io.Stat?, opened: io.Stat) -> Bool {
+  found is some(file) and file.device == opened.device and file.inode == opened.inode
 }
 
 // Returns an outcome for each list. If it fails, nothing was written. With `overwrites`, it may
@@ -234,11 +231,9 @@ pub fn ListFiles.report_refusal(self, refusal: Refusal) -> Text {
 }
 
 // Returns what the file holds. It fails if that's the table, renamed, or any saved condition.
-fn ListFile.look(self, table_stat: io.Stat?, saved: ConditionFile) -> Snapshot {
+fn ListFile.look(self, table_stat: io.Stat, saved: ConditionFile) -> Snapshot {
   found = io.stat(@path)
-  if (found, table_stat) is (some(stat), some(table)) and stat.is_same_file(table) {
-    fail Refusal.leads_to(@name, :table)
-  }
+  if found is some(stat) and stat.is_same_file(table_stat) { fail Refusal.leads_to(@name, :table) }
 
   if is_pipe_or_device(found) { fail io.error(@path, :not_file) }
   seen = file_changes.snapshot(@path)

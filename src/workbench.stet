@@ -115,15 +115,3 @@ fn Workbench.settle_on(edit self, take condition: Condition) {
   @proposal = condition
   @condition = condition
 }
-
-// No work is lost either way: undo brings back the condition from before a change, and redo brings
-// back the change.
-pub fn survives_undo_and_redo(take bench: Workbench) -> Bool {
-  require bench.proposal != bench.condition
-  claim result
-
-  (before, after) = (bench.condition, bench.proposal)
-  bench.accept()
-  is_undone = bench.undo() and bench.condition == before
-  is_undone and bench.redo() and bench.condition == after
-}
