@@ -33,14 +33,14 @@ pub type Mode =
   | holding(Hand)
   | changing_kind
   | removing
-  | asking_to_save
+  | asking_before_quitting
 
 // The views can change only the notice and the scrolling, except through the methods below.
 pub type App {
   pub readonly bench: Workbench,
   pub readonly table_name: Text,
   pub readonly column_widths: List<Int>,
-  pub readonly file: ConditionFile,
+  pub readonly condition_file: ConditionFile,
   pub readonly lists: ListFiles,
   // This takes a look at every record, so it's kept and not worked out for each frame.
   pub readonly freshness: Freshness,
@@ -57,7 +57,7 @@ pub type App {
   // The lists, the table's marks and the sentence are all drawn from the proposal. So it has to be
   // the condition itself, or else just the change that the mode and the cursor show.
   claim match @mode {
-    :browsing | :filling_in(_) | :asking_to_save => @bench.proposal == @bench.condition
+    :browsing | :filling_in(_) | :asking_before_quitting => @bench.proposal == @bench.condition
     :holding(hand) => is_put_in(@bench.proposal, hand.rest, hand.part, @cursor)
       and comes_from(hand, @bench.condition, @home)
     :changing_kind => any kind: Kind {
@@ -69,14 +69,14 @@ pub type App {
   claim @freshness == @lists.freshness(@bench.sheet.value, @bench.condition)
   // The warning is about just what an overwrite would replace.
   claim if @warnings.latest is some(warning) {
-    warning.conflicts == conflicts_of(warning.subject, @file, @lists)
+    warning.conflicts == conflicts_of(warning.subject, @condition_file, @lists)
   }
   // Having read one warning never counts for another, or for a file that has changed since.
   claim every method except [mark_warning_as_read] {
     @warnings.answerable() is none or @warnings.latest == old @warnings.latest
   }
   // Nothing else changes the condition, so it stays as it was until what's held is dropped.
-  claim every method except [confirm, add_group, tidy, rearrange, undo, redo] {
+  claim every method except [confirm, add_group, tidy, change_without_preview, undo, redo] {
     @bench.condition == old @bench.condition and @bench.has_history_of(old @bench)
   }
   // Every change is one step to undo.
@@ -88,15 +88,15 @@ pub type App {
 pub fn App.new(
   take sheet: Sheet,
   table_name: Str,
-  take file: ConditionFile,
+  take condition_file: ConditionFile,
   take lists: ListFiles,
 ) -> App {
-  claim result.bench.condition == file.condition and result.mode is :browsing
+  claim result.bench.condition == condition_file.condition and result.mode is :browsing
 
   column_widths = records_view.column_widths(sheet)
-  bench = Workbench.new(sheet, file.condition)
+  bench = Workbench.new(sheet, condition_file.condition)
   freshness = freshness_of(lists, bench)
-  App { bench, table_name, column_widths, file, lists, freshness }
+  App { bench, table_name, column_widths, condition_file, lists, freshness }
 }
 
 // A preview doesn't count.
@@ -104,9 +104,9 @@ fn freshness_of(lists: ListFiles, bench: Workbench) -> Freshness {
   lists.freshness(bench.sheet.value, bench.condition)
 }
 
-fn conflicts_of(subject: Subject, file: ConditionFile, lists: ListFiles) -> Conflicts {
+fn conflicts_of(subject: Subject, condition_file: ConditionFile, lists: ListFiles) -> Conflicts {
   match subject {
-    :condition => [file.conflict]
+    :condition => [condition_file.conflict]
     :lists => lists.files.map(list => list.conflict)
   }
 }
@@ -183,7 +183,7 @@ fn App.hold(edit self, take hand: Hand, take gap: Place) {
 
 pub fn App.is_previewing(self) -> Bool {
   match @mode {
-    :browsing | :filling_in(_) | :asking_to_save => false
+    :browsing | :filling_in(_) | :asking_before_quitting => false
     :holding(_) | :changing_kind | :removing => true
   }
 }
@@ -239,13 +239,18 @@ pub fn App.try_removing(edit self) {
   @mode = :removing
 }
 
+// Says that the two have the same tests, and the same result for every record.
+spec fn is_rearranged(after: Condition, before: Condition) -> Bool {
+  tidy.is_equivalent(after, before) and tests_in(after) == tests_in(before)
+}
+
 // The new group differs in kind from the one around it, since otherwise it could never matter.
 pub fn App.add_group(edit self) {
   proved require @mode is :browsing
   claim is_rearranged(@bench.condition, old @bench.condition)
 
   around = outline.kind_at(@bench.condition, @cursor.first_items(max(@cursor.size - 1, 0)))
-  @rearrange(
+  @change_without_preview(
     outline.wrapped(@bench.condition, @cursor, if around == :all_of { :any_of } else { :all_of })
   )
   @say("Added a group. Move tests into it, or press k to change its kind.")
@@ -260,19 +265,14 @@ pub fn App.tidy(edit self) {
   tidied = tidy.tidy(@bench.condition)
   if tidied == @bench.condition { return @say("There's nothing to tidy.") }
   removed = @bench.condition.test_count() - tidied.test_count()
-  @rearrange(tidied)
+  @change_without_preview(tidied)
   @cursor = []
   about_tests = if removed > 0 { ", and removed {removed.with_noun("test", "tests")}" } else { "" }
   @say("Tidied{about_tests}. Every record has the same result as before.")
 }
 
-// Says that the two have the same tests, and the same result for every record.
-spec fn is_rearranged(after: Condition, before: Condition) -> Bool {
-  tidy.is_equivalent(after, before) and tests_in(after) == tests_in(before)
-}
-
-// Makes a change that needs no preview.
-fn App.rearrange(edit self, take condition: Condition) {
+// There's nothing to preview, since no record's result changes. Tests may go, though.
+fn App.change_without_preview(edit self, take condition: Condition) {
   proved require @mode is :browsing and tidy.is_equivalent(condition, @bench.condition)
   proved require is_subsequence(tests_in(condition), tests_in(@bench.condition))
 
@@ -341,12 +341,12 @@ pub fn App.redo(edit self) {
   @cursor = outline.nearest_place(@bench.condition, @cursor)
 }
 
-pub fn App.has_unsaved_changes(self) -> Bool { not @file.holds(@bench.condition) }
+pub fn App.has_unsaved_changes(self) -> Bool { not @condition_file.holds(@bench.condition) }
 
 // Returns false if it couldn't be saved.
 pub fn App.save(edit self, overwrites: Bool = false) -> Bool {
   // What's saved is what the screen shows, since nothing is being previewed.
-  proved require @mode is :browsing | :asking_to_save
+  proved require @mode is :browsing | :asking_before_quitting
   proved require not overwrites or @warnings.answerable() == :condition
 
   claim before ConditionFile.save(_, condition, columns, may_overwrite) {
@@ -359,14 +359,17 @@ pub fn App.save(edit self, overwrites: Bool = false) -> Bool {
   claim ConditionFile.save.calls.size <= 1
   claim if result { ConditionFile.save returned _ and not @has_unsaved_changes() }
 
-  @file.save(@bench.condition, @bench.sheet.columns, overwrites) catch problem {
-    @warnings.update(:condition, conflicts_of(:condition, @file, @lists))
-    if problem is not :changed_elsewhere { @say("Not saved: {problem.message(@file.name)}") }
+  @condition_file.save(@bench.condition, @bench.sheet.columns, overwrites) catch problem {
+    @warnings.update(:condition, conflicts_of(:condition, @condition_file, @lists))
+    if problem is not :changed_elsewhere {
+      @say("Not saved: {problem.message(@condition_file.name)}")
+    }
+
     return false
   }
 
-  @warnings.update(:condition, conflicts_of(:condition, @file, @lists))
-  @say("Saved the condition and its sentence in {@file.name}.")
+  @warnings.update(:condition, conflicts_of(:condition, @condition_file, @lists))
+  @say("Saved the condition and its sentence in {@condition_file.name}.")
   true
 }
 
@@ -375,10 +378,10 @@ pub fn App.write_lists(edit self, overwrites: Bool = false) {
   proved require @mode is :browsing
   proved require not overwrites or @warnings.answerable() == :lists
 
-  claim before ListFiles.write(_, table, condition, saved, may_overwrite) {
-    identical(table, old @bench.sheet.value)
+  claim before ListFiles.write(_, sheet, condition, condition_file, may_overwrite) {
+    identical(sheet, old @bench.sheet.value)
       and condition == old @bench.proposal
-      and identical(saved, old @file)
+      and identical(condition_file, old @condition_file)
       and may_overwrite == overwrites
   }
 
@@ -386,21 +389,23 @@ pub fn App.write_lists(edit self, overwrites: Bool = false) {
   claim ListFiles.write.calls.size <= 1
 
   // It doesn't save the condition.
-  claim ConditionFile.save never called and identical(@file, old @file)
+  claim ConditionFile.save never called and identical(@condition_file, old @condition_file)
 
   if @lists.files.is_empty() {
     return @say("To write the lists, start with --selected FILE, --undecided FILE or both.")
   }
 
-  outcomes = @lists.write(@bench.sheet.value, @bench.condition, @file, overwrites) catch refusal {
+  outcomes = @lists.write(
+    @bench.sheet.value, @bench.condition, @condition_file, overwrites,
+  ) catch refusal {
     @freshness = freshness_of(@lists, @bench)
-    @warnings.update(:lists, conflicts_of(:lists, @file, @lists))
+    @warnings.update(:lists, conflicts_of(:lists, @condition_file, @lists))
     if refusal is not :in_the_way(_) { @say(@lists.report_refusal(refusal)) }
     return
   }
 
   @freshness = freshness_of(@lists, @bench)
-  @warnings.update(:lists, conflicts_of(:lists, @file, @lists))
+  @warnings.update(:lists, conflicts_of(:lists, @condition_file, @lists))
   @say(@lists.report(outcomes))
 }
 
@@ -419,23 +424,23 @@ pub fn App.answer_warning(edit self) {
 // Brings back a warning whose place was taken by a later one, once that has been settled.
 pub fn App.recall_warning(edit self) {
   if @warnings.latest is not none { return }
-  @warnings.update(:condition, conflicts_of(:condition, @file, @lists))
-  @warnings.update(:lists, conflicts_of(:lists, @file, @lists))
+  @warnings.update(:condition, conflicts_of(:condition, @condition_file, @lists))
+  @warnings.update(:lists, conflicts_of(:lists, @condition_file, @lists))
 }
 
 // Returns true if the program can end now, and otherwise asks about what hasn't been written.
 pub fn App.request_quit(edit self) -> Bool {
-  claim result == (@file.holds(@bench.condition) and @freshness != :out_of_date)
-  claim if result { @file.condition == @bench.condition }
+  claim result == (@condition_file.holds(@bench.condition) and @freshness != :out_of_date)
+  claim if result { @condition_file.condition == @bench.condition }
 
   if @is_previewing() { @call_off() }
   if not @has_unsaved_changes() and @freshness != :out_of_date { return true }
-  @mode = :asking_to_save
+  @mode = :asking_before_quitting
   false
 }
 
 pub fn App.put_off_quitting(edit self) {
-  if @mode is :asking_to_save { @mode = :browsing }
+  if @mode is :asking_before_quitting { @mode = :browsing }
 }
 
 fn App.say(edit self, notice: Str) { @notice = notice }

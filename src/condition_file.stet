@@ -18,7 +18,7 @@ pub fn is_pipe_or_device(found: io.Stat?) -> Bool {
 pub type ConditionFile {
   pub readonly path: Path,
   // The table's file, which a link could make this path lead to at any time.
-  pub readonly table: Path,
+  pub readonly table_path: Path,
   pub readonly name: Text,
   // What was last loaded or saved, or none if there was no file.
   pub readonly contents: Frozen<List<u8>?>,
@@ -29,7 +29,7 @@ pub type ConditionFile {
   // Whether a save has since found something else there, or failed to read or write the file.
   is_in_doubt: Bool = false,
 }
-  claim every method { @path == old @path and @table == old @table }
+  claim every method { @path == old @path and @table_path == old @table_path }
 
 pub type SaveProblem =
   | too_deep
@@ -57,12 +57,12 @@ pub fn SaveProblem.message(self, file_name: Str) -> Text {
 pub fn ConditionFile.open(
   take path: Path,
   name: Str,
-  take table: Path,
+  take table_path: Path,
   columns: [Text],
 ) -> ConditionFile {
   claim never uses files except [files.read]
   claim if succeeds {
-    result.path == path and result.table == table and result.conflict.value is none
+    result.path == path and result.table_path == table_path and result.conflict.value is none
   }
 
   claim if succeeds and result.exists() {
@@ -77,7 +77,7 @@ pub fn ConditionFile.open(
   bytes = io.read(path) catch io.Error { reason: :missing, .. } {
     return ConditionFile {
       path,
-      table,
+      table_path,
       name,
       contents: Frozen.of(none),
       condition: :group(:all_of, []),
@@ -85,7 +85,7 @@ pub fn ConditionFile.open(
   }
 
   condition = saved.decode(bytes, columns)
-  ConditionFile { path, table, name, contents: Frozen.of(bytes), condition }
+  ConditionFile { path, table_path, name, contents: Frozen.of(bytes), condition }
 }
 
 pub fn ConditionFile.exists(self) -> Bool { @contents.value is not none }
@@ -119,7 +119,7 @@ pub fn ConditionFile.save(
 
   // It's not the table. That's checked shortly before the write, and not during it.
   claim before Snapshot.replace_if_unchanged(_, path, _) {
-    io.is_same_file(path, old @table) returned false
+    io.is_same_file(path, old @table_path) returned false
   }
 
   // Nor is it a table or a letter, however that came to have this name.
@@ -157,7 +157,7 @@ pub fn ConditionFile.save(
   }
 
   @is_in_doubt = true  // Whatever fails from here on, the file may no longer hold the condition.
-  is_table = io.is_same_file(@path, @table) catch error { fail SaveProblem.disk(error) }
+  is_table = io.is_same_file(@path, @table_path) catch error { fail SaveProblem.disk(error) }
   if is_table { fail SaveProblem.is_table }
 
   found = io.stat(@path) catch error { fail SaveProblem.disk(error) }

@@ -5,10 +5,10 @@ import ./sheet { Layout, Sheet, byte_order_mark, separators }
 pub data LastColumn { heading: Str, cells: [Text] }
 
 // Returns the headings, and then the records at `rows`, which have to be in the table's order.
-pub fn text(table: Sheet, rows: [Size], added: LastColumn? = none) -> Text {
-  layout = table.layout
+pub fn text(sheet: Sheet, rows: [Size], added: LastColumn? = none) -> Text {
+  layout = sheet.layout
   var body = "", row = 0, done = 0
-  table.each_written_record(cells => {
+  sheet.each_written_record(cells => {
     if rows.get(done) == row {
       add_row(
         edit body,
@@ -23,9 +23,9 @@ pub fn text(table: Sheet, rows: [Size], added: LastColumn? = none) -> Text {
 
   if done != rows.size { panic("the rows are the table's, once each and in order") }
   headings = if added is some(column) {
-    table.headings + [copy column.heading]
+    sheet.headings + [copy column.heading]
   } else {
-    copy table.headings
+    copy sheet.headings
   }
 
   with_headings(headings, body, layout)

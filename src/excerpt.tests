@@ -7,9 +7,9 @@ fn whole(table: Str) -> Text {
 
 test "the chosen rows keep the table's mark, sep= line, separator, line ends and cells" {
   start = "\u{feff}sep=;\r\nid;;note\r\n007; Ann  Lee ;\"tea;cake\"\r\n008;Bob;=1+1\r\n"
-  table = Sheet.read("{start}009;Cy;\r\n")
-  expect text(table, [0, 1]) == start
-  expect text(table, [2], LastColumn { heading: "why", cells: ["a;b"] })
+  sheet = Sheet.read("{start}009;Cy;\r\n")
+  expect text(sheet, [0, 1]) == start
+  expect text(sheet, [2], LastColumn { heading: "why", cells: ["a;b"] })
     == "\u{feff}sep=;\r\nid;;note;why\r\n009;Cy;;\"a;b\"\r\n"
 }
 
@@ -41,9 +41,9 @@ test "every row ends as the headings do, or else with a line feed" {
 }
 
 test "with one column, a blank is written in quotes, and a new column follows a comma" {
-  table = Sheet.read("email\na@example.org\n\n\"\"\nb@example.org\n")
-  expect text(table, [1, 2, 3]) == "email\n\"\"\n\"\"\nb@example.org\n"
-  expect text(table, [1], LastColumn { heading: "why", cells: ["no email"] })
+  sheet = Sheet.read("email\na@example.org\n\n\"\"\nb@example.org\n")
+  expect text(sheet, [1, 2, 3]) == "email\n\"\"\n\"\"\nb@example.org\n"
+  expect text(sheet, [1], LastColumn { heading: "why", cells: ["no email"] })
     == "email,why\n,no email\n"
 }
 
@@ -94,7 +94,7 @@ test "any rows of any table read back as they were, and no record has a needless
   headings = first[..width].map(cell => spelled(cell))
   all_rows = records.map(((_, cells)) => cells[..width].map(cell => spelled(cell)))
   source = start + ([headings] + all_rows).map(row => all_quoted(row, separator) + ending).join("")
-  table = Sheet.read(source) catch :repeated_heading(_) { return }
+  sheet = Sheet.read(source) catch :repeated_heading(_) { return }
 
   // With more than one column, a row of blanks isn't a record.
   kept = records.filter(((_, cells)) => {
@@ -104,10 +104,10 @@ test "any rows of any table read back as they were, and no record has a needless
 
   rows = kept.map(((_, cells)) => cells[..width].map(cell => spelled(cell)))
   chosen = List.filled_by(rows.size, row => Size(row)).filter(row => kept[row].0)
-  written = text(table, chosen)
+  written = text(sheet, chosen)
   reopened = Sheet.read(written)
-  expect reopened.headings == headings and reopened.layout == table.layout
-  expect reopened.records == chosen.map(row => table.records[row])
+  expect reopened.headings == headings and reopened.layout == sheet.layout
+  expect reopened.records == chosen.map(row => sheet.records[row])
 
   // The empty line stops the reader from skipping a mark that belongs to a heading.
   rest = written.strip_prefix(start) else panic("it starts otherwise")

@@ -6,7 +6,7 @@ import tasks
 import ./condition { Condition }
 import ./condition_file { ConditionFile, is_pipe_or_device, time_to_wait }
 import ./mailing_list { ListKind, MailingList }
-import ./saved { is_condition }
+import ./saved
 import ./sheet { Sheet }
 
 const owner_only = 0o600
@@ -37,23 +37,23 @@ pub type ListFiles {
 }
 
 // Says that the list that's remembered for this file is the condition's.
-spec fn ListFile.last_had(self, table: Sheet, condition: Condition) -> Bool {
-  @written.value is some(last) and last.list == MailingList.of(@kind, table, condition)
+spec fn ListFile.last_had(self, sheet: Sheet, condition: Condition) -> Bool {
+  @written.value is some(last) and last.list == MailingList.of(@kind, sheet, condition)
 }
 
 pub type Freshness = not_asked_for | up_to_date | out_of_date
 
 // This goes by what was written, and doesn't look at the files.
-pub fn ListFiles.freshness(self, table: Sheet, condition: Condition) -> Freshness {
+pub fn ListFiles.freshness(self, sheet: Sheet, condition: Condition) -> Freshness {
   claim (result == :up_to_date)
     == (not @is_in_doubt
       and not @files.is_empty()
-      and every file in @files { file.last_had(table, condition) })
+      and every file in @files { file.last_had(sheet, condition) })
 
   if @is_in_doubt { return :out_of_date }
   if @files.all(file => file.written.value is none) { return :not_asked_for }
   is_current = @files.all(file => {
-    file.written.value is some(last) and last.list == MailingList.of(file.kind, table, condition)
+    file.written.value is some(last) and last.list == MailingList.of(file.kind, sheet, condition)
   })
 
   if is_current { :up_to_date } else { :out_of_date }
@@ -83,13 +83,13 @@ pub fn Refusal.message(self) -> Text {
 // list could be given its inode and be taken for it.
 pub fn ListFiles.open(
   take files: List<ListFile>,
-  table: io.File,
-  saved: ConditionFile,
+  table_file: io.File,
+  condition_file: ConditionFile,
 ) -> ListFiles {
   claim never uses files except [files.read]
 
-  for at in 0..files.size { check_name(files, at, saved) }
-  ListFiles { files, table_stat: table.stat() catch error { fail Refusal.disk(error) } }
+  for at in 0..files.size { check_name(files, at, condition_file) }
+  ListFiles { files, table_stat: table_file.stat() catch error { fail Refusal.disk(error) } }
 }
 
 // How many records went into a list, or why it wasn't written.
@@ -114,22 +114,22 @@ spec fn is_table(found: io.Stat?, opened: io.Stat) -> Bool {
 // also replace what the write before it stopped at.
 pub fn ListFiles.write(
   edit self,
-  table: Sheet,
+  sheet: Sheet,
   condition: Condition,
-  saved: ConditionFile,
+  condition_file: ConditionFile,
   overwrites: Bool = false,
 ) -> List<Outcome> {
   // What's written is this condition's list, to the file that was named for it.
   claim before Snapshot.replace_if_unchanged(_, path, bytes) {
     any file in old @files {
-      path == file.path and bytes == MailingList.of(file.kind, table, condition).text(table).bytes
+      path == file.path and bytes == MailingList.of(file.kind, sheet, condition).text(sheet).bytes
     }
   }
 
   // That isn't the table or the condition's file. It's checked shortly before the write.
   claim before Snapshot.replace_if_unchanged(_, path, _) {
-    io.is_same_file(path, saved.table) returned false
-      and io.is_same_file(path, saved.path) returned false
+    io.is_same_file(path, condition_file.table_path) returned false
+      and io.is_same_file(path, condition_file.path) returned false
   }
 
   // Nor is it the file that was opened as the table, whatever has been done to that since.
@@ -139,7 +139,7 @@ pub fn ListFiles.write(
 
   // Nor is it anyone's saved condition.
   claim before Snapshot.replace_if_unchanged(seen, _, _) {
-    if seen.bytes is some(bytes) { not is_condition(bytes) }
+    if seen.bytes is some(bytes) { not saved.is_condition(bytes) }
   }
 
   // All that's ever written over is what this run last wrote there, the same bytes, or else a
@@ -155,7 +155,7 @@ pub fn ListFiles.write(
   // The lists aren't trusted unless each of them was written.
   claim @is_in_doubt or Snapshot.replace_if_unchanged never failed
   claim @is_in_doubt or Snapshot.replace_if_unchanged.calls.size == @files.size
-  claim @is_in_doubt or every file in @files { file.last_had(table, condition) }
+  claim @is_in_doubt or every file in @files { file.last_had(sheet, condition) }
 
   @is_in_doubt = true
   before = copy @files
@@ -165,17 +165,17 @@ pub fn ListFiles.write(
   for at, file in before {
     invariant drafts.size == at
     invariant every i in 0..at {
-      drafts[i].next.list == MailingList.of(before[i].kind, table, condition)
+      drafts[i].next.list == MailingList.of(before[i].kind, sheet, condition)
     }
 
     invariant is_blocked or every i in 0..at {
       before[i].may_replace(drafts[i].seen, drafts[i].next.bytes, overwrites)
     }
 
-    check_name(before, at, saved)
-    seen = file.look(@table_stat, saved) catch io.Error(error) { fail Refusal.disk(error) }
-    list = MailingList.of(file.kind, table, condition)
-    draft = Draft { next: Written { bytes: list.text(table).into_bytes(), list }, seen }
+    check_name(before, at, condition_file)
+    seen = file.look(@table_stat, condition_file) catch io.Error(error) { fail Refusal.disk(error) }
+    list = MailingList.of(file.kind, sheet, condition)
+    draft = Draft { next: Written { bytes: list.text(sheet).into_bytes(), list }, seen }
     if not file.is_free_for(draft)
         and not (overwrites and draft.seen.bytes == file.conflict.value) {
       is_blocked = true
@@ -197,7 +197,7 @@ pub fn ListFiles.write(
     invariant Snapshot.replace_if_unchanged.calls.size == at
     invariant has_failed or Snapshot.replace_if_unchanged never failed
     invariant every i in 0..@files.size { @files[i].kind == before[i].kind }
-    invariant has_failed or every i in 0..at { @files[i].last_had(table, condition) }
+    invariant has_failed or every i in 0..at { @files[i].last_had(sheet, condition) }
 
     outcome = @files[at].write(draft)
     if outcome is :failed(_) { has_failed = true }
@@ -231,17 +231,19 @@ pub fn ListFiles.report_refusal(self, refusal: Refusal) -> Text {
 }
 
 // Returns what the file holds. It fails if that's the table, renamed, or any saved condition.
-fn ListFile.look(self, table_stat: io.Stat, saved: ConditionFile) -> Snapshot {
+fn ListFile.look(self, table_stat: io.Stat, condition_file: ConditionFile) -> Snapshot {
   found = io.stat(@path)
   if found is some(stat) and stat.is_same_file(table_stat) { fail Refusal.leads_to(@name, :table) }
 
   if is_pipe_or_device(found) { fail io.error(@path, :not_file) }
   seen = file_changes.snapshot(@path)
-  if saved.exists() and seen.bytes == saved.contents.value and not io.exists(saved.path) {
+  if condition_file.exists()
+      and seen.bytes == condition_file.contents.value
+      and not io.exists(condition_file.path) {
     fail Refusal.leads_to(@name, :condition)
   }
 
-  if seen.bytes is some(bytes) and is_condition(bytes) {
+  if seen.bytes is some(bytes) and saved.is_condition(bytes) {
     fail Refusal.leads_to(@name, :any_condition)
   }
 
@@ -275,12 +277,12 @@ fn ListFile.write(edit self, take draft: Draft) -> Outcome {
   :wrote(count)
 }
 
-fn check_name(files: [ListFile], at: Size, saved: ConditionFile) {
+fn check_name(files: [ListFile], at: Size, condition_file: ConditionFile) {
   file = files[at]
   reserved: Reserved = {
-    if is_one_file(file.path, saved.table) {
+    if is_one_file(file.path, condition_file.table_path) {
       :table
-    } else if is_one_file(file.path, saved.path) {
+    } else if is_one_file(file.path, condition_file.path) {
       :condition
     } else if files[..at].any(other => is_one_file(file.path, other.path)) {
       :other_list

@@ -6,22 +6,27 @@ with Fs, Disk, FileInfo, FileControl = FakeDisk.new()
 
 const source = "a,b,c\n1,0,\n0,1,1\n,,0\n"
 
-type Office { table: Sheet, saved: ConditionFile, lists: ListFiles }
+type Office { sheet: Sheet, condition_file: ConditionFile, lists: ListFiles }
 
 fn Office.new() -> Office {
   io.save("people.csv", source)
-  table = Sheet.read(source)
-  var saved = ConditionFile.open("mailing.json", "mailing.json", "people.csv", table.columns)
-  saved.save(all_of([]), table.columns)
+  sheet = Sheet.read(source)
+  var condition_file =
+    ConditionFile.open("mailing.json", "mailing.json", "people.csv", sheet.columns)
+  condition_file.save(all_of([]), sheet.columns)
   files = [
     ListFile.new(:selected, "yes.csv", "yes.csv"),
     ListFile.new(:undecided, "maybe.csv", "maybe.csv"),
   ]
-  Office { lists: ListFiles.open(files, io.open("people.csv"), saved), table, saved }
+  Office {
+    lists: ListFiles.open(files, io.open("people.csv"), condition_file),
+    sheet,
+    condition_file,
+  }
 }
 
 fn Office.write(edit self, condition: Condition, overwrites: Bool = false) -> List<Outcome> {
-  @lists.write(@table, condition, @saved, overwrites)
+  @lists.write(@sheet, condition, @condition_file, overwrites)
 }
 
 // Returns whether each list was written.
@@ -204,8 +209,8 @@ test "whatever fails, each list is the old one or the new, and the new if it was
   }
 
   expect io.read_text("people.csv") == source
-  expect office.lists.freshness(office.table, a) == :out_of_date
-  expect (office.lists.freshness(office.table, b) == :up_to_date) == (was_written == [true, true])
+  expect office.lists.freshness(office.sheet, a) == :out_of_date
+  expect (office.lists.freshness(office.sheet, b) == :up_to_date) == (was_written == [true, true])
 }
 
 test "of several copies that write at once, none replaces another's list" {

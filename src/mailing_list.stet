@@ -23,32 +23,32 @@ pub data MailingList {
   reasons: List<Text>,
 }
 
-pub fn MailingList.of(kind: ListKind, table: Sheet, condition: Condition) -> MailingList {
+pub fn MailingList.of(kind: ListKind, sheet: Sheet, condition: Condition) -> MailingList {
   // It has just the records that it should, once each and in the table's order.
   claim result.kind == kind
-  claim result.rows == range_list(0, table.records.size).filter(row => {
-    meaning(condition, table.records[row]) == if kind == :selected { :yes } else { :unknown }
+  claim result.rows == range_list(0, sheet.records.size).filter(row => {
+    meaning(condition, sheet.records[row]) == if kind == :selected { :yes } else { :unknown }
   })
 
   var rows = List<Size>()
-  for row, record in table.records {
+  for row, record in sheet.records {
     if condition.result_for(record) == kind.result { rows.push(row) }
   }
 
   reasons: List<Text> = match kind {
     :selected => []
-    :undecided => rows.map(row => sentence.reasons(condition, table.records[row], table.columns))
+    :undecided => rows.map(row => sentence.reasons(condition, sheet.records[row], sheet.columns))
   }
 
   MailingList { kind, rows, reasons }
 }
 
-pub fn MailingList.text(self, table: Sheet) -> Text {
+pub fn MailingList.text(self, sheet: Sheet) -> Text {
   match @kind {
-    :selected => excerpt.text(table, @rows)
+    :selected => excerpt.text(sheet, @rows)
     :undecided => {
-      heading = free_heading(table.columns)
-      excerpt.text(table, @rows, LastColumn { heading, cells: @reasons })
+      heading = free_heading(sheet.columns)
+      excerpt.text(sheet, @rows, LastColumn { heading, cells: @reasons })
     }
   }
 }

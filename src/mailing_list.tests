@@ -1,8 +1,8 @@
 import ./samples { Shape, a, all_of, b, comparing }
 
-fn listed(kind: ListKind, source: Str, condition: Condition) -> Text {
-  table = Sheet.read(source)
-  MailingList.of(kind, table, condition).text(table)
+fn listed(kind: ListKind, table: Str, condition: Condition) -> Text {
+  sheet = Sheet.read(table)
+  MailingList.of(kind, sheet, condition).text(sheet)
 }
 
 test "each list has its own records, and the undecided have their reasons" {
@@ -64,9 +64,9 @@ test "a long reason isn't cut" {
 }
 
 test "two conditions give equal lists just when they give the same text" (x: Shape, y: Shape) {
-  table = Sheet.read("a,b,c\n1,,\n1,,\n,,1\n0,1,\n1,1,1\n1,1,1\n")
+  sheet = Sheet.read("a,b,c\n1,,\n1,,\n,,1\n0,1,\n1,1,1\n1,1,1\n")
   kind = each(ListKind.all)
   (first, second) =
-    (MailingList.of(kind, table, x.condition()), MailingList.of(kind, table, y.condition()))
-  expect (first == second) == (first.text(table) == second.text(table))
+    (MailingList.of(kind, sheet, x.condition()), MailingList.of(kind, sheet, y.condition()))
+  expect (first == second) == (first.text(sheet) == second.text(sheet))
 }

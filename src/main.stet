@@ -88,8 +88,8 @@ fn open_table(file: cli.File) -> (io.File, Sheet) {
   }
 }
 
-fn open_condition(file: cli.File, table: cli.File, columns: [Text]) -> ConditionFile {
-  ConditionFile.open(file.path(), file.text(), table.path(), columns) catch e {
+fn open_condition(file: cli.File, table_path: Path, columns: [Text]) -> ConditionFile {
+  ConditionFile.open(file.path(), file.text(), table_path, columns) catch e {
     fail Failure {
       message: match e {
         io.Error(error) => "can't read the condition: {error}"
@@ -99,7 +99,7 @@ fn open_condition(file: cli.File, table: cli.File, columns: [Text]) -> Condition
   }
 }
 
-fn open_lists(options: Options, table: io.File, condition: ConditionFile) -> ListFiles {
+fn open_lists(options: Options, table_file: io.File, condition_file: ConditionFile) -> ListFiles {
   var files = List<ListFile>()
   if options.selected is some(file) {
     files.push(ListFile.new(:selected, file.path(), file.text()))
@@ -109,16 +109,16 @@ fn open_lists(options: Options, table: io.File, condition: ConditionFile) -> Lis
     files.push(ListFile.new(:undecided, file.path(), file.text()))
   }
 
-  ListFiles.open(files, table, condition) catch refusal {
+  ListFiles.open(files, table_file, condition_file) catch refusal {
     fail Failure { message: "can't write a list: {refusal.message()}" }
   }
 }
 
 fn run(options: Options) -> ui.Ending {
-  (table, sheet) = open_table(options.table)  // It stays open, as the lists need.
-  file = open_condition(options.condition, options.table, sheet.columns)
-  lists = open_lists(options, table, file)
-  var app = App.new(sheet, options.table.text(), file, lists)
+  (table_file, sheet) = open_table(options.table)  // It stays open, as the lists need.
+  condition_file = open_condition(options.condition, options.table.path(), sheet.columns)
+  lists = open_lists(options, table_file, condition_file)
+  var app = App.new(sheet, options.table.text(), condition_file, lists)
   ending = run_on_screen(edit app) catch e {
     fail Failure { message: "can't use the terminal: {e}" }
   }

@@ -21,7 +21,9 @@ pub fn show(edit app: App) {
     if event is not :key(:char('o'), _) { app.recall_warning() }
 
     // Ctrl-C asks about unwritten work once. Otherwise it's left to end the program.
-    event is :key(:char('c'), :ctrl) and app.mode is not :asking_to_save and not app.request_quit()
+    event is :key(:char('c'), :ctrl)
+      and app.mode is not :asking_before_quitting
+      and not app.request_quit()
   })
 
   header(app)
@@ -57,7 +59,7 @@ pub fn show(edit app: App) {
       deciding_keys(edit app)
     }
     :removing => deciding_keys(edit app)
-    :asking_to_save => save_question(edit app)
+    :asking_before_quitting => quitting_question(edit app)
   }
 }
 
@@ -69,7 +71,7 @@ fn header(app: App) {
   total = app.bench.sheet.records.size.with_noun("record", "records")
   state = if app.has_unsaved_changes() {
     "not saved"
-  } else if app.file.exists() {
+  } else if app.condition_file.exists() {
     "saved"
   } else {
     "new"
@@ -78,7 +80,7 @@ fn header(app: App) {
   ui.row(gap: 2, () => {
     ui.label("{change}{now.with_commas()} selected of {total}", style: Style { bold: true })
     ui.label(app.table_name, style: Style { dim: true }, width: :fill)
-    ui.label(unicode.truncate_start("{app.file.name} ({state})", max_file_label))
+    ui.label(unicode.truncate_start("{app.condition_file.name} ({state})", max_file_label))
   })
 
   // This has a row of its own, since the one above can be full.
@@ -101,7 +103,7 @@ fn status(app: App) -> Text {
   match app.mode {
     :browsing if app.bench.condition is :group(_, []) => "Press n to make your first test."
     :browsing => "✓ selected, ? undecided, · left out. Tab to a record to see why."
-    :filling_in(_) | :asking_to_save => " "
+    :filling_in(_) | :asking_before_quitting => " "
     :holding(_) => "This is what dropping it here would do. Nothing has changed yet."
     :changing_kind => "This is what that kind of group would do."
     :removing => "This is what removing it would do."
@@ -134,7 +136,7 @@ fn key_bar(mode: Mode) {
     :holding(_) => preview_keys([("↑↓", "move"), ("space", "drop")])
     :changing_kind => preview_keys([("k", "next kind"), ("space", "keep this kind")])
     :removing => preview_keys([("space", "remove")])
-    :filling_in(_) | :asking_to_save => ui.column(height: :fixed(2), () => {})
+    :filling_in(_) | :asking_before_quitting => ui.column(height: :fixed(2), () => {})
   }
 }
 
@@ -193,13 +195,13 @@ fn browsing_keys(edit app: App, shows_warning: Bool) {
   if ui.is_pressed(:char('q')) and app.request_quit() { ui.quit() }
 }
 
-fn save_question(edit app: App) {
-  proved require app.mode is :asking_to_save
+fn quitting_question(edit app: App) {
+  proved require app.mode is :asking_before_quitting
 
   ui.dialog("save", "Save before you quit?", () => {
     ui.text(
       if app.has_unsaved_changes() {
-        "Your latest changes aren't in {app.file.name}."
+        "Your latest changes aren't in {app.condition_file.name}."
       } else {
         "The condition has no unsaved changes."
       }

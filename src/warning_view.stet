@@ -17,7 +17,7 @@ pub fn show(edit app: App) -> Bool {
     is_whole = tui.wrap([Run { text }], columns).size <= rows
   })
 
-  may_be_covered = app.mode is :filling_in(_) | :asking_to_save
+  may_be_covered = app.mode is :filling_in(_) | :asking_before_quitting
   if is_whole and not may_be_covered and has_shown_for_a_second("{warning.number}") {
     app.mark_warning_as_read()
   }
@@ -27,7 +27,8 @@ pub fn show(edit app: App) -> Bool {
 
 fn words(app: App, warning: Warning) -> Text {
   (changed, text): (Str, Text) = match warning.subject {
-    :condition => ("The file", "Not saved: {SaveProblem.changed_elsewhere.message(app.file.name)}")
+    :condition =>
+      ("The file", "Not saved: {SaveProblem.changed_elsewhere.message(app.condition_file.name)}")
     :lists => ("Something", app.lists.report_refusal(:in_the_way(app.lists.conflicts())))
   }
 
