@@ -106,8 +106,8 @@ fn freshness_of(lists: ListFiles, bench: Workbench) -> Freshness {
 
 fn conflicts_of(subject: Subject, condition_file: ConditionFile, lists: ListFiles) -> Conflicts {
   match subject {
-    :condition => [condition_file.conflict]
-    :lists => lists.files.map(list => list.conflict)
+    :condition => [condition_file.file.conflict]
+    :lists => lists.files.map(target => target.file.conflict)
   }
 }
 
@@ -362,14 +362,14 @@ pub fn App.save(edit self, overwrites: Bool = false) -> Bool {
   @condition_file.save(@bench.condition, @bench.sheet.columns, overwrites) catch problem {
     @warnings.update(:condition, conflicts_of(:condition, @condition_file, @lists))
     if problem is not :changed_elsewhere {
-      @say("Not saved: {problem.message(@condition_file.name)}")
+      @say("Not saved: {problem.message(@condition_file.name())}")
     }
 
     return false
   }
 
   @warnings.update(:condition, conflicts_of(:condition, @condition_file, @lists))
-  @say("Saved the condition and its sentence in {@condition_file.name}.")
+  @say("Saved the condition and its sentence in {@condition_file.name()}.")
   true
 }
 

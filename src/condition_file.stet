@@ -1,35 +1,24 @@
 // Loading and saving the condition's file.
 import file_changes { Snapshot }
 import io
-import tasks
 import ./condition { Condition }
+import ./safe_file { NotAFile, SafeFile }
 import ./saved
-
-// How long a save waits for another copy of the program that's saving the same file.
-pub const time_to_wait = 2s
 
 const about_pipe = "that name leads to a pipe or a device, and not to a file"
 
-// Reading one of these could wait forever.
-pub fn is_pipe_or_device(found: io.Stat?) -> Bool {
-  found is some(stat) and stat.kind is not :file | :folder
-}
-
 pub type ConditionFile {
-  pub readonly path: Path,
-  // The table's file, which a link could make this path lead to at any time.
+  pub readonly file: SafeFile,
+  // The table's file, which a link could make the condition's name lead to at any time.
   pub readonly table_path: Path,
-  pub readonly name: Text,
-  // What was last loaded or saved, or none if there was no file.
-  pub readonly contents: Frozen<List<u8>?>,
-  // Someone else's condition, if that's what the latest look at the file found.
-  pub readonly conflict: Frozen<List<u8>?> = Frozen.of(none),
   // The condition that was last loaded or saved. With no file, that's an empty group.
   pub readonly condition: Condition,
   // Whether a save has since found something else there, or failed to read or write the file.
   is_in_doubt: Bool = false,
 }
-  claim every method { @path == old @path and @table_path == old @table_path }
+  claim every method {
+    @file.path == old @file.path and @table_path == old @table_path
+  }
 
 pub type SaveProblem =
   | too_deep
@@ -62,33 +51,31 @@ pub fn ConditionFile.open(
 ) -> ConditionFile {
   claim never uses files except [files.read]
   claim if succeeds {
-    result.path == path and result.table_path == table_path and result.conflict.value is none
+    result.file.path == path
+      and result.table_path == table_path
+      and result.file.conflict.value is none
   }
 
   claim if succeeds and result.exists() {
     any io.read(from, _) returned bytes {
       from == path
-        and result.contents.value == bytes
+        and result.file.own_bytes.value == bytes
         and saved.decode(bytes, columns) == result.condition
     }
   }
 
-  if is_pipe_or_device(io.stat(path)) { fail saved.Invalid { reason: about_pipe } }
-  bytes = io.read(path) catch io.Error { reason: :missing, .. } {
-    return ConditionFile {
-      path,
-      table_path,
-      name,
-      contents: Frozen.of(none),
-      condition: :group(:all_of, []),
-    }
+  file = SafeFile.load(path, name) catch NotAFile(_) { fail saved.Invalid { reason: about_pipe } }
+  condition: Condition = match file.own_bytes.value {
+    some(bytes) => saved.decode(bytes, columns)
+    none => :group(:all_of, [])
   }
 
-  condition = saved.decode(bytes, columns)
-  ConditionFile { path, table_path, name, contents: Frozen.of(bytes), condition }
+  ConditionFile { file, table_path, condition }
 }
 
-pub fn ConditionFile.exists(self) -> Bool { @contents.value is not none }
+pub fn ConditionFile.name(self) -> Str { @file.name }
+
+pub fn ConditionFile.exists(self) -> Bool { @file.own_bytes.value is not none }
 
 // Returns true if, as far as the program has seen, the file would open as this condition.
 pub fn ConditionFile.holds(self, condition: Condition) -> Bool {
@@ -114,7 +101,7 @@ pub fn ConditionFile.save(
 
   // What's written is this condition, to this file, and it opens as the same condition.
   claim before Snapshot.replace_if_unchanged(_, path, written) {
-    path == old @path and saved.decode(written, columns) == condition
+    path == old @file.path and saved.decode(written, columns) == condition
   }
 
   // It's not the table. That's checked shortly before the write, and not during it.
@@ -130,26 +117,23 @@ pub fn ConditionFile.save(
   // All that's ever written over is what was opened or saved, the same bytes, or else a conflict
   // that was reported and that the caller chose to overwrite.
   claim before Snapshot.replace_if_unchanged(seen, _, written) {
-    seen.bytes is none
-      or seen.bytes == old @contents.value
-      or seen.bytes == written
-      or (overwrites and seen.bytes == old @conflict.value)
+    (old @file).may_replace(seen, written, overwrites)
   }
 
   claim if succeeds {
-    any Snapshot.replace_if_unchanged(_, _, written) returned _ { @contents.value == written }
+    any Snapshot.replace_if_unchanged(_, _, written) returned _ { @file.own_bytes.value == written }
   }
 
   // Stopping at someone else's work doesn't make it ours to write over.
-  claim if fails { @contents.value == old @contents.value }
+  claim if fails { @file.own_bytes.value == old @file.own_bytes.value }
 
   // A new conflict is always reported, and is what was found in the file.
   claim if fails :changed_elsewhere {
     any file_changes.snapshot(from, _) returned found {
-      from == old @path and @conflict.value == found.bytes
+      from == old @file.path and @file.conflict.value == found.bytes
     }
   } else {
-    @conflict.value is none or @conflict.value == old @conflict.value
+    @file.conflict.value is none or @file.conflict.value == old @file.conflict.value
   }
 
   text = saved.encode(condition, columns) catch e {
@@ -157,28 +141,28 @@ pub fn ConditionFile.save(
   }
 
   @is_in_doubt = true  // Whatever fails from here on, the file may no longer hold the condition.
-  is_table = io.is_same_file(@path, @table_path) catch error { fail SaveProblem.disk(error) }
+  is_table = io.is_same_file(@file.path, @table_path) catch error { fail SaveProblem.disk(error) }
   if is_table { fail SaveProblem.is_table }
 
-  found = io.stat(@path) catch error { fail SaveProblem.disk(error) }
-  if is_pipe_or_device(found) { fail SaveProblem.not_a_file }
-
-  seen = file_changes.snapshot(@path) catch error { fail SaveProblem.disk(error) }
-  reported = replace(edit @conflict, Frozen.of(none))
-  if seen.bytes is some(bytes) {
-    if not saved.is_condition(bytes) { fail SaveProblem.not_a_condition }
-    is_ours = seen.bytes == @contents.value or bytes == text.bytes
-    if not is_ours and not (overwrites and seen.bytes == reported.value) {
-      @conflict = Frozen.of(seen.bytes)
-      fail SaveProblem.changed_elsewhere
+  seen = @file.look() catch e {
+    fail match e {
+      NotAFile(_) => SaveProblem.not_a_file
+      io.Error(error) => SaveProblem.disk(error)
     }
   }
 
-  tasks.limit_waits(time_to_wait, () => seen.replace_if_unchanged(@path, text)) catch error {
-    fail SaveProblem.disk(error)
+  is_blocked = @file.blocks(seen, text, overwrites)
+  @file.forget_conflict()
+  if seen.bytes is some(bytes) and not saved.is_condition(bytes) {
+    fail SaveProblem.not_a_condition
   }
 
-  @contents = Frozen.of(text.into_bytes())
+  if is_blocked {
+    @file.note_conflict(seen)
+    fail SaveProblem.changed_elsewhere
+  }
+
+  @file.replace(seen, text.into_bytes()) catch error { fail SaveProblem.disk(error) }
   @condition = condition
   @is_in_doubt = false
 }

@@ -1,5 +1,6 @@
 import sim
 import system { FakeDisk }
+import tasks
 import ./samples { a, all_of, b, c }
 
 with Fs, Disk, FileInfo, FileControl = FakeDisk.new()

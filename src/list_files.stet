@@ -2,29 +2,24 @@
 import file_changes { Snapshot }
 import file_details
 import io
-import tasks
 import ./condition { Condition }
-import ./condition_file { ConditionFile, is_pipe_or_device, time_to_wait }
+import ./condition_file { ConditionFile }
 import ./mailing_list { ListKind, MailingList }
+import ./safe_file { NotAFile, SafeFile }
 import ./saved
 import ./sheet { Sheet }
 
 const owner_only = 0o600
 
-data Written { list: MailingList, bytes: List<u8> }
-
 pub type ListFile {
   pub readonly kind: ListKind,
-  path: Path,
-  pub readonly name: Text,
-  // What this run last wrote there.
-  written: Frozen<Written?> = Frozen.of(none),
-  // Someone else's file, if the latest write stopped at one here.
-  pub readonly conflict: Frozen<List<u8>?> = Frozen.of(none),
+  pub readonly file: SafeFile,
+  // The list that this run last wrote there.
+  written: Frozen<MailingList?> = Frozen.of(none),
 }
 
 pub fn ListFile.new(kind: ListKind, take path: Path, name: Str) -> ListFile {
-  ListFile { kind, path, name }
+  ListFile { kind, file: SafeFile.new(path, name) }
 }
 
 // The lists that were named, which may be none.
@@ -38,7 +33,7 @@ pub type ListFiles {
 
 // Says that the list that's remembered for this file is the condition's.
 spec fn ListFile.last_had(self, sheet: Sheet, condition: Condition) -> Bool {
-  @written.value is some(last) and last.list == MailingList.of(@kind, sheet, condition)
+  @written.value is some(last) and last == MailingList.of(@kind, sheet, condition)
 }
 
 pub type Freshness = not_asked_for | up_to_date | out_of_date
@@ -48,12 +43,12 @@ pub fn ListFiles.freshness(self, sheet: Sheet, condition: Condition) -> Freshnes
   claim (result == :up_to_date)
     == (not @is_in_doubt
       and not @files.is_empty()
-      and every file in @files { file.last_had(sheet, condition) })
+      and every target in @files { target.last_had(sheet, condition) })
 
   if @is_in_doubt { return :out_of_date }
-  if @files.all(file => file.written.value is none) { return :not_asked_for }
-  is_current = @files.all(file => {
-    file.written.value is some(last) and last.list == MailingList.of(file.kind, sheet, condition)
+  if @files.all(target => target.written.value is none) { return :not_asked_for }
+  is_current = @files.all(target => {
+    target.written.value is some(last) and last == MailingList.of(target.kind, sheet, condition)
   })
 
   if is_current { :up_to_date } else { :out_of_date }
@@ -96,14 +91,7 @@ pub fn ListFiles.open(
 pub type Outcome = wrote(count: Size) | failed(io.Error)
 
 // A list that's ready to be written, and what its file holds now.
-data Draft { next: Written, seen: Snapshot }
-
-spec fn ListFile.may_replace(self, seen: Snapshot, bytes: [u8], overwrites: Bool) -> Bool {
-  seen.bytes is none
-    or seen.bytes == bytes
-    or (@written.value is some(last) and seen.bytes == last.bytes)
-    or (overwrites and seen.bytes == @conflict.value)
-}
+data Draft { list: MailingList, bytes: List<u8>, seen: Snapshot }
 
 // A file keeps its device and its inode when it's changed or renamed.
 spec fn is_table(found: io.Stat?, opened: io.Stat) -> Bool {
@@ -121,15 +109,16 @@ pub fn ListFiles.write(
 ) -> List<Outcome> {
   // What's written is this condition's list, to the file that was named for it.
   claim before Snapshot.replace_if_unchanged(_, path, bytes) {
-    any file in old @files {
-      path == file.path and bytes == MailingList.of(file.kind, sheet, condition).text(sheet).bytes
+    any target in old @files {
+      path == target.file.path
+        and bytes == MailingList.of(target.kind, sheet, condition).text(sheet).bytes
     }
   }
 
   // That isn't the table or the condition's file. It's checked shortly before the write.
   claim before Snapshot.replace_if_unchanged(_, path, _) {
     io.is_same_file(path, condition_file.table_path) returned false
-      and io.is_same_file(path, condition_file.path) returned false
+      and io.is_same_file(path, condition_file.file.path) returned false
   }
 
   // Nor is it the file that was opened as the table, whatever has been done to that since.
@@ -145,8 +134,8 @@ pub fn ListFiles.write(
   // All that's ever written over is what this run last wrote there, the same bytes, or else a
   // conflict that the caller chose to overwrite.
   claim before Snapshot.replace_if_unchanged(seen, path, bytes) {
-    any file in old @files {
-      path == file.path and file.may_replace(seen, bytes, overwrites)
+    any target in old @files {
+      path == target.file.path and target.file.may_replace(seen, bytes, overwrites)
     }
   }
 
@@ -155,38 +144,38 @@ pub fn ListFiles.write(
   // The lists aren't trusted unless each of them was written.
   claim @is_in_doubt or Snapshot.replace_if_unchanged never failed
   claim @is_in_doubt or Snapshot.replace_if_unchanged.calls.size == @files.size
-  claim @is_in_doubt or every file in @files { file.last_had(sheet, condition) }
+  claim @is_in_doubt or every target in @files { target.last_had(sheet, condition) }
 
   @is_in_doubt = true
   before = copy @files
-  @files = before.map(file => ListFile { ..file, conflict: Frozen.of(none) })
+  for edit target in @files { target.file.forget_conflict() }
 
   var drafts = List<Draft>(), is_blocked = false
-  for at, file in before {
+  for at, target in before {
     invariant drafts.size == at
     invariant every i in 0..at {
-      drafts[i].next.list == MailingList.of(before[i].kind, sheet, condition)
+      drafts[i].list == MailingList.of(before[i].kind, sheet, condition)
     }
 
     invariant is_blocked or every i in 0..at {
-      before[i].may_replace(drafts[i].seen, drafts[i].next.bytes, overwrites)
+      before[i].file.may_replace(drafts[i].seen, drafts[i].bytes, overwrites)
     }
 
     check_name(before, at, condition_file)
-    seen = file.look(@table_stat, condition_file) catch io.Error(error) { fail Refusal.disk(error) }
-    list = MailingList.of(file.kind, sheet, condition)
-    draft = Draft { next: Written { bytes: list.text(sheet).into_bytes(), list }, seen }
-    if not file.is_free_for(draft)
-        and not (overwrites and draft.seen.bytes == file.conflict.value) {
-      is_blocked = true
+    seen = target.look(@table_stat, condition_file) catch io.Error(error) {
+      fail Refusal.disk(error)
     }
 
+    list = MailingList.of(target.kind, sheet, condition)
+    draft = Draft { bytes: list.text(sheet).into_bytes(), list, seen }
+    if target.file.blocks(draft.seen, draft.bytes, overwrites) { is_blocked = true }
     drafts.push(draft)
   }
 
   if is_blocked {
     for at, draft in drafts {
-      if not before[at].is_free_for(draft) { @files[at].conflict = Frozen.of(draft.seen.bytes) }
+      edit file = @files[at].file
+      if file.is_taken(draft.seen, draft.bytes) { file.note_conflict(draft.seen) }
     }
 
     fail Refusal.in_the_way(@conflicts())
@@ -210,15 +199,15 @@ pub fn ListFiles.write(
 
 // Returns the names of the files that the latest write stopped at.
 pub fn ListFiles.conflicts(self) -> List<Text> {
-  @files.filter(file => file.conflict.value is not none).map(file => file.name)
+  @files.filter(target => target.file.has_conflict()).map(target => target.file.name)
 }
 
 pub fn ListFiles.report(self, outcomes: [Outcome]) -> Text {
   var sentences = List<Text>()
-  for at, file in @files {
+  for at, target in @files {
     sentences.push(match outcomes[at] {
-      :wrote(count) => "Wrote {count.with_noun("{file.kind.name} record")} to {file.name}."
-      :failed(error) => "The {file.kind.name} list wasn't written: {error}."
+      :wrote(count) => "Wrote {count.with_noun("{target.kind.name} record")} to {target.file.name}."
+      :failed(error) => "The {target.kind.name} list wasn't written: {error}."
     })
   }
 
@@ -232,59 +221,50 @@ pub fn ListFiles.report_refusal(self, refusal: Refusal) -> Text {
 
 // Returns what the file holds. It fails if that's the table, renamed, or any saved condition.
 fn ListFile.look(self, table_stat: io.Stat, condition_file: ConditionFile) -> Snapshot {
-  found = io.stat(@path)
-  if found is some(stat) and stat.is_same_file(table_stat) { fail Refusal.leads_to(@name, :table) }
+  found = io.stat(@file.path)
+  if found is some(stat) and stat.is_same_file(table_stat) {
+    fail Refusal.leads_to(@file.name, :table)
+  }
 
-  if is_pipe_or_device(found) { fail io.error(@path, :not_file) }
-  seen = file_changes.snapshot(@path)
+  seen = @file.look() catch NotAFile(_) { fail io.error(@file.path, :not_file) }
   if condition_file.exists()
-      and seen.bytes == condition_file.contents.value
-      and not io.exists(condition_file.path) {
-    fail Refusal.leads_to(@name, :condition)
+      and seen.bytes == condition_file.file.own_bytes.value
+      and not io.exists(condition_file.file.path) {
+    fail Refusal.leads_to(@file.name, :condition)
   }
 
   if seen.bytes is some(bytes) and saved.is_condition(bytes) {
-    fail Refusal.leads_to(@name, :any_condition)
+    fail Refusal.leads_to(@file.name, :any_condition)
   }
 
   seen
 }
 
-// Returns true if nothing but our own work would be lost by writing the draft.
-fn ListFile.is_free_for(self, draft: Draft) -> Bool {
-  found = draft.seen.bytes else return true
-  found == draft.next.bytes or (@written.value is some(last) and found == last.bytes)
-}
-
 fn ListFile.write(edit self, take draft: Draft) -> Outcome {
   // What's remembered is what was written, and only if that succeeded.
   claim if result is :wrote(count) {
-    Snapshot.replace_if_unchanged(_, old @path, (old draft).next.bytes) returned _
-      and @written.value == (old draft).next
-      and count == (old draft).next.list.rows.size
+    Snapshot.replace_if_unchanged(_, old @file.path, (old draft).bytes) returned _
+      and @written.value == (old draft).list
+      and @file.own_bytes.value == (old draft).bytes
+      and count == (old draft).list.rows.size
   } else {
-    @written.value == old @written.value
+    @written.value == old @written.value and @file.own_bytes.value == old @file.own_bytes.value
   }
 
-  tasks.limit_waits(time_to_wait, () => {
-    draft.seen.replace_if_unchanged(@path, draft.next.bytes, mode: owner_only)
-  }) catch error {
-    return :failed(error)
-  }
-
-  count = draft.next.list.rows.size
-  @written = Frozen.of(take draft.next)
+  @file.replace(draft.seen, take draft.bytes, owner_only) catch error { return :failed(error) }
+  count = draft.list.rows.size
+  @written = Frozen.of(take draft.list)
   :wrote(count)
 }
 
 fn check_name(files: [ListFile], at: Size, condition_file: ConditionFile) {
-  file = files[at]
+  target = files[at]
   reserved: Reserved = {
-    if is_one_file(file.path, condition_file.table_path) {
+    if is_one_file(target.file.path, condition_file.table_path) {
       :table
-    } else if is_one_file(file.path, condition_file.path) {
+    } else if is_one_file(target.file.path, condition_file.file.path) {
       :condition
-    } else if files[..at].any(other => is_one_file(file.path, other.path)) {
+    } else if files[..at].any(other => is_one_file(target.file.path, other.file.path)) {
       :other_list
     } else {
       return
@@ -293,7 +273,7 @@ fn check_name(files: [ListFile], at: Size, condition_file: ConditionFile) {
     fail Refusal.disk(error)
   }
 
-  fail Refusal.leads_to(file.name, reserved)
+  fail Refusal.leads_to(target.file.name, reserved)
 }
 
 // Returns true if both paths lead to the same file, or would once it had been written.

@@ -80,7 +80,7 @@ fn header(app: App) {
   ui.row(gap: 2, () => {
     ui.label("{change}{now.with_commas()} selected of {total}", style: Style { bold: true })
     ui.label(app.table_name, style: Style { dim: true }, width: :fill)
-    ui.label(unicode.truncate_start("{app.condition_file.name} ({state})", max_file_label))
+    ui.label(unicode.truncate_start("{app.condition_file.name()} ({state})", max_file_label))
   })
 
   // This has a row of its own, since the one above can be full.
@@ -201,7 +201,7 @@ fn quitting_question(edit app: App) {
   ui.dialog("save", "Save before you quit?", () => {
     ui.text(
       if app.has_unsaved_changes() {
-        "Your latest changes aren't in {app.condition_file.name}."
+        "Your latest changes aren't in {app.condition_file.name()}."
       } else {
         "The condition has no unsaved changes."
       }

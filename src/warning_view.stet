@@ -28,7 +28,7 @@ pub fn show(edit app: App) -> Bool {
 fn words(app: App, warning: Warning) -> Text {
   (changed, text): (Str, Text) = match warning.subject {
     :condition =>
-      ("The file", "Not saved: {SaveProblem.changed_elsewhere.message(app.condition_file.name)}")
+      ("The file", "Not saved: {SaveProblem.changed_elsewhere.message(app.condition_file.name())}")
     :lists => ("Something", app.lists.report_refusal(:in_the_way(app.lists.conflicts())))
   }
 
