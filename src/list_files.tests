@@ -1,6 +1,8 @@
+import file_details
 import sim
 import system { FakeDisk }
 import tasks
+import ./reserved { Reserved }
 import ./samples { a, all_of, b, c }
 
 with Fs, Disk, FileInfo, FileControl = FakeDisk.new()
