@@ -1,11 +1,12 @@
 // The state of the interface, and what the user can do to it.
 import ./column_test { Test }
 import ./condition { Condition, Kind, tests_in }
-import ./condition_file { ConditionFile }
+import ./condition_file { ConditionFile, SaveProblem }
 import ./form { Form }
 import ./list_files { Freshness, ListFiles }
 import ./outline { Place, copies, has_new_kind, is_put_in }
 import ./records_view { Position }
+import ./reserved { Refusal }
 import ./sheet { Sheet }
 import ./subsequence { is_subsequence }
 import ./tidy
@@ -359,12 +360,9 @@ pub fn App.save(edit self, overwrites: Bool = false) -> Bool {
   claim ConditionFile.save.calls.size <= 1
   claim if result { ConditionFile.save returned _ and not @has_unsaved_changes() }
 
-  @condition_file.save(@bench.condition, @bench.sheet.columns, overwrites) catch problem {
+  @condition_file.save(@bench.condition, @bench.sheet.columns, overwrites) catch e {
     @warnings.update(:condition, conflicts_of(:condition, @condition_file, @lists))
-    if problem is not :changed_elsewhere {
-      @say("Not saved: {problem.message(@condition_file.name())}")
-    }
-
+    if e is SaveProblem(problem) { @say("Not saved: {problem.message()}") }
     return false
   }
 
@@ -397,10 +395,10 @@ pub fn App.write_lists(edit self, overwrites: Bool = false) {
 
   outcomes = @lists.write(
     @bench.sheet.value, @bench.condition, @condition_file, overwrites,
-  ) catch refusal {
+  ) catch e {
     @freshness = freshness_of(@lists, @bench)
     @warnings.update(:lists, conflicts_of(:lists, @condition_file, @lists))
-    if refusal is not :in_the_way(_) { @say(@lists.report_refusal(refusal)) }
+    if e is Refusal(refusal) { @say(@lists.report_unwritten(refusal.message())) }
     return
   }
 

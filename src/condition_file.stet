@@ -2,7 +2,7 @@
 import file_changes { Snapshot }
 import io
 import ./condition { Condition }
-import ./safe_file { NotAFile, SafeFile }
+import ./safe_file { InTheWay, NotAFile, SafeFile }
 import ./saved
 
 const about_pipe = "that name leads to a pipe or a device, and not to a file"
@@ -26,18 +26,15 @@ pub type SaveProblem =
   | is_table
   | not_a_file
   | not_a_condition
-  | changed_elsewhere
   | disk(io.Error)
 
-pub fn SaveProblem.message(self, file_name: Str) -> Text {
+pub fn SaveProblem.message(self) -> Text {
   match self {
     :too_deep => "its groups are nested too deeply. Press t to tidy it."
     :unreadable => "it wouldn't open again as the same condition."
     :is_table => "that name now leads to the table, which is never written over."
     :not_a_file => "{about_pipe}. Move it away, and save again."
     :not_a_condition => "the file there isn't a saved condition. Move it away, and save again."
-    :changed_elsewhere =>
-      "something else has changed the file {file_name}. Press o to overwrite it."
     :disk(error) => "{error}"
   }
 }
@@ -128,7 +125,7 @@ pub fn ConditionFile.save(
   claim if fails { @file.own_bytes.value == old @file.own_bytes.value }
 
   // A new conflict is always reported, and is what was found in the file.
-  claim if fails :changed_elsewhere {
+  claim if fails InTheWay(_) {
     any file_changes.snapshot(from, _) returned found {
       from == old @file.path and @file.conflict.value == found.bytes
     }
@@ -159,7 +156,7 @@ pub fn ConditionFile.save(
 
   if is_blocked {
     @file.note_conflict(seen)
-    fail SaveProblem.changed_elsewhere
+    fail InTheWay {}
   }
 
   @file.replace(seen, text.into_bytes()) catch error { fail SaveProblem.disk(error) }

@@ -47,7 +47,7 @@ test "each change by someone else gets a warning of its own" {
   var file = opened_with(all_of([a]))
   for other in [saved.encode(all_of([c]), ["x", "y", "z"]), saved.encode(all_of([c]), columns)] {
     Fs.files["mailing.json"] = copy other.bytes
-    expect file.save(all_of([b]), columns, overwrites: each(true, false)) fails :changed_elsewhere
+    expect file.save(all_of([b]), columns, overwrites: each(true, false)) fails InTheWay {}
     expect Fs.files["mailing.json"] == other.bytes
   }
 

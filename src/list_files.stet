@@ -5,7 +5,7 @@ import ./condition { Condition }
 import ./condition_file { ConditionFile }
 import ./mailing_list { ListKind, MailingList }
 import ./reserved { Refusal }
-import ./safe_file { SafeFile }
+import ./safe_file { InTheWay, SafeFile }
 import ./saved
 import ./sheet { Sheet }
 
@@ -148,7 +148,7 @@ pub fn ListFiles.write(
 
   if drafts.any(draft => draft.is_blocked) {
     @note_conflicts(drafts)
-    fail Refusal.in_the_way(@conflicts())
+    fail InTheWay {}
   }
 
   @write_each(drafts)
@@ -230,7 +230,7 @@ fn ListFiles.write_each(edit self, take drafts: List<Draft>) -> List<Outcome> {
 }
 
 // Returns the names of the files that the latest write stopped at.
-pub fn ListFiles.conflicts(self) -> List<Text> {
+pub fn ListFiles.names_in_the_way(self) -> List<Text> {
   @files.filter(list => list.file.has_conflict()).map(list => list.file.name)
 }
 
@@ -246,9 +246,10 @@ pub fn ListFiles.report(self, outcomes: [Outcome]) -> Text {
   sentences.join(" ")
 }
 
-pub fn ListFiles.report_refusal(self, refusal: Refusal) -> Text {
+// Says that nothing was written, and why.
+pub fn ListFiles.report_unwritten(self, reason: Str) -> Text {
   unwritten = if @files is [only] { "The {only.kind.name} list wasn't" } else { "Neither list was" }
-  "{unwritten} written: {refusal.message()}"
+  "{unwritten} written: {reason}"
 }
 
 fn ListFile.write(edit self, take draft: Draft) -> Outcome {

@@ -32,6 +32,12 @@ fn Office.write(edit self, condition: Condition, overwrites: Bool = false) -> Li
   @lists.write(@sheet, condition, @condition_file, overwrites)
 }
 
+// Returns the names of the files that are in the way of a write, which has to fail for that reason.
+fn Office.stops_at(edit self, condition: Condition, overwrites: Bool = false) -> List<Text> {
+  expect @write(condition, overwrites) fails InTheWay {}
+  @lists.names_in_the_way()
+}
+
 // Returns whether each list was written.
 fn Office.try_writing(edit self, condition: Condition) -> List<Bool> {
   outcomes = @write(condition) catch _ { return [false, false] }
@@ -49,29 +55,29 @@ test "a list replaces what this run wrote, or the same bytes, and nothing else" 
   _ = office.write(a)
   _ = office.write(b)
   expect on_disk() == for_b
-  expect later.write(a) fails :in_the_way(["yes.csv", "maybe.csv"])
-  expect later.write(c) fails :in_the_way(["maybe.csv"])
+  expect later.stops_at(a) == ["yes.csv", "maybe.csv"]
+  expect later.stops_at(c) == ["maybe.csv"]
   expect later.try_writing(b) == [true, true] and on_disk() == for_b
 
   // This run wrote that too, but not last.
   io.save("maybe.csv", each(for_a[1], ""))
-  expect office.write(c) fails :in_the_way(["maybe.csv"])
+  expect office.stops_at(c) == ["maybe.csv"]
 }
 
 test "an overwrite replaces only what the write before it stopped at" {
   var office = Office.new()
   io.save("yes.csv", "a letter")
-  expect office.write(a, overwrites: each(true, false)) fails :in_the_way(["yes.csv"])
+  expect office.stops_at(a, overwrites: each(true, false)) == ["yes.csv"]
   io.save("yes.csv", "a longer letter")
-  expect office.write(a, overwrites: true) fails :in_the_way(["yes.csv"])
+  expect office.stops_at(a, overwrites: true) == ["yes.csv"]
   io.save("maybe.csv", "a longer letter")
-  expect office.write(a, overwrites: true) fails :in_the_way(["yes.csv", "maybe.csv"])
+  expect office.stops_at(a, overwrites: true) == ["yes.csv", "maybe.csv"]
   expect on_disk() == ["a longer letter", "a longer letter"]
 
   _ = office.write(a, overwrites: true)
-  expect on_disk() == for_a and office.lists.conflicts().is_empty()
+  expect on_disk() == for_a and office.lists.names_in_the_way().is_empty()
   io.save("yes.csv", "a longer letter")
-  expect office.write(a, overwrites: true) fails :in_the_way(["yes.csv"])
+  expect office.stops_at(a, overwrites: true) == ["yes.csv"]
 }
 
 fn mode_of(path: Path) -> Int {

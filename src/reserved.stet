@@ -14,12 +14,11 @@ pub table Reserved | words: Str {
 }
 
 // Why no list can be written.
-pub type Refusal = leads_to(name: Text, Reserved) | in_the_way(names: List<Text>) | disk(io.Error)
+pub type Refusal = leads_to(name: Text, Reserved) | disk(io.Error)
 
 pub fn Refusal.message(self) -> Text {
   match self {
     :leads_to(name, other) => "{name} leads to {other.words}, and a list needs a file of its own."
-    :in_the_way(names) => "something else is in {names.join(" and ")}. Press o to overwrite {if names.size == 1 { "it" } else { "them" }}."
     :disk(error) => "{error}"
   }
 }

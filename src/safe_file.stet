@@ -24,6 +24,9 @@ pub type SafeFile {
 // The name leads to a pipe or a device. Reading one of these could wait forever.
 pub type NotAFile {}
 
+// A write stopped at a conflict. This has no message, since a warning tells the user of it.
+pub data InTheWay {}
+
 // Whatever is in the file already counts as someone else's.
 pub fn SafeFile.new(take path: Path, name: Str) -> SafeFile { SafeFile { path, name } }
 

@@ -2,7 +2,6 @@
 import extra/term_ui as ui
 import extra/tui { Run, Style }
 import ./app { App }
-import ./condition_file { SaveProblem }
 import ./warnings { Warning }
 
 const style = Style { color: :yellow, bold: true }
@@ -27,9 +26,8 @@ pub fn show(edit app: App) -> Bool {
 
 fn words(app: App, warning: Warning) -> Text {
   (changed, text): (Str, Text) = match warning.subject {
-    :condition =>
-      ("The file", "Not saved: {SaveProblem.changed_elsewhere.message(app.condition_file.name())}")
-    :lists => ("Something", app.lists.report_refusal(:in_the_way(app.lists.conflicts())))
+    :condition => ("The file", about_condition(app.condition_file.name()))
+    :lists => ("Something", app.lists.report_unwritten(about_lists(app.lists.names_in_the_way())))
   }
 
   // If the words stayed the same, a refused o would look like a missed key.
@@ -38,6 +36,15 @@ fn words(app: App, warning: Warning) -> Text {
     1 => "{changed} has changed again. {text}"
     else => "{changed} has changed again ({warning.changes} times). {text}"
   }
+}
+
+fn about_condition(name: Str) -> Text {
+  "Not saved: something else has changed the file {name}. Press o to overwrite it."
+}
+
+fn about_lists(names: [Text]) -> Text {
+  pronoun = if names.size == 1 { "it" } else { "them" }
+  "something else is in {names.join(" and ")}. Press o to overwrite {pronoun}."
 }
 
 // One timer isn't enough when the program has been busy. A timer counts from the start of the key
