@@ -7,10 +7,11 @@ import ./list_files { Freshness, ListFiles }
 import ./outline { Place, copies, has_new_kind, is_put_in }
 import ./records_view { Position }
 import ./reserved { Refusal }
+import ./safe_file { Conflict }
 import ./sheet { Sheet }
 import ./subsequence { is_subsequence }
 import ./tidy
-import ./warnings { Conflicts, Subject, Warnings }
+import ./warnings { Subject, Warnings }
 import ./workbench { Workbench, is_one_step_before }
 
 // Whether what's held is a new test, stands in for a test that's being edited, or is being moved.
@@ -68,9 +69,15 @@ pub type App {
   }
   // What the screen says of the lists is always about the condition as it is now.
   claim @freshness == @lists.freshness(@bench.sheet.value, @bench.condition)
-  // The warning is about just what an overwrite would replace.
-  claim if @warnings.latest is some(warning) {
-    warning.conflicts == conflicts_of(warning.subject, @condition_file, @lists)
+  // A warning lasts only while what an overwrite would replace stays just as it was.
+  claim every method {
+    if (@warnings.latest, old @warnings.latest) is (some(warning), some(earlier))
+        and warning.number == earlier.number {
+      warning.subject == earlier.subject and match warning.subject {
+        :condition => @condition_file.file.conflict == old @condition_file.file.conflict
+        :lists => @lists.conflicts() == (old @lists).conflicts()
+      }
+    }
   }
   // Having read one warning never counts for another, or for a file that has changed since.
   claim every method except [mark_warning_as_read] {
@@ -103,13 +110,6 @@ pub fn App.new(
 // A preview doesn't count.
 fn freshness_of(lists: ListFiles, bench: Workbench) -> Freshness {
   lists.freshness(bench.sheet.value, bench.condition)
-}
-
-fn conflicts_of(subject: Subject, condition_file: ConditionFile, lists: ListFiles) -> Conflicts {
-  match subject {
-    :condition => [condition_file.file.conflict]
-    :lists => lists.files.map(target => target.file.conflict)
-  }
 }
 
 // During a change, the cursor is the change's own, and stays where it is.
@@ -360,15 +360,18 @@ pub fn App.save(edit self, overwrites: Bool = false) -> Bool {
   claim ConditionFile.save.calls.size <= 1
   claim if result { ConditionFile.save returned _ and not @has_unsaved_changes() }
 
-  @condition_file.save(@bench.condition, @bench.sheet.columns, overwrites) catch e {
-    @warnings.update(:condition, conflicts_of(:condition, @condition_file, @lists))
-    if e is SaveProblem(problem) { @say("Not saved: {problem.message()}") }
-    return false
+  before = @conflicts(:condition)
+  is_saved = {
+    @condition_file.save(@bench.condition, @bench.sheet.columns, overwrites)
+    @notice = "Saved the condition and its sentence in {@condition_file.name()}."
+    true
+  } catch e {
+    if e is SaveProblem(problem) { @notice = "Not saved: {problem.message()}" }
+    false
   }
 
-  @warnings.update(:condition, conflicts_of(:condition, @condition_file, @lists))
-  @say("Saved the condition and its sentence in {@condition_file.name()}.")
-  true
+  @warnings.note(:condition, before, @conflicts(:condition))
+  is_saved
 }
 
 pub fn App.write_lists(edit self, overwrites: Bool = false) {
@@ -393,18 +396,24 @@ pub fn App.write_lists(edit self, overwrites: Bool = false) {
     return @say("To write the lists, start with --selected FILE, --undecided FILE or both.")
   }
 
-  outcomes = @lists.write(
-    @bench.sheet.value, @bench.condition, @condition_file, overwrites,
-  ) catch e {
-    @freshness = freshness_of(@lists, @bench)
-    @warnings.update(:lists, conflicts_of(:lists, @condition_file, @lists))
-    if e is Refusal(refusal) { @say(@lists.report_unwritten(refusal.message())) }
-    return
+  before = @conflicts(:lists)
+  {
+    outcomes = @lists.write(@bench.sheet.value, @bench.condition, @condition_file, overwrites)
+    @notice = @lists.report(outcomes)
+  } catch e {
+    if e is Refusal(refusal) { @notice = @lists.report_unwritten(refusal.message()) }
   }
 
   @freshness = freshness_of(@lists, @bench)
-  @warnings.update(:lists, conflicts_of(:lists, @condition_file, @lists))
-  @say(@lists.report(outcomes))
+  @warnings.note(:lists, before, @conflicts(:lists))
+}
+
+// Returns what's in the way of each of the subject's files.
+fn App.conflicts(self, subject: Subject) -> List<Conflict> {
+  match subject {
+    :condition => [@condition_file.file.conflict]
+    :lists => @lists.conflicts()
+  }
 }
 
 pub fn App.mark_warning_as_read(edit self) { @warnings.mark_as_read() }
@@ -419,12 +428,7 @@ pub fn App.answer_warning(edit self) {
   }
 }
 
-// Brings back a warning whose place was taken by a later one, once that has been settled.
-pub fn App.recall_warning(edit self) {
-  if @warnings.latest is not none { return }
-  @warnings.update(:condition, conflicts_of(:condition, @condition_file, @lists))
-  @warnings.update(:lists, conflicts_of(:lists, @condition_file, @lists))
-}
+pub fn App.recall_warning(edit self) { @warnings.recall() }
 
 // Returns true if the program can end now, and otherwise asks about what hasn't been written.
 pub fn App.request_quit(edit self) -> Bool {

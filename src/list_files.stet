@@ -5,7 +5,7 @@ import ./condition { Condition }
 import ./condition_file { ConditionFile }
 import ./mailing_list { ListKind, MailingList }
 import ./reserved { Refusal }
-import ./safe_file { InTheWay, SafeFile }
+import ./safe_file { Conflict, InTheWay, SafeFile }
 import ./saved
 import ./sheet { Sheet }
 
@@ -228,6 +228,8 @@ fn ListFiles.write_each(edit self, take drafts: List<Draft>) -> List<Outcome> {
   @is_in_doubt = has_failed
   outcomes
 }
+
+pub fn ListFiles.conflicts(self) -> List<Conflict> { @files.map(list => list.file.conflict) }
 
 // Returns the names of the files that the latest write stopped at.
 pub fn ListFiles.names_in_the_way(self) -> List<Text> {

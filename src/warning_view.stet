@@ -31,10 +31,11 @@ fn words(app: App, warning: Warning) -> Text {
   }
 
   // If the words stayed the same, a refused o would look like a missed key.
-  match warning.changes {
+  changes = app.warnings.changes(warning)
+  match changes {
     0 => text
     1 => "{changed} has changed again. {text}"
-    else => "{changed} has changed again ({warning.changes} times). {text}"
+    else => "{changed} has changed again ({changes} times). {text}"
   }
 }
 
