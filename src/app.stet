@@ -418,10 +418,9 @@ fn App.conflicts(self, subject: Subject) -> List<Conflict> {
 
 pub fn App.mark_warning_as_read(edit self) { @warnings.mark_as_read() }
 
-pub fn App.answer_warning(edit self) {
-  proved require @mode is :browsing
+pub fn App.answer_warning(edit self, subject: Subject) {
+  proved require @mode is :browsing and @warnings.answerable() == subject
 
-  subject = @warnings.answerable() else return
   match subject {
     :condition => _ = @save(overwrites: true)
     :lists => @write_lists(overwrites: true)

@@ -16,9 +16,7 @@ const max_file_label = 32
 pub fn show(edit app: App) {
   ui.intercept_keys(event => {
     app.notice.clear()  // A notice lasts until the next key.
-
-    // A double press of o mustn't answer two warnings.
-    if event is not :key(:char('o'), _) { app.recall_warning() }
+    warning_view.before_key(edit app, event)
 
     // Ctrl-C asks about unwritten work once. Otherwise it's left to end the program.
     event is :key(:char('c'), :ctrl)
@@ -44,11 +42,11 @@ pub fn show(edit app: App) {
   })
 
   ui.text(status(app), style: Style { bold: not app.notice.is_empty() })
-  shows_warning = warning_view.show(edit app)
+  warning_view.show(edit app)
   key_bar(app.mode)
 
   match app.mode {
-    :browsing => browsing_keys(edit app, shows_warning)
+    :browsing => browsing_keys(edit app)
     :filling_in(_) => test_form(edit app)
     :holding(_) => {
       carrying_keys(edit app)
@@ -170,8 +168,9 @@ fn test_form(edit app: App) {
   if app.mode is :holding(_) { ui.focus(outline_view.name) }
 }
 
-// Only one key is handled, since the rest may not apply in the mode that it leads to.
-fn browsing_keys(edit app: App, shows_warning: Bool) {
+// Only one key is handled, since the rest may not apply in the mode that it leads to. The key o is
+// in warning_view.
+fn browsing_keys(edit app: App) {
   proved require app.mode is :browsing
 
   if ui.is_pressed(:char('n')) { return app.start_new_test() }
@@ -189,9 +188,6 @@ fn browsing_keys(edit app: App, shows_warning: Bool) {
   if ui.is_pressed(:char('r')) { return app.redo() }
   if ui.is_pressed(:char('s')) { _ = app.save() }
   if ui.is_pressed(:char('w')) { return app.write_lists() }
-
-  // This has its own key, since a second s or w could have been typed before the warning was drawn.
-  if ui.is_pressed(:char('o')) and shows_warning { return app.answer_warning() }
   if ui.is_pressed(:char('q')) and app.request_quit() { ui.quit() }
 }
 

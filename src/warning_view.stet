@@ -1,4 +1,4 @@
-// The warning about files that are in the way, and the second that it takes to read.
+// The warning about files that are in the way, and the key o that answers it.
 import extra/term_ui as ui
 import extra/tui { Run, Style }
 import ./app { App }
@@ -6,20 +6,39 @@ import ./warnings { Warning }
 
 const style = Style { color: :yellow, bold: true }
 
-// Returns true if there's a warning, and the terminal has room for all of it.
-pub fn show(edit app: App) -> Bool {
-  warning = app.warnings.latest else return false
-  text = words(app, warning)
+// An overwrite has its own key, since a second s or w could have been typed before the warning was
+// drawn.
+const overwrite_key = tui.Key.char('o')
+
+// An o counts only while browsing, with the whole of a warning on the screen, and once that warning
+// has been read. It's read when it has been whole and uncovered for a second. If what's in the way
+// changes, there's a new warning, which has to be read afresh.
+pub fn show(edit app: App) {
+  warning = app.warnings.latest else return
+  is_whole = draw(words(app, warning))
+  may_be_covered = app.mode is :filling_in(_) | :asking_before_quitting
+  if is_whole and not may_be_covered and has_shown_for_a_second("{warning.number}") {
+    app.mark_warning_as_read()
+  }
+
+  subject = app.warnings.answerable() else return
+  if is_whole and app.mode is :browsing and ui.is_pressed(overwrite_key) {
+    app.answer_warning(subject)
+  }
+}
+
+// A hidden warning comes back at any key but o, so that a double press can't answer two warnings.
+pub fn before_key(edit app: App, event: tui.Event) {
+  if not (event is :key(key, _) and key == overwrite_key) { app.recall_warning() }
+}
+
+// Returns true if the terminal has room for all of the text.
+fn draw(text: Str) -> Bool {
   var is_whole = false
   ui.with_size(height: :fit, (columns, rows) => {
     ui.text(text, style)
     is_whole = tui.wrap([Run { text }], columns).size <= rows
   })
-
-  may_be_covered = app.mode is :filling_in(_) | :asking_before_quitting
-  if is_whole and not may_be_covered and has_shown_for_a_second("{warning.number}") {
-    app.mark_warning_as_read()
-  }
 
   is_whole
 }

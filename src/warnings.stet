@@ -1,5 +1,5 @@
 // Which warning is showing, about something else that's in the way of a save or of the lists. What
-// is in the way is kept only by the files themselves.
+// is in the way is kept only by the files themselves, and warning_view.stet says when o counts.
 import ./safe_file { Conflict }
 
 // Whose file something else was found in.
