@@ -84,11 +84,11 @@ pub type App {
     @warnings.answerable() is none or @warnings.latest == old @warnings.latest
   }
   // Nothing else changes the condition, so it stays as it was until what's held is dropped.
-  claim every method except [confirm, add_group, tidy, change_without_preview, undo, redo] {
+  claim every method except [confirm, add_group, tidy, undo, redo, change] {
     @bench.condition == old @bench.condition and @bench.has_history_of(old @bench)
   }
-  // Every change is one step to undo.
-  claim every method except [undo, redo] {
+  // Every change is one step to undo. `change` says so itself, since undo and redo use it too.
+  claim every method except [undo, redo, change] {
     @bench.condition == old @bench.condition
       or @bench.earlier() == (old @bench).earlier() + [old @bench.condition]
   }
@@ -240,6 +240,38 @@ pub fn App.try_removing(edit self) {
   @mode = :removing
 }
 
+// A change to an equivalent condition needs no preview, since every record keeps its result.
+type Change = to_proposal | to_equivalent(Condition) | undo | redo
+
+// This is the only place where the condition changes, and so where the lists go out of date.
+// Returns false if there was nothing to undo or to redo.
+fn App.change(edit self, take change: Change) -> Bool {
+  proved require change is :to_proposal or @mode is :browsing
+  proved require if change is :to_equivalent(condition) {
+    tidy.is_equivalent(condition, @bench.condition)
+      and is_subsequence(tests_in(condition), tests_in(@bench.condition))
+  }
+
+  claim old change is :undo | :redo
+    or @bench.condition == old @bench.condition
+    or @bench.earlier() == (old @bench).earlier() + [old @bench.condition]
+
+  var is_done = true
+  match take change {
+    :to_proposal => @bench.accept()
+    :to_equivalent(condition) => {
+      @bench.propose(condition)
+      @bench.accept()
+    }
+    :undo => is_done = @bench.undo()
+    :redo => is_done = @bench.redo()
+  }
+
+  @freshness = freshness_of(@lists, @bench)
+  @mode = :browsing
+  is_done
+}
+
 // Says that the two have the same tests, and the same result for every record.
 spec fn is_rearranged(after: Condition, before: Condition) -> Bool {
   tidy.is_equivalent(after, before) and tests_in(after) == tests_in(before)
@@ -251,9 +283,8 @@ pub fn App.add_group(edit self) {
   claim is_rearranged(@bench.condition, old @bench.condition)
 
   around = outline.kind_at(@bench.condition, @cursor.first_items(max(@cursor.size - 1, 0)))
-  @change_without_preview(
-    outline.wrapped(@bench.condition, @cursor, if around == :all_of { :any_of } else { :all_of })
-  )
+  kind: Kind = if around == :all_of { :any_of } else { :all_of }
+  _ = @change(:to_equivalent(outline.wrapped(@bench.condition, @cursor, kind)))
   @say("Added a group. Move tests into it, or press k to change its kind.")
 }
 
@@ -266,20 +297,10 @@ pub fn App.tidy(edit self) {
   tidied = tidy.tidy(@bench.condition)
   if tidied == @bench.condition { return @say("There's nothing to tidy.") }
   removed = @bench.condition.test_count() - tidied.test_count()
-  @change_without_preview(tidied)
+  _ = @change(:to_equivalent(tidied))
   @cursor = []
   about_tests = if removed > 0 { ", and removed {removed.with_noun("test", "tests")}" } else { "" }
   @say("Tidied{about_tests}. Every record has the same result as before.")
-}
-
-// There's nothing to preview, since no record's result changes. Tests may go, though.
-fn App.change_without_preview(edit self, take condition: Condition) {
-  proved require @mode is :browsing and tidy.is_equivalent(condition, @bench.condition)
-  proved require is_subsequence(tests_in(condition), tests_in(@bench.condition))
-
-  @bench.propose(condition)
-  @bench.accept()
-  @freshness = freshness_of(@lists, @bench)
 }
 
 // Makes the change that's being previewed.
@@ -299,10 +320,8 @@ pub fn App.confirm(edit self) {
   }
 
   @say("Done: {@bench.preview.gained.size} gained, {@bench.preview.lost.size} lost.")
-  @bench.accept()
-  @freshness = freshness_of(@lists, @bench)
+  _ = @change(:to_proposal)
   @cursor = outline.nearest_place(@bench.condition, @cursor)
-  @mode = :browsing
 }
 
 pub fn App.call_off(edit self) {
@@ -322,8 +341,7 @@ pub fn App.undo(edit self) {
     is_one_step_before(@bench, old @bench)
   }
 
-  is_undone = @bench.undo()
-  @freshness = freshness_of(@lists, @bench)
+  is_undone = @change(:undo)
   @say(if is_undone { "Undone. Press r to redo it." } else { "There's nothing to undo." })
   @cursor = outline.nearest_place(@bench.condition, @cursor)
 }
@@ -336,8 +354,7 @@ pub fn App.redo(edit self) {
     is_one_step_before(old @bench, @bench)
   }
 
-  is_redone = @bench.redo()
-  @freshness = freshness_of(@lists, @bench)
+  is_redone = @change(:redo)
   @say(if is_redone { "Redone." } else { "There's nothing to redo." })
   @cursor = outline.nearest_place(@bench.condition, @cursor)
 }
