@@ -180,6 +180,11 @@ fn draft_each(
       }
     }
 
+    // The proof passes without this, but only after a long search.
+    invariant every i in 0..at {
+      if drafts[i].seen.bytes is some(found) { not saved.is_condition(found) }
+    }
+
     seen = reserved.look_at(list.file, files_before(lists, at), condition_file, table_stat)
     contents = MailingList.of(list.kind, sheet, condition)
     bytes = contents.text(sheet).into_bytes()
